@@ -19,3 +19,46 @@ test "a difference doesn't apply to a table that lacks its rows" {
 test "any bytes come back" (newer: List<u8>, older: List<u8>) {
   expect between(newer, older).apply(newer) == older
 }
+
+test "an added column or a new line ending stores no rows" {
+  older = "id,name\n1,Ada\n2,\"Ng, Al\"\n"
+  expect between("id,aid,name\n1,y,Ada\n2,n,\"Ng, Al\"\n", older).steps == [:keep(0, 3)]
+  expect between(older.replace("\n", "\r\n"), older).steps == [:keep(0, 3)]
+}
+
+test "a dropped column stores only its own cells" {
+  expect between("id\n1\n2\n", "id,aid\n1,y\n2,n\n").steps
+    == [refill(0, "aid"), refill(1, "y"), refill(2, "n")]
+}
+
+fn refill(at: Size, value: Str) -> Step {
+  :refill(at, [Cell { column: 1, value: copy value.bytes }])
+}
+
+// There are few of these, so that generated tables often share headings and rows.
+table Value | text: Str {
+  a         | "a"
+  b         | "b"
+  empty     | ""
+  quoted    | "\"a,\n\"\"\""
+  stray     | "\""
+}
+
+table Ending | text: Str {
+  lf         | "\n"
+  crlf       | "\r\n"
+  missing    | ""
+}
+
+fn table_of(lines: [(List<Value>, Ending)]) -> Text {
+  lines.map(((cells, ending)) => cells.map(cell => cell.text).join(",") + ending.text).join("")
+}
+
+test "ragged and oddly quoted tables come back from a saved difference" (
+  newer: List<(List<Value>, Ending)>,
+  older: List<(List<Value>, Ending)>,
+) {
+  saved = bytes.encode(between(table_of(newer), table_of(older)))
+  expect bytes.try_decode<Difference>(saved) is some(found)
+    and found.apply(table_of(newer)) == table_of(older).bytes
+}

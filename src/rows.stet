@@ -30,6 +30,8 @@ pub fn cells(row: [u8]) -> List<[u8]> {
   }
 }
 
+pub fn join(row_cells: [[u8]], ending: [u8]) -> List<u8> { row_cells.join(",") + ending }
+
 // This is empty for a last row that has no line ending.
 pub fn line_ending(row: [u8]) -> [u8] {
   row.last_items(if row.ends_with("\r\n") { 2 } else if row.ends_with("\n") { 1 } else { 0 })

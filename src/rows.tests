@@ -31,6 +31,6 @@ table Piece | text: Str {
 test "a row is its cells and its line ending" (pieces: List<Piece>) {
   contents = pieces.map(piece => piece.text).join("")
   for row in split(contents) {
-    expect concat([cells(row).join(","), line_ending(row)]) == row
+    expect join(cells(row), line_ending(row)) == row
   }
 }
