@@ -1,0 +1,102 @@
+// The list of retained nights, and which file holds each.
+import codec
+import json { Json }
+import sha256
+import time { Date }
+import ./chains { Limit }
+
+// A night that isn't whole is kept as a difference from the next retained night.
+pub data Night { date: Date, sha256: Text, is_whole: Bool }
+
+pub type Catalog { pub readonly limit: Limit, pub readonly nights: List<Night> }
+  // The nights are in order, oldest first.
+  // allow(slow-guard): ten years have under 4,000 nights
+  claim every later in 0..@nights.size {
+    every at in 0..later { @nights[at].date < @nights[later].date }
+  }
+  // **Short chains.** Every night is within the limit of a whole copy.
+  // allow(slow-guard): the inner search stops at the next whole copy
+  claim every at in 0..@nights.size {
+    any whole in at..@nights.size { @nights[whole].is_whole and whole - at <= @limit }
+  }
+
+pub Catalog is Json { is_saved = true }
+
+pub fn checksum(contents: [u8]) -> Text { codec.hex(sha256.sha256(contents)) }
+
+pub fn Catalog.new(limit: Limit) -> Catalog { Catalog { limit, nights: [] } }
+
+pub fn Catalog.find(self, date: Date) -> Size? { @nights.find_where(night => night.date == date) }
+
+// Returns how many difference files it takes to retrieve a night.
+pub fn Catalog.chain_length(self, at: Size) -> Size {
+  require at < @nights.size
+  claim result <= @limit and at + result < @nights.size and @nights[at + result].is_whole
+
+  @nights[at..].find_where(night => night.is_whole) else panic("the newest night is whole")
+}
+
+// A date's table never changes, so a name stands for the same thing in every catalog. That's why
+// a new catalog's files can be written while the old one is still in force.
+pub fn Catalog.file_name(self, at: Size) -> Text {
+  require at < @nights.size
+
+  night = @nights[at]
+  if night.is_whole { "{night.date}.csv" } else { "{night.date}.from-{@nights[at + 1].date}.diff" }
+}
+
+pub fn Catalog.file_names(self) -> List<Text> { List.filled_by(@nights.size, at => @file_name(at)) }
+
+// Whether some catalog could have a file of this name.
+pub fn is_night_file(name: Str) -> Bool {
+  (date, some(rest)) = name.cut('.') else return false
+  base = rest.strip_prefix("from-")?.strip_suffix(".diff")
+  is_date(date) and (rest == "csv" or (base is some(text) and is_date(text)))
+}
+
+fn is_date(text: Str) -> Bool { Date.parse(text) is not none }
+
+pub data TooLate { date: Date, newest: Date }
+
+// Adds the newest night, as a whole copy.
+pub fn Catalog.add(edit self, date: Date, contents: [u8]) {
+  if @nights.last() is some(newest) and date <= newest.date {
+    fail TooLate { date, newest: newest.date }
+  }
+
+  @nights.push(Night { date, sha256: checksum(contents), is_whole: true })
+}
+
+// Turns the night before the newest into a difference, unless a chain would then be too long.
+pub fn Catalog.fold_predecessor(edit self) {
+  if @nights.size < 2 { return }
+  at = @nights.size - 2
+  start = if @nights[..at].find_last_where(night => night.is_whole) is some(whole) {
+    whole + 1
+  } else {
+    0
+  }
+
+  if at - start < @limit { @nights[at].is_whole = false }
+}
+
+pub fn Catalog.set_limit(edit self, limit: Limit) {
+  claim @limit == limit
+
+  @limit = limit
+  place_whole_copies(edit @nights, limit)
+}
+
+fn place_whole_copies(edit nights: List<Night>, limit: Limit) {
+  claim nights.size == old nights.size
+  claim every at, night in old nights {
+    nights[at].date == night.date and nights[at].sha256 == night.sha256
+  }
+
+  claim every at in 0..nights.size {
+    any whole in at..nights.size { nights[whole].is_whole and whole - at <= limit }
+  }
+
+  is_whole = chains.plan(nights.map(night => night.is_whole), limit)
+  for at in 0..nights.size { nights[at].is_whole = is_whole[at] }
+}
