@@ -1,6 +1,8 @@
 // W is a whole night, and d is a difference.
 fn planned(nights: Str, limit: Limit) -> Text {
-  plan(nights.bytes.map(c => c == 'W'), limit).map(is_whole => if is_whole { "W" } else { "d" }).join("")
+  plan(nights.bytes.map(c => c == 'W'), limit)
+    .map(is_whole => if is_whole { "W" } else { "d" })
+    .join("")
 }
 
 test "a long chain gets extra whole copies" {
@@ -17,7 +19,10 @@ test "a whole copy stays where it is until it isn't needed" {
 
 type SmallLimit = Int where 0 <= it <= 4
 
-test "no whole copy is spare, and a second plan changes nothing" (now: List<Bool>, limit: SmallLimit) {
+test "no whole copy is spare, and a second plan changes nothing" (
+  now: List<Bool>,
+  limit: SmallLimit,
+) {
   is_whole = plan(now, limit)
   expect plan(is_whole, limit) == is_whole
 

@@ -30,7 +30,5 @@ table Piece | text: Str {
 
 test "a row is its cells and its line ending" (pieces: List<Piece>) {
   contents = pieces.map(piece => piece.text).join("")
-  for row in split(contents) {
-    expect join(cells(row), line_ending(row)) == row
-  }
+  for row in split(contents) { expect join(cells(row), line_ending(row)) == row }
 }

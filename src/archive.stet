@@ -1,0 +1,187 @@
+// The archive's folder. Only this module changes it.
+//
+// A change writes its new files beside the old ones, replaces the catalog in one rename, and only
+// then removes what that catalog doesn't name. So wherever it stops, the catalog on disk has all of
+// its files, and a reader has nothing to recover.
+import bytes
+import file_trees
+import io
+import json
+import time { Date }
+import ./catalog { Catalog, checksum, is_night_file }
+import ./chains { Limit }
+import ./difference { Difference }
+
+const catalog_file: Str = "catalog.json"
+const nights_folder: Str = "nights"
+
+// This is a separate copy of the newest night, so that editing it can't harm the history.
+const current_file: Str = "current.csv"
+
+// An open archive, which is locked until it's dropped.
+pub type Archive { folder: io.Folder, lock: io.Lock, pub readonly catalog: Catalog }
+
+pub data Table { date: Date, contents: List<u8> }
+
+pub table WrongFolder | message: Str {
+  not_an_archive      | "isn't an archive, since it has no catalog.json"
+  in_use              | "is already in use"
+}
+
+pub data Damaged { file: Text, reason: Text }
+
+pub fn Damaged.message(self) -> Text { "{@file} is damaged: {@reason}" }
+
+// Repeating this is harmless until a night has been saved.
+pub fn create(path: Path, limit: Limit) {
+  folder = io.Folder.open_or_create(path)
+  _lock = folder.lock()
+  is_unused = if folder.exists(catalog_file) {
+    read_catalog(folder).nights.is_empty()
+  } else {
+    folder.list_names().all(name => name == "lost+found" or file_trees.is_unfinished(name))
+  }
+
+  if not is_unused { fail WrongFolder.in_use }
+  write_catalog(folder, Catalog(limit))
+}
+
+// Readers share the lock, and need no permission to write.
+pub fn open_to_read(path: Path) -> Archive {
+  folder = io.Folder.open_to_read(path)
+  lock = folder.lock(shared: true)
+  Archive { catalog: read_catalog(folder), folder, lock }
+}
+
+pub fn open_to_change(path: Path) -> Archive {
+  folder = io.Folder.open_to_edit(path)
+  lock = folder.lock()
+  Archive { catalog: read_catalog(folder), folder, lock }
+}
+
+// Releases the lock.
+pub fn Archive.into_catalog(take self) -> Catalog { @catalog }
+
+fn read_catalog(folder: io.Folder) -> Catalog {
+  saved = folder.read(catalog_file) catch io.Error { reason: :missing, .. } {
+    fail WrongFolder.not_an_archive
+  }
+
+  json.decode_saved<Catalog>(saved) catch e { fail Damaged { file: catalog_file, reason: "{e}" } }
+}
+
+fn write_catalog(folder: io.Folder, next: Catalog) {
+  folder.save(catalog_file, json.pretty(json.encode(next)) + "\n")
+}
+
+fn night_path(name: Str) -> Text { "{nights_folder}/{name}" }
+
+// Returns the table of the night at this position in the catalog.
+pub fn Archive.rebuild(self, at: Size) -> List<u8> {
+  require at < @catalog.nights.size
+
+  // **Never the wrong table.** What's returned has the checksum that was taken when it was saved.
+  claim if succeeds { checksum(result) == @catalog.nights[at].sha256 }
+
+  // **Short retrievals.** It reads one whole copy, and no more differences than the limit.
+  claim io.Folder.read.calls.size <= 1 + @catalog.limit
+  claim Archive.step_back.calls.size <= @catalog.limit
+
+  whole = at + @catalog.chain_length(at)
+  var contents = @checked(whole, @read_night_file(whole))
+  for older in reverse at..whole { contents = @step_back(older, contents) }
+  contents
+}
+
+// Applies a night's difference file to the table of the night after it.
+fn Archive.step_back(self, at: Size, newer: [u8]) -> List<u8> {
+  older = apply_saved(@read_night_file(at), newer) else fail @damage(at, "it can't be applied")
+  @checked(at, older)
+}
+
+fn apply_saved(saved: [u8], newer: [u8]) -> List<u8>? {
+  (try bytes.try_decode<Difference>(saved)).apply(newer)
+}
+
+fn Archive.read_night_file(self, at: Size) -> List<u8> {
+  @folder.read(night_path(@catalog.file_name(at))) catch io.Error { reason: :missing, .. } {
+    fail @damage(at, "it's missing")
+  }
+}
+
+fn Archive.checked(self, at: Size, take contents: List<u8>) -> List<u8> {
+  if checksum(contents) != @catalog.nights[at].sha256 {
+    fail @damage(at, "it doesn't give the table that was saved")
+  }
+
+  contents
+}
+
+fn Archive.damage(self, at: Size, reason: Str) -> Damaged {
+  Damaged { file: night_path(@catalog.file_name(at)), reason }
+}
+
+// Puts `next` in force. `arriving` is the table of its one new night, if it has one.
+pub fn Archive.commit(edit self, take next: Catalog, arriving: Table? = none) {
+  // What an interrupted run left behind may be taking the room that this one needs.
+  @remove_unnamed_files()
+
+  @write_new_files(next, arriving)
+  write_catalog(@folder, next)
+  @catalog = next
+
+  @remove_unnamed_files()
+  @install_current()
+}
+
+fn Archive.write_new_files(self, next: Catalog, arriving: Table?) {
+  @folder.make_folders(nights_folder)
+  in_force = Set.of(@catalog.file_names())
+  for at, night in next.nights {
+    name = next.file_name(at)
+    if in_force.has(name) { continue }
+
+    var contents = @table_of(night.date, arriving)
+    if not night.is_whole {
+      contents = difference_file(@table_of(next.nights[at + 1].date, arriving), contents)
+    }
+
+    @folder.save(night_path(name), contents)
+  }
+}
+
+fn Archive.table_of(self, date: Date, arriving: Table?) -> List<u8> {
+  if arriving is some(given) and given.date == date { return given.contents }
+  @rebuild(@catalog.find(date) else panic("a night is either arriving or retained"))
+}
+
+// This will soon be all that's left of `older`, so it's tried out just as a reader would use it.
+fn difference_file(newer: [u8], older: [u8]) -> List<u8> {
+  saved = bytes.encode(difference.between(newer, older))
+  if apply_saved(saved, newer) != older { panic("a difference gives back its table") }
+  saved
+}
+
+fn Archive.remove_unnamed_files(self) {
+  present = @folder.list_names(nights_folder) catch io.Error { reason: :missing, .. } { return }
+  needed = Set.of(@catalog.file_names())
+
+  // If files are missing, the catalog may be an old one from a backup. The rest are then history
+  // that someone can still recover.
+  if not Set.of(present).has_all(needed) { return }
+
+  // A killed run may have replaced the catalog without syncing. A power cut would then bring back
+  // the one that needs these files.
+  @folder.sync()
+  for name in present {
+    is_ours = is_night_file(name) or file_trees.is_unfinished(name)
+    if is_ours and not needed.has(name) { @remove_night_file(name) }
+  }
+}
+
+fn Archive.remove_night_file(self, name: Str) { @folder.remove(night_path(name)) }
+
+fn Archive.install_current(self) {
+  if @catalog.nights.is_empty() { return }
+  @folder.save(current_file, @rebuild(@catalog.nights.size - 1))
+}

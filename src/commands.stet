@@ -1,0 +1,71 @@
+// What each command does. `path` is always the archive's folder.
+import io
+import time { Date }
+import ./archive { Table }
+import ./catalog { checksum }
+
+pub type Refusal =
+  | not_retained(Date)
+  | already_saved(Date)
+  | in_the_future(Date)
+  | empty_table
+  | still_arriving
+  | output_in_archive
+
+pub fn Refusal.message(self) -> Text {
+  match self {
+    :not_retained(date) => "no table is retained for {date}"
+    :already_saved(date) => "a different table is already saved for {date}"
+    :in_the_future(date) => "{date} is in the future"
+    :empty_table => "the table is empty, without even a header"
+    :still_arriving => "another program is still writing the table"
+    :output_in_archive => "--out can't be inside the archive"
+  }
+}
+
+// Saving the same table again is harmless, so an interrupted save can simply be repeated.
+pub fn save(path: Path, date: Date, file: Path) {
+  // A mistyped year would otherwise shut out every night until then. No time zone is a whole day
+  // ahead of UTC.
+  if date > time.date(Clock.now() + 24h) { fail Refusal.in_the_future(date) }
+
+  arriving = Table { date, contents: read_delivery(file) }
+  var opened = archive.open_to_change(path)
+  var next = copy opened.catalog
+  if next.find(date) is some(at) {
+    if next.nights[at].sha256 != checksum(arriving.contents) { fail Refusal.already_saved(date) }
+  } else {
+    next.add(date, arriving.contents)
+    next.fold_predecessor()
+  }
+
+  opened.commit(next, arriving)
+}
+
+fn read_delivery(file: Path) -> List<u8> {
+  if io.is_open_for_writing(file) == true { fail Refusal.still_arriving }
+  contents = io.read(file)
+  if contents.trim().is_empty() { fail Refusal.empty_table }
+  contents
+}
+
+pub fn get(path: Path, date: Date, out: Path?) {
+  if out is some(file) and io.is_within(file, path) { fail Refusal.output_in_archive }
+  contents = retrieve(path, date)
+  io.save_or_print(out, add => add(contents))
+}
+
+// The lock ends with this call, so a slow reader of the output can't hold up the nightly save.
+fn retrieve(path: Path, date: Date) -> List<u8> {
+  opened = archive.open_to_read(path)
+  opened.rebuild(opened.catalog.find(date) else fail Refusal.not_retained(date))
+}
+
+pub fn list(path: Path) {
+  retained = archive.open_to_read(path).into_catalog()
+  for at, night in retained.nights {
+    length = retained.chain_length(at)
+    form = if length == 0 { "whole" } else { length.with_noun("difference", "differences") }
+    Console.print("{night.date}  {form}")
+  }
+}

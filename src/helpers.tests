@@ -1,0 +1,51 @@
+// For tests that run the real main on a simulated machine. The archive is the folder "a".
+import server/scenarios { CommandResult, main_host, run_command, write_file }
+
+// These tables change rows, add a column, drop one, and change their line endings.
+pub const tables: List<Text> = [
+  "id,name,credits\n1,Ada,12\n2,\"Ng, Al\",15\n",
+  "id,name,credits\n1,Ada,9\n2,\"Ng, Al\",15\n3,Bo,6\n",
+  "id,aid,name,credits\n1,y,Ada,9\n2,n,\"Ng, Al\",15\n3,n,Bo,6\n",
+  "id,aid,credits\n3,n,6\n1,y,12\n",
+  "id,aid,credits\r\n3,n,6\r\n1,y,12\r\n4,y,3",
+]
+
+pub fn date(day: Int) -> Text { "2020-03-{day.zero_pad(2)}" }
+pub fn table_of(day: Int) -> Text { tables[(day - 1) % tables.size] }
+
+// Runs a command that has to succeed quietly, and returns its output.
+pub fn succeed(command: Str) -> Text {
+  outcome = run_command("a {command}")
+  expect outcome == CommandResult { stdout: outcome.stdout }
+  outcome.stdout
+}
+
+pub fn expect_failure(command: Str, exit_code: Int, message: Str) {
+  expect run_command("a {command}") == CommandResult { exit_code, stderr: "yesterday: {message}\n" }
+}
+
+// Delivers a day's table, and returns the command that saves it.
+pub fn deliver(day: Int) -> Text {
+  write_file("in{day}", table_of(day))
+  "save {date(day)} in{day}"
+}
+
+pub fn save_days(last_day: Int, limit: Int) {
+  _ = succeed("init --limit {limit}")
+  for day in 1..=last_day { _ = succeed(deliver(day)) }
+}
+
+pub fn expect_days(days: [Int]) {
+  for day in days { expect succeed("get {date(day)}") == table_of(day) }
+}
+
+pub fn night_files() -> List<Text> {
+  var names = List<Text>()
+  main_host().edit_disk(disk => {
+    for path, _ in disk.files {
+      if path.cut_text("a/nights/") is (_, some(name)) { names.push(name) }
+    }
+  })
+
+  names.sorted()
+}
