@@ -123,6 +123,20 @@ fn Archive.damage(self, at: Size, reason: Str) -> Damaged {
 
 // Puts `next` in force. `arriving` is the table of its one new night, if it has one.
 pub fn Archive.commit(edit self, take next: Catalog, arriving: Table? = none) {
+  // **Safe order.** The catalog is only replaced once its new files have all been written.
+  claim before write_catalog(_, written) {
+    Archive.write_new_files(next: written) returned _ and io.Folder.save never failed
+  }
+
+  // A night's file is only removed if the catalog in force doesn't name it.
+  claim before Archive.remove_night_file(_, name) {
+    if write_catalog called {
+      write_catalog returned _ and not (old next).file_names().has(name)
+    } else {
+      not (old @catalog).file_names().has(name)
+    }
+  }
+
   // What an interrupted run left behind may be taking the room that this one needs.
   @remove_unnamed_files()
 

@@ -35,6 +35,9 @@ const exit_refused: u8 = 1
 const exit_damaged: u8 = 3
 const exit_io_error: u8 = 4
 
+// Nothing removes a file except the step that `Archive.commit`'s claims are about.
+claim never uses io.Folder.remove except [archive.Archive.remove_night_file]
+
 fn run(path: Path, command: Command) {
   match command {
     :init(init) => archive.create(path, init.limit)

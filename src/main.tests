@@ -1,5 +1,9 @@
-import server/scenarios { read_file, remove_file, run_command, write_file }
-import ./helpers { deliver, expect_days, expect_failure, night_files, save_days, succeed, table_of }
+import server/scenarios {
+  check_all_or_nothing, check_concurrent, read_file, remove_file, run_command, write_file,
+}
+import ./helpers {
+  date, deliver, expect_days, expect_failure, night_files, save_days, succeed, table_of,
+}
 
 fn with_days(last_day: Int, limit: Int, scene: fn()) {
   scenarios.run(main, autostart: false, () => {
@@ -70,4 +74,41 @@ test "editing current.csv harms no night" with scenarios {
     _ = succeed(deliver(3))
     expect_days([1, 2, 3])
   })
+}
+
+// Commands that print the whole history.
+fn reads(last_day: Int) -> List<Text> {
+  List.filled_by(last_day, at => "a get {date(at + 1)}") + ["a list"]
+}
+
+// The predecessor is absent, becomes a difference, or stays whole.
+test "whatever fails, a night is saved or it isn't" with scenarios {
+  days = each(0, 2, 3)
+  with_days(
+    days,
+    limit: 2,
+    () => check_all_or_nothing("a {deliver(days + 1)}", reads: reads(days + 1)),
+  )
+}
+
+test "the next change removes what a killed one left, and nothing else" with scenarios {
+  with_days(2, limit: 9, () => {
+    write_file("a/nights/2020-03-01.csv", table_of(1))
+    write_file("a/nights/memo.txt", "somebody's own file")
+    _ = succeed(deliver(2))
+    expect night_files() == ["2020-03-01.from-2020-03-02.diff", "2020-03-02.csv", "memo.txt"]
+  })
+}
+
+table Concurrent | arguments: Str {
+  save           | "a save 2020-03-04 in1"
+  save_another   | "a save 2020-03-04 in2"
+  get            | "a get 2020-03-01"
+}
+
+test "two commands at once act as if one ran after the other" (
+  first: Concurrent,
+  second: Concurrent,
+) with scenarios {
+  with_days(3, limit: 9, () => check_concurrent(first.arguments, second.arguments, reads: reads(4)))
 }
