@@ -32,12 +32,12 @@ pub data Damaged { file: Text, reason: Text }
 
 pub fn Damaged.message(self) -> Text { "{@file} is damaged: {@reason}" }
 
-// Repeating this is harmless until a night has been saved.
+// Repeating this is harmless until a night has been saved or marked.
 pub fn create(path: Path, limit: Limit) {
   folder = io.Folder.open_or_create(path)
   _lock = folder.lock()
   is_unused = if folder.exists(catalog_file) {
-    read_catalog(folder).nights.is_empty()
+    read_catalog(folder).is_empty()
   } else {
     folder.list_names().all(name => name == "lost+found" or file_trees.is_unfinished(name))
   }

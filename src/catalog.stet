@@ -8,7 +8,11 @@ import ./chains { Limit }
 // A night that isn't whole is kept as a difference from the next retained night.
 pub data Night { date: Date, sha256: Text, is_whole: Bool }
 
-pub type Catalog { pub readonly limit: Limit, pub readonly nights: List<Night> }
+pub type Catalog {
+  pub readonly limit: Limit,
+  pub readonly official: List<Date>,
+  pub readonly nights: List<Night>,
+}
   // The nights are in order, oldest first.
   // allow(slow-guard): ten years have under 4,000 nights
   claim every later in 0..@nights.size {
@@ -24,7 +28,9 @@ pub Catalog is Json { is_saved = true }
 
 pub fn checksum(contents: [u8]) -> Text { codec.hex(sha256.sha256(contents)) }
 
-pub fn Catalog.new(limit: Limit) -> Catalog { Catalog { limit, nights: [] } }
+pub fn Catalog.new(limit: Limit) -> Catalog { Catalog { limit, official: [], nights: [] } }
+
+pub fn Catalog.is_empty(self) -> Bool { @nights.is_empty() and @official.is_empty() }
 
 pub fn Catalog.find(self, date: Date) -> Size? { @nights.find_where(night => night.date == date) }
 
@@ -78,6 +84,31 @@ pub fn Catalog.fold_predecessor(edit self) {
   }
 
   if at - start < @limit { @nights[at].is_whole = false }
+}
+
+pub data NotRetained { date: Date }
+
+// A date can be marked before its table arrives. There's no way to take a mark back.
+pub fn Catalog.mark_official(edit self, date: Date) {
+  claim if succeeds { @official.has(date) }
+
+  if @official.has(date) { return }
+  if @find(date) is none and not @is_awaited(date) { fail NotRetained { date } }
+  @official.push(date)
+}
+
+// Whether a table for this date can still arrive.
+pub fn Catalog.is_awaited(self, date: Date) -> Bool { @nights.all(night => night.date < date) }
+
+// Returns the official dates that rely on a night: its own, and any that passed without a table
+// before the next night.
+pub fn Catalog.counts_using(self, at: Size) -> List<Date> {
+  require at < @nights.size
+
+  date = @nights[at].date
+  @official.filter(
+    count => count == date or (@nights.get(at + 1) is some(next) and date < count < next.date)
+  )
 }
 
 pub fn Catalog.set_limit(edit self, limit: Limit) {

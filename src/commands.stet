@@ -2,10 +2,10 @@
 import io
 import time { Date }
 import ./archive { Table }
-import ./catalog { checksum }
+import ./catalog { Catalog, NotRetained, checksum }
+import ./chains { Limit }
 
 pub type Refusal =
-  | not_retained(Date)
   | already_saved(Date)
   | in_the_future(Date)
   | empty_table
@@ -14,7 +14,6 @@ pub type Refusal =
 
 pub fn Refusal.message(self) -> Text {
   match self {
-    :not_retained(date) => "no table is retained for {date}"
     :already_saved(date) => "a different table is already saved for {date}"
     :in_the_future(date) => "{date} is in the future"
     :empty_table => "the table is empty, without even a header"
@@ -58,14 +57,40 @@ pub fn get(path: Path, date: Date, out: Path?) {
 // The lock ends with this call, so a slow reader of the output can't hold up the nightly save.
 fn retrieve(path: Path, date: Date) -> List<u8> {
   opened = archive.open_to_read(path)
-  opened.rebuild(opened.catalog.find(date) else fail Refusal.not_retained(date))
+  opened.rebuild(opened.catalog.find(date) else fail NotRetained { date })
 }
 
 pub fn list(path: Path) {
   retained = archive.open_to_read(path).into_catalog()
-  for at, night in retained.nights {
-    length = retained.chain_length(at)
-    form = if length == 0 { "whole" } else { length.with_noun("difference", "differences") }
-    Console.print("{night.date}  {form}")
+  var lines = List.filled_by(retained.nights.size, at => describe_night(retained, at))
+  for date in retained.official {
+    if retained.find(date) is not none { continue }
+    lines.push("{date}  {if retained.is_awaited(date) { "awaited" } else { "no table" }}  official")
   }
+
+  for line in lines.sorted() { Console.print(line) }
+}
+
+fn describe_night(retained: Catalog, at: Size) -> Text {
+  (date, length) = (retained.nights[at].date, retained.chain_length(at))
+  form = if length == 0 { "whole" } else { length.with_noun("difference", "differences") }
+  var line = "{date}  {form}"
+  for count in retained.counts_using(at).sorted() {
+    line.add(if count == date { "  official" } else { "  kept for {count}" })
+  }
+
+  line
+}
+
+pub fn mark_official(path: Path, dates: [Date]) {
+  change(path, (edit next) => for date in dates { next.mark_official(date) })
+}
+
+pub fn set_limit(path: Path, limit: Limit) { change(path, (edit next) => next.set_limit(limit)) }
+
+fn change<E>(path: Path, revise: fn(edit Catalog) fails E) {
+  var opened = archive.open_to_change(path)
+  var next = copy opened.catalog
+  revise(edit next)
+  opened.commit(next)
 }

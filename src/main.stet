@@ -18,6 +18,10 @@ type Command =
   | save(date: Date, file: cli.File)  // install a night's CSV table
   | get(date: Date, Get)              // print a retained night's table
   | list                              // show the retained nights
+  | official(dates: Dates)            // mark count dates, past or future, to be kept for good
+  | limit(n: Limit)                   // change the most difference files that a retrieval may need
+
+type Dates = List<Date> where it.size > 0
 
 data Init {
   limit: Limit = 30,  // the most difference files that a retrieval may need
@@ -44,6 +48,8 @@ fn run(path: Path, command: Command) {
     :save(date, file) => commands.save(path, date, file.path())
     :get(date, get) => commands.get(path, date, get.out?.path())
     :list => commands.list(path)
+    :official(dates) => commands.mark_official(path, dates)
+    :limit(limit) => commands.set_limit(path, limit)
   }
 }
 
@@ -56,6 +62,7 @@ fn main() -> u8 {
   run(options.archive.path(), options.command) catch failure {
     return match failure {
       commands.Refusal(refusal) => report(exit_refused, refusal.message())
+      catalog.NotRetained(absent) => report(exit_refused, "no table is retained for {absent.date}")
       catalog.TooLate(late) =>
         report(exit_refused, "{late.date} is older than the newest night, {late.newest}")
       archive.WrongFolder(wrong) => report(exit_refused, "{options.archive.text()} {wrong.message}")

@@ -76,6 +76,40 @@ test "editing current.csv harms no night" with scenarios {
   })
 }
 
+test "official dates are marked afterward or ahead of time" with scenarios {
+  with_days(2, limit: 9, () => {
+    expect_failure("official 2020-03-02 2020-02-01", 1, "no table is retained for 2020-02-01")
+    _ = succeed("official 2020-03-09 2020-03-01 2020-03-03")
+    _ = succeed(deliver(4))
+    expect succeed("list").lines() == [
+      "2020-03-01  2 differences  official",
+      "2020-03-02  1 difference  kept for 2020-03-03",
+      "2020-03-03  no table  official",
+      "2020-03-04  whole",
+      "2020-03-09  awaited  official",
+    ]
+  })
+}
+
+test "a second init doesn't forget the official dates" with scenarios {
+  with_days(0, limit: 9, () => {
+    _ = succeed("official 2020-03-09")
+    expect_failure("init", 1, "a is already in use")
+  })
+}
+
+test "a new limit applies to the nights that are already saved" with scenarios {
+  with_days(3, limit: 9, () => {
+    before = night_files()
+    _ = succeed("limit 0")
+    expect night_files() == ["2020-03-01.csv", "2020-03-02.csv", "2020-03-03.csv"]
+    expect_days([1, 2, 3])
+    _ = succeed("limit 2")
+    expect night_files() == before
+    expect_days([1, 2, 3])
+  })
+}
+
 // Commands that print the whole history.
 fn reads(last_day: Int) -> List<Text> {
   List.filled_by(last_day, at => "a get {date(at + 1)}") + ["a list"]
@@ -91,6 +125,11 @@ test "whatever fails, a night is saved or it isn't" with scenarios {
   )
 }
 
+test "whatever fails, a change to the history is made or it isn't" with scenarios {
+  command = each("official 2020-03-02", "limit 1", "limit 9")
+  with_days(4, limit: 2, () => check_all_or_nothing("a {command}", reads: reads(4)))
+}
+
 test "the next change removes what a killed one left, and nothing else" with scenarios {
   with_days(2, limit: 9, () => {
     write_file("a/nights/2020-03-01.csv", table_of(1))
@@ -103,6 +142,8 @@ test "the next change removes what a killed one left, and nothing else" with sce
 table Concurrent | arguments: Str {
   save           | "a save 2020-03-04 in1"
   save_another   | "a save 2020-03-04 in2"
+  official       | "a official 2020-03-02"
+  limit          | "a limit 1"
   get            | "a get 2020-03-01"
 }
 
