@@ -8,7 +8,7 @@ import file_trees
 import io
 import json
 import time { Date }
-import ./catalog { Catalog, checksum, is_night_file }
+import ./catalog { Catalog, checksum, is_night_file, keeps_essentials }
 import ./chains { Limit }
 import ./difference { Difference }
 
@@ -123,6 +123,8 @@ fn Archive.damage(self, at: Size, reason: Str) -> Damaged {
 
 // Puts `next` in force. `arriving` is the table of its one new night, if it has one.
 pub fn Archive.commit(edit self, take next: Catalog, arriving: Table? = none) {
+  proved require keeps_essentials(@catalog, next)
+
   // **Safe order.** The catalog is only replaced once its new files have all been written.
   claim before write_catalog(_, written) {
     Archive.write_new_files(next: written) returned _ and io.Folder.save never failed

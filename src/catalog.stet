@@ -23,14 +23,38 @@ pub type Catalog {
   claim every at in 0..@nights.size {
     any whole in at..@nights.size { @nights[whole].is_whole and whole - at <= @limit }
   }
+  // **Official dates stay.** No change loses a mark, the night that it relies on, or the newest
+  // night.
+  claim every method { keeps_essentials(old self, self) }
 
 pub Catalog is Json { is_saved = true }
+
+pub spec fn keeps_essentials(was: Catalog, now: Catalog) -> Bool {
+  keeps_marks = every count in was.official { now.official.has(count) }
+  keeps_nights = every night in was.nights { not was.must_keep(night) or now.retains(night) }
+  keeps_marks and keeps_nights
+}
+
+spec fn Catalog.must_keep(self, night: Night) -> Bool {
+  @nights.last() == night or any count in @official { @is_in_force(night, count) }
+}
+
+// Whether this is the latest night on or before the date.
+spec fn Catalog.is_in_force(self, night: Night, date: Date) -> Bool {
+  night.date <= date and every other in @nights { not (night.date < other.date <= date) }
+}
+
+pub spec fn Catalog.retains(self, night: Night) -> Bool {
+  any kept in @nights { kept.date == night.date and kept.sha256 == night.sha256 }
+}
 
 pub fn checksum(contents: [u8]) -> Text { codec.hex(sha256.sha256(contents)) }
 
 pub fn Catalog.new(limit: Limit) -> Catalog { Catalog { limit, official: [], nights: [] } }
 
 pub fn Catalog.is_empty(self) -> Bool { @nights.is_empty() and @official.is_empty() }
+
+pub fn Catalog.dates(self) -> List<Date> { @nights.map(night => night.date) }
 
 pub fn Catalog.find(self, date: Date) -> Size? { @nights.find_where(night => night.date == date) }
 
@@ -116,6 +140,34 @@ pub fn Catalog.set_limit(edit self, limit: Limit) {
 
   @limit = limit
   place_whole_copies(edit @nights, limit)
+}
+
+// Drops each night that's neither wanted, nor needed for an official date, nor the newest.
+pub fn Catalog.thin(edit self, wanted: [Date]) {
+  claim every night in old @nights {
+    if wanted.has(night.date) { @retains(night) }
+  }
+
+  claim @limit == old @limit
+
+  var kept = List<Night>()
+  for at, night in @nights {
+    invariant every done in @nights[..at] {
+      if @must_keep(done) or wanted.has(done.date) { kept.has(done) }
+    }
+
+    if @is_essential(at) or wanted.has(night.date) { kept.push(night) }
+  }
+
+  place_whole_copies(edit kept, @limit)
+  @nights = kept
+}
+
+fn Catalog.is_essential(self, at: Size) -> Bool {
+  require at < @nights.size
+  claim if @must_keep(@nights[at]) { result }
+
+  at == @nights.size - 1 or not @counts_using(at).is_empty()
 }
 
 fn place_whole_copies(edit nights: List<Night>, limit: Limit) {

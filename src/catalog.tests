@@ -45,3 +45,12 @@ test "a saved catalog that breaks the rules isn't read" {
   (good, bad) = each((`"limit":2`, `"limit":1`), ("true", "false"), ("03-02", "03-01"))
   expect json.try_decode<Catalog>(saved.replace(good, bad)) is none
 }
+
+test "an official date that had no table keeps the night before it" {
+  var catalog = saved_on([1, 2], 9)
+  catalog.mark_official(march(3))
+  catalog.mark_official(march(31))
+  for day in [4, 5] { catalog.add(march(day), "") }
+  catalog.thin([])
+  expect catalog.dates() == [march(2), march(5)]
+}

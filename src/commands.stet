@@ -4,6 +4,7 @@ import time { Date }
 import ./archive { Table }
 import ./catalog { Catalog, NotRetained, checksum }
 import ./chains { Limit }
+import ./retention { Policy }
 
 pub type Refusal =
   | already_saved(Date)
@@ -87,6 +88,29 @@ pub fn mark_official(path: Path, dates: [Date]) {
 }
 
 pub fn set_limit(path: Path, limit: Limit) { change(path, (edit next) => next.set_limit(limit)) }
+
+pub fn thin(path: Path, policy: Policy, is_dry_run: Bool) {
+  claim if is_dry_run { archive.Archive.commit never called }
+
+  var dropped = List<Date>()
+  if is_dry_run {
+    var trial = archive.open_to_read(path).into_catalog()
+    dropped = drop_unneeded(edit trial, policy)
+  } else {
+    change(path, (edit next) => dropped = drop_unneeded(edit next, policy))
+  }
+
+  for date in dropped {
+    Console.print("{if is_dry_run { "would drop" } else { "dropped" }} {date}")
+  }
+}
+
+// Returns the dates that it dropped.
+fn drop_unneeded(edit next: Catalog, policy: Policy) -> List<Date> {
+  dates = next.dates()
+  next.thin(policy.wanted(dates))
+  dates.filter(date => next.find(date) is none)
+}
 
 fn change<E>(path: Path, revise: fn(edit Catalog) fails E) {
   var opened = archive.open_to_change(path)

@@ -9,6 +9,7 @@ import ./archive
 import ./catalog
 import ./chains { Limit }
 import ./commands
+import ./retention
 
 // Keeps the newest nightly table whole, and older ones as backward differences.
 data Options { archive: cli.File, command: Command }
@@ -19,6 +20,7 @@ type Command =
   | get(date: Date, Get)              // print a retained night's table
   | list                              // show the retained nights
   | official(dates: Dates)            // mark count dates, past or future, to be kept for good
+  | thin(Thin)                        // drop unneeded nights, and combine their differences
   | limit(n: Limit)                   // change the most difference files that a retrieval may need
 
 type Dates = List<Date> where it.size > 0
@@ -31,9 +33,20 @@ data Get {
   out: cli.File?,  // write the table to this file instead
 }
 
+data Thin {
+  days: retention.Days,  // keep every night of the last N days
+  weeks: Size = 0,       // keep the last night of each of the last N weeks
+  months: Size = 0,      // keep the last night of each of the last N months
+  dry_run: Bool,         // only show what would be dropped
+}
+
 Options is cli.Cli { archive as "ARCHIVE", command as "COMMAND" }
 Init is cli.Cli { limit as "--limit N" }
 Get is cli.Cli { out as "-o --out FILE" }
+
+Thin is cli.Cli {
+  days as "--days N", weeks as "--weeks N", months as "--months N"
+}
 
 const exit_refused: u8 = 1
 const exit_damaged: u8 = 3
@@ -49,6 +62,8 @@ fn run(path: Path, command: Command) {
     :get(date, get) => commands.get(path, date, get.out?.path())
     :list => commands.list(path)
     :official(dates) => commands.mark_official(path, dates)
+    :thin(Thin { days, weeks, months, dry_run }) =>
+      commands.thin(path, retention.Policy { days, weeks, months }, dry_run)
     :limit(limit) => commands.set_limit(path, limit)
   }
 }

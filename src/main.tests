@@ -110,6 +110,26 @@ test "a new limit applies to the nights that are already saved" with scenarios {
   })
 }
 
+test "thinning combines the differences around an official date" with scenarios {
+  with_days(7, limit: 2, () => {
+    _ = succeed("official 2020-03-02")
+    expect succeed("thin --days 2") == [1, 3, 4, 5].map(day => "dropped {date(day)}\n").join("")
+    expect night_files()
+      == ["2020-03-02.from-2020-03-06.diff", "2020-03-06.from-2020-03-07.diff", "2020-03-07.csv"]
+    expect_days([2, 6, 7])
+    expect_failure("get 2020-03-03", 1, "no table is retained for 2020-03-03")
+    expect succeed("thin --days 2") == ""
+  })
+}
+
+test "a dry run drops nothing" with scenarios {
+  with_days(3, limit: 9, () => {
+    // March 1 was a Sunday.
+    expect succeed("thin --days 1 --weeks 2 --dry-run") == "would drop 2020-03-02\n"
+    expect_days([1, 2, 3])
+  })
+}
+
 // Commands that print the whole history.
 fn reads(last_day: Int) -> List<Text> {
   List.filled_by(last_day, at => "a get {date(at + 1)}") + ["a list"]
@@ -130,6 +150,13 @@ test "whatever fails, a change to the history is made or it isn't" with scenario
   with_days(4, limit: 2, () => check_all_or_nothing("a {command}", reads: reads(4)))
 }
 
+test "whatever fails, a thinning is made or it isn't" with scenarios {
+  with_days(6, limit: 2, () => {
+    _ = succeed("official 2020-03-01 2020-03-04")
+    check_all_or_nothing("a thin --days 2", reads: reads(6))
+  })
+}
+
 test "the next change removes what a killed one left, and nothing else" with scenarios {
   with_days(2, limit: 9, () => {
     write_file("a/nights/2020-03-01.csv", table_of(1))
@@ -144,6 +171,7 @@ table Concurrent | arguments: Str {
   save_another   | "a save 2020-03-04 in2"
   official       | "a official 2020-03-02"
   limit          | "a limit 1"
+  thin           | "a thin --days 1"
   get            | "a get 2020-03-01"
 }
 
