@@ -8,7 +8,7 @@ import file_trees
 import io
 import json
 import time { Date }
-import ./catalog { Catalog, checksum, is_night_file, keeps_essentials }
+import ./catalog { Catalog, checksum, keeps_essentials }
 import ./chains { Limit }
 import ./difference { Difference }
 
@@ -121,7 +121,42 @@ fn Archive.damage(self, at: Size, reason: Str) -> Damaged {
   Damaged { file: night_path(@catalog.file_name(at)), reason }
 }
 
-// Puts `next` in force. `arriving` is the table of its one new night, if it has one.
+// Returns what stops a night from being retrieved, if anything does.
+pub fn Archive.find_damage(self, at: Size) -> Damaged? {
+  _ = @rebuild(at) catch Damaged(cause) { return cause }
+  none
+}
+
+pub data Loss { date: Date, cause: Damaged }
+
+// Rebuilds every night, reading each file once, and returns those that can't be retrieved.
+pub fn Archive.find_losses(self) -> List<Loss> {
+  var losses = List<Loss>(), contents = List<u8>(), break_in_chain: Damaged? = none
+  for at, night in reverse @catalog.nights {
+    if night.is_whole { break_in_chain = none }
+    if break_in_chain is none {
+      {
+        contents = if night.is_whole { @rebuild(at) } else { @step_back(at, contents) }
+      } catch Damaged(cause) {
+        break_in_chain = cause
+      }
+    }
+
+    if break_in_chain is some(cause) { losses.push(Loss { date: night.date, cause }) }
+  }
+
+  losses.reversed()
+}
+
+// Returns the newest night from current.csv, or none if that's missing, behind or edited.
+pub fn Archive.read_current(self) -> Table? {
+  newest = try @catalog.nights.last()
+  contents = @folder.read(current_file) catch io.Error { reason: :missing, .. } { return none }
+  if checksum(contents) == newest.sha256 { Table { date: newest.date, contents } } else { none }
+}
+
+// Puts `next` in force. `arriving` is the table of a night that's being added or mended. If this
+// fails with Damaged, the history hasn't changed.
 pub fn Archive.commit(edit self, take next: Catalog, arriving: Table? = none) {
   proved require keeps_essentials(@catalog, next)
 
@@ -140,14 +175,15 @@ pub fn Archive.commit(edit self, take next: Catalog, arriving: Table? = none) {
   }
 
   // What an interrupted run left behind may be taking the room that this one needs.
-  @remove_unnamed_files()
+  @remove_leftovers()
 
+  newest = next.nights.last().map(night => @table_of(night.date, arriving))
   @write_new_files(next, arriving)
   write_catalog(@folder, next)
   @catalog = next
 
-  @remove_unnamed_files()
-  @install_current()
+  @remove_leftovers()
+  if newest is some(contents) { @folder.save(current_file, contents) }
 }
 
 fn Archive.write_new_files(self, next: Catalog, arriving: Table?) {
@@ -155,7 +191,8 @@ fn Archive.write_new_files(self, next: Catalog, arriving: Table?) {
   in_force = Set.of(@catalog.file_names())
   for at, night in next.nights {
     name = next.file_name(at)
-    if in_force.has(name) { continue }
+    may_need_mending = night.is_whole and arriving?.date == night.date
+    if in_force.has(name) and not may_need_mending { continue }
 
     var contents = @table_of(night.date, arriving)
     if not night.is_whole {
@@ -178,26 +215,16 @@ fn difference_file(newer: [u8], older: [u8]) -> List<u8> {
   saved
 }
 
-fn Archive.remove_unnamed_files(self) {
+fn Archive.remove_leftovers(self) {
   present = @folder.list_names(nights_folder) catch io.Error { reason: :missing, .. } { return }
-  needed = Set.of(@catalog.file_names())
-
-  // If files are missing, the catalog may be an old one from a backup. The rest are then history
-  // that someone can still recover.
-  if not Set.of(present).has_all(needed) { return }
+  if @catalog.is_behind(present) {
+    fail Damaged { file: catalog_file, reason: "it's older than the files in {nights_folder}/" }
+  }
 
   // A killed run may have replaced the catalog without syncing. A power cut would then bring back
   // the one that needs these files.
   @folder.sync()
-  for name in present {
-    is_ours = is_night_file(name) or file_trees.is_unfinished(name)
-    if is_ours and not needed.has(name) { @remove_night_file(name) }
-  }
+  for name in @catalog.leftovers(present) { @remove_night_file(name) }
 }
 
 fn Archive.remove_night_file(self, name: Str) { @folder.remove(night_path(name)) }
-
-fn Archive.install_current(self) {
-  if @catalog.nights.is_empty() { return }
-  @folder.save(current_file, @rebuild(@catalog.nights.size - 1))
-}

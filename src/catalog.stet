@@ -1,5 +1,6 @@
 // The list of retained nights, and which file holds each.
 import codec
+import file_trees
 import json { Json }
 import sha256
 import time { Date }
@@ -77,14 +78,38 @@ pub fn Catalog.file_name(self, at: Size) -> Text {
 
 pub fn Catalog.file_names(self) -> List<Text> { List.filled_by(@nights.size, at => @file_name(at)) }
 
-// Whether some catalog could have a file of this name.
-pub fn is_night_file(name: Str) -> Bool {
-  (date, some(rest)) = name.cut('.') else return false
-  base = rest.strip_prefix("from-")?.strip_suffix(".diff")
-  is_date(date) and (rest == "csv" or (base is some(text) and is_date(text)))
+// Returns the files among `present` that have been replaced, or were never put in force.
+pub fn Catalog.leftovers(self, present: [Text]) -> List<Text> {
+  needed = Set.of(@file_names())
+
+  // If a night's own file is missing, another of that date may be all that's left of it.
+  missing = @missing_dates(present)
+  present.filter(name => {
+    is_spent = date_of_file(name) is some(date) and not missing.has(date)
+    not needed.has(name) and (is_spent or file_trees.is_unfinished(name))
+  })
 }
 
-fn is_date(text: Str) -> Bool { Date.parse(text) is not none }
+// Whether the files show that later nights were saved, as when this catalog came from a backup. An
+// interrupted save leaves only one later file, and leaves the newest night's own file in place.
+pub fn Catalog.is_behind(self, present: [Text]) -> Bool {
+  later = present.count(name => date_of_file(name) is some(date) and @is_awaited(date))
+  lacks_newest = @nights.last() is some(newest) and @missing_dates(present).has(newest.date)
+  later > 1 or (later == 1 and lacks_newest)
+}
+
+fn Catalog.missing_dates(self, present: [Text]) -> List<Date> {
+  names = Set.of(present)
+  @file_names().filter(name => not names.has(name)).filter_map(name => date_of_file(name))
+}
+
+// Returns none for a name that no catalog could give a file.
+fn date_of_file(name: Str) -> Date? {
+  (date, some(rest)) = name.cut('.') else return none
+  base = rest.strip_prefix("from-")?.strip_suffix(".diff")
+  is_difference = base is some(text) and Date.parse(text) is not none
+  if rest == "csv" or is_difference { Date.parse(date) } else { none }
+}
 
 pub data TooLate { date: Date, newest: Date }
 
@@ -109,6 +134,9 @@ pub fn Catalog.fold_predecessor(edit self) {
 
   if at - start < @limit { @nights[at].is_whole = false }
 }
+
+// Makes a night independent of the ones after it.
+pub fn Catalog.make_whole(edit self, at: Size) { @nights[at].is_whole = true }
 
 pub data NotRetained { date: Date }
 

@@ -34,8 +34,13 @@ test "a night has to be newer than the newest" {
 test "a difference is named after both of its nights" {
   names = saved_on([1, 4], 2).file_names()
   expect names == ["2026-03-01.from-2026-03-04.diff", "2026-03-04.csv"]
-  expect names.all(name => is_night_file(name))
-  expect not is_night_file(each("notes.csv", "2026-03-01.csv.bak", "2026-03-01.from-me.diff"))
+}
+
+test "leftovers are neither other people's files nor a night's last trace" {
+  catalog = saved_on([1, 4], 2)
+  others: List<Text> = ["notes.csv", "2026-03-01.csv.bak", "2026-03-01.from-me.diff"]
+  expect catalog.leftovers(catalog.file_names() + others + ["2026-03-01.csv"]) == ["2026-03-01.csv"]
+  expect catalog.leftovers(["2026-03-01.csv", "2026-03-04.csv"]).is_empty()
 }
 
 test "a saved catalog that breaks the rules isn't read" {

@@ -1,7 +1,7 @@
 // What each command does. `path` is always the archive's folder.
 import io
 import time { Date }
-import ./archive { Table }
+import ./archive { Archive, Damaged, Table }
 import ./catalog { Catalog, NotRetained, checksum }
 import ./chains { Limit }
 import ./retention { Policy }
@@ -31,15 +31,46 @@ pub fn save(path: Path, date: Date, file: Path) {
 
   arriving = Table { date, contents: read_delivery(file) }
   var opened = archive.open_to_change(path)
-  var next = copy opened.catalog
-  if next.find(date) is some(at) {
-    if next.nights[at].sha256 != checksum(arriving.contents) { fail Refusal.already_saved(date) }
+  if opened.catalog.find(date) is some(at) {
+    save_again(edit opened, at, arriving)
   } else {
-    next.add(date, arriving.contents)
-    next.fold_predecessor()
+    save_newest(edit opened, arriving)
+  }
+}
+
+// If the night is damaged, this mends it.
+fn save_again(edit opened: Archive, at: Size, arriving: Table) {
+  var next = copy opened.catalog
+  if next.nights[at].sha256 != checksum(arriving.contents) {
+    fail Refusal.already_saved(arriving.date)
   }
 
+  if opened.find_damage(at) is not none { next.make_whole(at) }
   opened.commit(next, arriving)
+}
+
+// Damage to yesterday mustn't cost today's table too, so it's only reported afterward.
+fn save_newest(edit opened: Archive, arriving: Table) {
+  damage = mend_predecessor(edit opened)
+  var next = copy opened.catalog
+  next.add(arriving.date, arriving.contents)
+  if damage is none { next.fold_predecessor() }
+  opened.commit(next, arriving)
+
+  if damage is some(cause) {
+    Log.line("yesterday: {arriving.date} was saved, but the night before it can't be retrieved")
+    fail cause
+  }
+}
+
+// This is the last chance to use current.csv as a spare. Returns the damage that remains.
+fn mend_predecessor(edit opened: Archive) -> Damaged? {
+  at = try Size.of(opened.catalog.nights.size - 1)
+  damage = try opened.find_damage(at)
+  spare = opened.read_current() else return damage
+  save_again(edit opened, at, spare)
+  Log.line("yesterday: {spare.date} was damaged, and has been mended from current.csv")
+  none
 }
 
 fn read_delivery(file: Path) -> List<u8> {
@@ -81,6 +112,21 @@ fn describe_night(retained: Catalog, at: Size) -> Text {
   }
 
   line
+}
+
+pub data NightsLost { count: Size }
+
+pub fn verify(path: Path) {
+  opened = archive.open_to_read(path)
+  (losses, has_current) = (opened.find_losses(), opened.read_current() is not none)
+  count = opened.into_catalog().nights.size
+  if count > 0 and not has_current {
+    Log.line("yesterday: current.csv isn't the newest night, until the next change installs it")
+  }
+
+  for loss in losses { Console.print("{loss.date}  {loss.cause.message()}") }
+  if not losses.is_empty() { fail NightsLost { count: losses.size } }
+  Console.print("{count.with_noun("night", "nights")} rebuilt exactly")
 }
 
 pub fn mark_official(path: Path, dates: [Date]) {

@@ -22,6 +22,7 @@ type Command =
   | official(dates: Dates)            // mark count dates, past or future, to be kept for good
   | thin(Thin)                        // drop unneeded nights, and combine their differences
   | limit(n: Limit)                   // change the most difference files that a retrieval may need
+  | verify                            // rebuild every night, and compare it with its checksum
 
 type Dates = List<Date> where it.size > 0
 
@@ -64,6 +65,7 @@ fn run(path: Path, command: Command) {
     :official(dates) => commands.mark_official(path, dates)
     :thin(Thin { days, weeks, months, dry_run }) =>
       commands.thin(path, retention.Policy { days, weeks, months }, dry_run)
+    :verify => commands.verify(path)
     :limit(limit) => commands.set_limit(path, limit)
   }
 }
@@ -82,6 +84,8 @@ fn main() -> u8 {
         report(exit_refused, "{late.date} is older than the newest night, {late.newest}")
       archive.WrongFolder(wrong) => report(exit_refused, "{options.archive.text()} {wrong.message}")
       archive.Damaged(damaged) => report(exit_damaged, damaged.message())
+      commands.NightsLost(lost) =>
+        report(exit_damaged, "{lost.count.with_noun("night", "nights")} can't be retrieved")
       io.Error(e) => report(exit_io_error, e.unquoted())
     }
   }

@@ -1,5 +1,6 @@
 import server/scenarios {
-  check_all_or_nothing, check_concurrent, read_file, remove_file, run_command, write_file,
+  CommandResult, check_all_or_nothing, read_file_bytes, check_concurrent, read_file, remove_file,
+  run_command, write_file,
 }
 import ./helpers {
   date, deliver, expect_days, expect_failure, night_files, save_days, succeed, table_of,
@@ -180,4 +181,73 @@ test "two commands at once act as if one ran after the other" (
   second: Concurrent,
 ) with scenarios {
   with_days(3, limit: 9, () => check_concurrent(first.arguments, second.arguments, reads: reads(4)))
+}
+
+test "a damaged file never gives a wrong table" (file: u8, position: u16, new_byte: u8?)
+    with scenarios {
+  with_days(4, limit: 9, () => {
+    path = "a/nights/{night_files()[file % 4]}"
+    var contents = read_file_bytes(path) else panic("it was listed")
+    at = Int(position) % contents.size
+    if new_byte is some(byte) { contents[at] = byte } else { contents.truncate(at) }
+    write_file(path, contents)
+
+    outcome = run_command("a get 2020-03-01")
+    expect outcome == CommandResult { stdout: table_of(1) }
+      or (outcome.exit_code == 3 and outcome.stdout == "")
+    expect run_command("a verify").exit_code == outcome.exit_code
+  })
+}
+
+test "a broken chain is reported, stops a thinning, and is mended by the original" with scenarios {
+  with_days(4, limit: 9, () => {
+    _ = succeed("official 2020-03-01")
+    remove_file("a/nights/2020-03-02.from-2020-03-03.diff")
+    cause = "nights/2020-03-02.from-2020-03-03.diff is damaged: it's missing"
+    expect run_command("a verify") == CommandResult {
+      exit_code: 3,
+      stdout: "2020-03-01  {cause}\n2020-03-02  {cause}\n",
+      stderr: "yesterday: 2 nights can't be retrieved\n",
+    }
+
+    expect_failure("thin --days 1", 3, cause)
+
+    _ = succeed(deliver(2))
+    expect succeed("verify") == "4 nights rebuilt exactly\n"
+    expect_days([1, 2, 3, 4])
+  })
+}
+
+test "a damaged predecessor is mended from current.csv" with scenarios {
+  with_days(2, limit: 9, () => {
+    write_file("a/nights/2020-03-02.csv", "scribbled on")
+    expect run_command("a {deliver(3)}") == CommandResult {
+      stderr: "yesterday: 2020-03-02 was damaged, and has been mended from current.csv\n",
+    }
+
+    expect_days([1, 2, 3])
+  })
+}
+
+test "a predecessor that's lost doesn't stop later nights" with scenarios {
+  with_days(2, limit: 9, () => {
+    for path in ["a/nights/2020-03-02.csv", "a/current.csv"] { write_file(path, "scribbled on") }
+    expect run_command("a verify").stderr.contains("current.csv isn't the newest night")
+    expect run_command("a {deliver(3)}").exit_code == 3
+    _ = succeed(deliver(4))
+    expect_days([3, 4])
+  })
+}
+
+test "a catalog from an old backup doesn't get the later nights removed" with scenarios {
+  (days, last_day) = each((1, 2), (1, 5), (2, 5))
+  with_days(days, limit: 1, () => {
+    backup = read_file("a/catalog.json") else panic("there's a catalog")
+    for day in days + 1..=last_day { _ = succeed(deliver(day)) }
+    files = night_files()
+
+    write_file("a/catalog.json", backup)
+    expect_failure(deliver(6), 3, "catalog.json is damaged: it's older than the files in nights/")
+    expect night_files() == files
+  })
 }
