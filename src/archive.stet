@@ -88,8 +88,12 @@ pub fn Archive.rebuild(self, at: Size) -> List<u8> {
   claim Archive.step_back.calls.size <= @catalog.limit
 
   whole = at + @catalog.chain_length(at)
-  var contents = @checked(whole, @read_night_file(whole))
-  for older in reverse at..whole { contents = @step_back(older, contents) }
+  @walk_back(@checked(whole, @read_night_file(whole)), from: whole, to: at)
+}
+
+// Turns the table of the night at one position into that of an earlier one.
+fn Archive.walk_back(self, take contents: List<u8>, from: Size, to: Size) -> List<u8> {
+  for at in reverse to..from { contents = @step_back(at, contents) }
   contents
 }
 
@@ -183,29 +187,45 @@ pub fn Archive.commit(edit self, take next: Catalog, arriving: Table? = none) {
   @catalog = next
 
   @remove_leftovers()
-  if newest is some(contents) { @folder.save(current_file, contents) }
+  if newest is some(current) { @folder.save(current_file, current.contents) }
 }
 
 fn Archive.write_new_files(self, next: Catalog, arriving: Table?) {
   @folder.make_folders(nights_folder)
   in_force = Set.of(@catalog.file_names())
-  for at, night in next.nights {
+
+  // Going from the newest night back, each table can be rebuilt from the one just written.
+  var at_hand = copy arriving
+  for at, night in reverse next.nights {
     name = next.file_name(at)
     may_need_mending = night.is_whole and arriving?.date == night.date
     if in_force.has(name) and not may_need_mending { continue }
 
-    var contents = @table_of(night.date, arriving)
-    if not night.is_whole {
-      contents = difference_file(@table_of(next.nights[at + 1].date, arriving), contents)
+    if night.is_whole {
+      own = @table_of(night.date, at_hand)
+      @folder.save(night_path(name), own.contents)
+      at_hand = own
+    } else {
+      newer = @table_of(next.nights[at + 1].date, at_hand)
+      own = @table_of(night.date, newer)
+      @folder.save(night_path(name), difference_file(newer.contents, own.contents))
+      at_hand = own
     }
-
-    @folder.save(night_path(name), contents)
   }
 }
 
-fn Archive.table_of(self, date: Date, arriving: Table?) -> List<u8> {
-  if arriving is some(given) and given.date == date { return given.contents }
-  @rebuild(@catalog.find(date) else panic("a night is either arriving or retained"))
+// Starts from the table at hand if that's in this night's chain, and otherwise from a whole copy.
+fn Archive.table_of(self, date: Date, at_hand: Table?) -> Table {
+  if at_hand is some(known) and known.date == date { return known }
+
+  at = @catalog.find(date) else panic("a night is either at hand or retained")
+  if at_hand is some(known)
+      and @catalog.find(known.date) is some(from)
+      and at < from <= at + @catalog.chain_length(at) {
+    return Table { date, contents: @walk_back(known.contents, from, to: at) }
+  }
+
+  Table { date, contents: @rebuild(at) }
 }
 
 // This will soon be all that's left of `older`, so it's tried out just as a reader would use it.
