@@ -251,3 +251,54 @@ test "a catalog from an old backup doesn't get the later nights removed" with sc
     expect night_files() == files
   })
 }
+
+type Few = Int where 0 <= it <= 3
+type Action = save(skipped: Few) | mark(offset: Few) | thin(extra_days: Few) | limit(Few)
+
+// The spec in its plainest form, with nights as days of one month.
+type Model { limit: Int, days: List<Int>, official: List<Int> = [] }
+
+// Takes the action in both the model and the real archive.
+fn Model.act(edit self, action: Action) {
+  newest = @days.last() else panic("the newest night stays")
+  match action {
+    :save(skipped) => {
+      @days.push(newest + 1 + skipped)
+      _ = succeed(deliver(newest + 1 + skipped))
+    }
+    :mark(offset) => {
+      day = newest - 2 + offset
+      is_allowed = @days.has(day) or day > newest
+      expect run_command("a official {date(day)}").exit_code == if is_allowed { 0 } else { 1 }
+      if is_allowed { @official.push(day) }
+    }
+    :thin(extra_days) => {
+      counted = @official.filter_map(count => @days.filter(day => day <= count).max())
+      @days.retain(day => day >= newest - extra_days or counted.has(day))
+      _ = succeed("thin --days {extra_days + 1}")
+    }
+    :limit(limit) => {
+      @limit = limit
+      _ = succeed("limit {limit}")
+    }
+  }
+}
+
+// Seven saves can't run past the end of the month.
+type Actions = List<Action> where it.size <= 7
+
+test "the archive matches a simple model" (limit: Few, actions: Actions) with scenarios {
+  with_days(3, limit, () => {
+    var model = Model { limit, days: [1, 2, 3] }
+    for action in actions {
+      model.act(action)
+      expect_days(model.days)
+
+      files = night_files()
+      expect files.map(name => copy name[..10]) == model.days.map(day => date(day))
+      expect files
+        .split_where(name => name.ends_with(".csv"))
+        .all(chain => chain.size <= model.limit)
+    }
+  })
+}

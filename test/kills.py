@@ -1,0 +1,70 @@
+#!/usr/bin/env python3
+# Kills the built program, $PROGRAM, while it saves and thins tables of a large university's size.
+import os
+import random
+import subprocess
+import time
+from pathlib import Path
+
+STUDENTS = 60_000
+NIGHTS = 12
+LIMIT = 3
+COMMAND = [os.environ["PROGRAM"], "archive"]
+
+rng = random.Random(1)
+tables = {}
+
+
+def run(*arguments):
+    return subprocess.run([*COMMAND, *arguments], check=True, stdout=subprocess.PIPE).stdout
+
+
+def retained():
+    return [line.split()[0] for line in run("list").decode().splitlines()]
+
+
+def finish_despite_kills(arguments, after):
+    """Kills a command later each time until it finishes, and checks the history after each try."""
+    before, delay = retained(), 0.004
+    while True:
+        process = subprocess.Popen([*COMMAND, *arguments], stdout=subprocess.DEVNULL)
+        time.sleep(delay * rng.uniform(1, 2))
+        process.kill()
+        exit_code = process.wait()
+
+        dates = retained()
+        for date in dates:
+            assert run("get", date) == tables[date], f"{date} changed during {arguments}"
+        if exit_code == 0:
+            assert dates == after
+            return
+        assert exit_code == -9 and dates in (before, after)
+        delay *= 2
+
+
+def make_table(date, credits, has_aid_column):
+    heading, aid = (",aid", ",none") if has_aid_column else ("", "")
+    rows = (f'{id},"Student, {id}"{aid},{count},{date}\n' for id, count in enumerate(credits))
+    return (f"id,name{heading},credits,as_of\n" + "".join(rows)).encode()
+
+
+run("init", "--limit", str(LIMIT))
+credits = [12] * STUDENTS
+for day in range(1, NIGHTS + 1):
+    for id in rng.sample(range(STUDENTS), STUDENTS // 200):
+        credits[id] = rng.randrange(20)
+    date = f"2020-03-{day:02}"
+    tables[date] = make_table(date, credits, has_aid_column=day > 5)
+    Path("in.csv").write_bytes(tables[date])
+    finish_despite_kills(["save", date, "in.csv"], after=list(tables))
+
+official = ["2020-03-02", "2020-03-04", "2020-03-07"]
+run("official", *official)
+kept = official + list(tables)[-2:]
+finish_despite_kills(["thin", "--days", "2"], after=kept)
+
+assert Path("archive/current.csv").read_bytes() == tables[kept[-1]]
+assert sorted(os.listdir("archive")) == ["catalog.json", "current.csv", "nights"]
+assert sorted(name[:10] for name in os.listdir("archive/nights")) == kept
+for file in Path("archive/nights").glob("*.diff"):
+    assert file.stat().st_size < len(tables[kept[-1]]) / 20, f"{file} is too large"
