@@ -17,3 +17,21 @@
 4. No retrieval reads more difference files than the configured limit.
 5. Nobody is handed a wrong table. If the archive is damaged, they're told so.
 6. Commands that run at the same time act as if one ran after the other.
+
+## Other rules
+- Any bytes are kept, in any encoding, even with ragged rows. Only a blank file is refused. Columns
+  are only recognized between commas, so with another separator a new column stores every row.
+- A table that another program has open for writing is refused, where Linux can tell. One that was
+  cut short and closed can't be told from a complete one.
+- A night can't be dated after tomorrow in UTC.
+- Saving the same table for the same date again succeeds.
+- The limit is 30 unless it's given. With 0, every night is whole.
+- An official mark can't be taken back. A date up to the newest night can only be marked if it's
+  retained. If one of several dates is refused, none is marked.
+- Weeks run from Monday to Sunday.
+- If the previous night is damaged, a save mends it from current.csv. If it can't, it still saves
+  the new night, and exits with 3. Any other change is refused if the newest night is damaged, or
+  if it would have to rewrite a damaged one.
+- Changes are refused if the files show that catalog.json is from an old backup. One that's just a
+  night behind can look like an interrupted save, so restore the whole folder together.
+- Files in nights/ with other names are left alone. Links inside the archive aren't followed.
