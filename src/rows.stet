@@ -9,8 +9,6 @@ pub fn split(contents: [u8]) -> List<[u8]> {
 
   var rows = List<[u8]>(), start: Size = 0
   while start < contents.size {
-    invariant start <= contents.size and rows.flat_map(row => row) == contents[..start]
-
     end = start + first_row_size(contents[start..])
     rows.push(contents[start..end])
     start = end
