@@ -4,6 +4,7 @@ import os
 import random
 import subprocess
 import time
+from concurrent.futures import ThreadPoolExecutor
 from pathlib import Path
 
 STUDENTS = 60_000
@@ -33,8 +34,9 @@ def finish_despite_kills(arguments, after):
         exit_code = process.wait()
 
         dates = retained()
-        for date in dates:
-            assert run("get", date) == tables[date], f"{date} changed during {arguments}"
+        with ThreadPoolExecutor(4) as analysts:
+            for date, rebuilt in zip(dates, analysts.map(lambda date: run("get", date), dates)):
+                assert rebuilt == tables[date], f"{date} changed during {arguments}"
         if exit_code == 0:
             assert dates == after
             return
