@@ -27,7 +27,7 @@
 - Saving the same table for the same date again succeeds.
 - The limit is 30 unless it's given. With 0, every night is whole.
 - An official mark can't be taken back. A date up to the newest night can only be marked if it's
-  retained. If one of several dates is refused, none is marked.
+  retained or already marked. If one of several dates is refused, none is marked.
 - Weeks run from Monday to Sunday.
 - If the previous night is damaged, a save mends it from current.csv. If it can't, it still saves
   the new night, and exits with 3. Any other change is refused if the newest night is damaged, or

@@ -82,6 +82,7 @@ test "official dates are marked afterward or ahead of time" with scenarios {
     expect_failure("official 2020-03-02 2020-02-01", 1, "no table is retained for 2020-02-01")
     _ = succeed("official 2020-03-09 2020-03-01 2020-03-03")
     _ = succeed(deliver(4))
+    _ = succeed("official 2020-03-03")  // Marking it again is harmless, though it had no table.
     expect succeed("list").lines() == [
       "2020-03-01  2 differences  official",
       "2020-03-02  1 difference  kept for 2020-03-03",
@@ -268,7 +269,7 @@ fn Model.act(edit self, action: Action) {
     }
     :mark(offset) => {
       day = newest - 2 + offset
-      is_allowed = @days.has(day) or day > newest
+      is_allowed = @days.has(day) or @official.has(day) or day > newest
       expect run_command("a official {date(day)}").exit_code == if is_allowed { 0 } else { 1 }
       if is_allowed { @official.push(day) }
     }
