@@ -1,6 +1,6 @@
 import server/scenarios {
   CommandResult, check_all_or_nothing, read_file_bytes, check_concurrent, read_file, remove_file,
-  run_command, write_file,
+  run_command, write_file, move_clock,
 }
 import ./helpers {
   date, deliver, expect_days, expect_failure, night_files, save_days, succeed, table_of,
@@ -56,6 +56,21 @@ test "a save that would rewrite or block the history is refused" with scenarios 
     expect_failure("save 2020-03-03 blank", 1, "the table is empty, without even a header")
     expect_failure("save 2020-03-03 absent", 4, "absent: no such file or folder")
     expect_days([1, 2])
+  })
+}
+
+// The simulated clock starts on 2027-03-01, just after 09:00 UTC.
+test "a night may be dated tomorrow in UTC, but no later" with scenarios {
+  (shift, tomorrow, too_late) = each(
+    (-9h - 5m, "2027-03-01", "2027-03-02"),
+    (-9h + 5m, "2027-03-02", "2027-03-03"),
+    (15h - 5m, "2027-03-02", "2027-03-03"),
+    (15h + 5m, "2027-03-03", "2027-03-04"),
+  )
+  with_days(1, limit: 9, () => {
+    move_clock(shift)
+    expect_failure("save {too_late} in1", 1, "{too_late} is in the future")
+    _ = succeed("save {tomorrow} in1")
   })
 }
 
@@ -121,6 +136,33 @@ test "thinning combines the differences around an official date" with scenarios 
     expect_days([2, 6, 7])
     expect_failure("get 2020-03-03", 1, "no table is retained for 2020-03-03")
     expect succeed("thin --days 2") == ""
+  })
+}
+
+// Each night's table is its own date.
+test "thinning keeps as many days, weeks and months as it's told to" with scenarios {
+  saved = "2018-03-31 2018-04-02 2018-04-30 2019-12-30 2019-12-31 2020-02-29 2020-03-01 2020-03-02"
+  (options, kept) = each(
+    ("--days 1", "2020-03-02"),
+    ("--days 3", "2020-02-29 2020-03-01 2020-03-02"),
+    ("--days 1 --weeks 9", "2020-03-01 2020-03-02"),
+    ("--days 1 --weeks 10", "2019-12-31 2020-03-01 2020-03-02"),
+    ("--days 1 --months 2", "2020-02-29 2020-03-02"),
+    ("--days 1 --months 24", "2018-04-30 2019-12-31 2020-02-29 2020-03-02"),
+    ("--days 1 --weeks 2 --months 4", "2019-12-31 2020-02-29 2020-03-01 2020-03-02"),
+  )
+  with_days(0, limit: 2, () => {
+    for night in saved.words() {
+      write_file("in", night)
+      _ = succeed("save {night} in")
+    }
+
+    dropped = saved.words().filter(night => not kept.contains(night))
+    expect succeed("thin {options} --dry-run")
+      == dropped.map(night => "would drop {night}\n").join("")
+    expect succeed("thin {options}") == dropped.map(night => "dropped {night}\n").join("")
+    expect night_files().map(name => copy name[..10]).join(" ") == kept
+    for night in kept.words() { expect succeed("get {night}") == night }
   })
 }
 
@@ -197,6 +239,35 @@ test "a damaged file never gives a wrong table" (file: u8, position: u16, new_by
     expect outcome == CommandResult { stdout: table_of(1) }
       or (outcome.exit_code == 3 and outcome.stdout == "")
     expect run_command("a verify").exit_code == outcome.exit_code
+  })
+}
+
+// Nights 3 and 5 are whole. Every set of the five files is damaged in turn.
+test "verify names just the nights that damage has cost, and get gives the rest" with scenarios {
+  (damaged_set, is_removed) = (each(1..32), each(false, true))
+  damaged = [1, 2, 3, 4, 5].filter(day => (damaged_set >> (day - 1)) % 2 == 1)
+  with_days(5, limit: 2, () => {
+    files = night_files().map(name => "nights/{name}")
+    for day in damaged {
+      path = "a/{files[day - 1]}"
+      if is_removed { remove_file(path) } else { write_file(path, "scribbled on") }
+    }
+
+    var lost = List<Text>()
+    for day in 1..=5 {
+      whole = if day <= 3 { 3 } else { 5 }
+      if damaged.last_where(other => day <= other <= whole) is some(culprit) {
+        lost.push("{date(day)}  {files[culprit - 1]}")
+        outcome = run_command("a get {date(day)}")
+        expect outcome.exit_code == 3 and outcome.stdout == ""
+      } else {
+        expect_days([day])
+      }
+    }
+
+    verdict = run_command("a verify")
+    expect verdict.exit_code == 3
+    expect verdict.stdout.lines().map(line => copy line.cut_text(" is damaged: ").0) == lost
   })
 }
 
