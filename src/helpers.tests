@@ -49,3 +49,16 @@ pub fn night_files() -> List<Text> {
 
   names.sorted()
 }
+
+// Leaves the disk as if the command had been killed after this many writes, syncs, renames and
+// removals. Returns false if it ended before that.
+pub fn kill_during(command: Str, after: Int) -> Bool {
+  main_host().edit_disk(disk => disk.snapshot_at = after)
+  _ = run_command("a {command}")
+  main_host().edit_disk(disk => {
+    was_killed = disk.has_snapshot()
+    disk = disk.at_snapshot()
+    disk.snapshot_at = -1
+    was_killed
+  })
+}

@@ -1,0 +1,137 @@
+// Interrupts changes that begin on an archive that isn't clean.
+import system { FakeDisk }
+import server/scenarios { main_host, read_file, run_command }
+import ./main
+import ./helpers { deliver, kill_during, night_files, save_days, succeed }
+
+// Nights 3 and 4 are whole, and night 1 is official. Tables 5 and 6 have been delivered.
+fn with_four_nights(scene: fn()) {
+  scenarios.run(main.main, autostart: false, () => {
+    save_days(4, limit: 2)
+    _ = succeed("official 2020-03-01")
+    for day in [5, 6] { _ = deliver(day) }
+    scene()
+  })
+}
+
+// A copy remembers which of its changes haven't been synced.
+fn copy_disk() -> FakeDisk { main_host().edit_disk(disk => disk.at_snapshot()) }
+fn restore(saved: FakeDisk) { main_host().edit_disk(disk => disk = saved.at_snapshot()) }
+
+// Calls `check` on what a kill leaves at each step of a command, and then on what it leaves when it
+// ends by itself. The argument says whether it was killed.
+fn after_each_kill(command: Str, check: fn(Bool)) {
+  start = copy_disk()
+  var steps = 0
+  while kill_during(command, after: steps) {
+    check(true)
+    restore(start)
+    steps += 1
+  }
+
+  check(false)
+}
+
+// Seed 0 loses every change that wasn't synced, and the others each lose some.
+fn after_each_power_cut(check: fn()) {
+  start = copy_disk()
+  for seed in 0..4 {
+    restore(start)
+    main_host().edit_disk(disk => disk.restart(seed))
+    check()
+  }
+
+  restore(start)
+}
+
+// Most interruptions leave the same files as some other one, and these tell them apart. Unfinished
+// files are left out, since their names are random.
+type Files = List<(Text, List<u8>)>
+
+fn finished_files() -> Files {
+  var files = main_host().edit_disk(disk => disk.files.map((path, contents) => (path, contents)))
+  files.retain(((path, _)) => not path.ends_with("~"))
+  files.sorted()
+}
+
+// The catalog, and the table that an analyst gets for each night in it.
+data History { catalog: Text?, tables: List<Text> }
+
+fn read_history() -> History {
+  tables = succeed("list").lines().map(line => succeed("get {line[..10]}"))
+  History { catalog: read_file("a/catalog.json"), tables }
+}
+
+// What a command leaves when nothing interrupts it. One that's refused needn't tidy up.
+data Ending { exit_code: Int, history: History, files: Files? }
+
+fn finish(command: Str) -> Ending {
+  exit_code = run_command("a {command}").exit_code
+  expect night_files().all(name => exit_code != 0 or not name.ends_with("~"))
+  Ending {
+    exit_code,
+    history: read_history(),
+    files: if exit_code == 0 { finished_files() } else { none },
+  }
+}
+
+table Change   | command: Str {
+  save         | "save 2020-03-05 in5"
+  save_another | "save 2020-03-05 in6"
+  save_later   | "save 2020-03-06 in6"
+  thin         | "thin --days 2"
+  shorten      | "limit 1"
+  lengthen     | "limit 9"
+}
+
+// Returns the history. The first time that it meets these files, it also checks that running the
+// command again ends as it would have on a clean archive with that history.
+fn recover(command: Str, endings: Map<History, Ending>, edit seen: Map<Files, History>) -> History {
+  files = finished_files()
+  if seen.get(files) is some(known) { return known }
+
+  (left, history) = (copy_disk(), read_history())
+  expect endings.get(history) == finish(command)
+  restore(left)
+  seen[files] = history
+  history
+}
+
+test "a change is made or it isn't, whatever a killed one left" with scenarios {
+  set_time_limit(120s)
+  (first, second) = (each(Change.all).command, each(Change.all).command)
+  with_four_nights(() => {
+    (start, untouched) = (copy_disk(), read_history())
+    second_alone = finish(second)
+    restore(start)
+    (after_first, after_both) = (finish(first).history, finish(second))
+
+    // How the second command ends on each history that it may meet.
+    endings = Map.of_pairs([
+      (untouched, second_alone),
+      (second_alone.history, second_alone),
+      (after_first, after_both),
+      (after_both.history, after_both),
+    ])
+
+    restore(start)
+    var seen = Map<Files, History>()
+    after_each_kill(first, _ => {
+      before = recover(second, endings, edit seen)
+      expect before == untouched or before == after_first
+      ending = endings.get(before) else panic("it's one of those two")
+
+      after_each_kill(second, was_killed => {
+        now = recover(second, endings, edit seen)
+        expect now == ending.history or (was_killed and now == before)
+
+        // Until a change has succeeded, a power cut may also undo the one that was killed.
+        has_succeeded = not was_killed and ending.exit_code == 0
+        after_each_power_cut(() => {
+          left = recover(second, endings, edit seen)
+          expect left == now or (not has_succeeded and (left == before or left == untouched))
+        })
+      })
+    })
+  })
+}
