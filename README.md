@@ -34,6 +34,7 @@ file can't be read or written.
     current.csv                              a copy of the newest night, for other programs to read
     nights/2026-10-16.csv                    a whole night
     nights/2026-10-15.from-2026-10-16.diff   a difference
+    nights/2026-10-14.lost                   a note that a save found this night's file missing
 
 A change writes new files beside the old ones, replaces the catalog in one rename, and then removes
 what it no longer needs. current.csv comes last, so after an interruption it can be behind until

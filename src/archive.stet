@@ -8,7 +8,7 @@ import file_trees
 import io
 import json
 import time { Date }
-import ./catalog { Catalog, checksum, keeps_essentials }
+import ./catalog { Catalog, checksum, keeps_essentials, loss_note_name }
 import ./chains { Limit }
 import ./difference { Difference }
 
@@ -182,6 +182,8 @@ pub fn Archive.commit(edit self, take next: Catalog, arriving: Table? = none) {
   @remove_leftovers()
 
   newest = next.nights.last().map(night => @table_of(night.date, arriving))
+  @folder.make_folders(nights_folder)
+  @note_lost_newest()
   @write_new_files(next, arriving)
   write_catalog(@folder, next)
   @catalog = next
@@ -190,8 +192,15 @@ pub fn Archive.commit(edit self, take next: Catalog, arriving: Table? = none) {
   if newest is some(current) { @folder.save(current_file, current.contents) }
 }
 
+// Without this note, a save that's then interrupted would look like a catalog from an old backup.
+fn Archive.note_lost_newest(self) {
+  at = Size.of(@catalog.nights.size - 1) else return
+  if @folder.exists(night_path(@catalog.file_name(at))) { return }
+  note = night_path(loss_note_name(@catalog.nights[at].date))
+  @folder.save(note, "This night's file was found to be missing.\n")
+}
+
 fn Archive.write_new_files(self, next: Catalog, arriving: Table?) {
-  @folder.make_folders(nights_folder)
   in_force = Set.of(@catalog.file_names())
 
   // Going from the newest night back, each table can be rebuilt from the one just written.
@@ -244,6 +253,10 @@ fn Archive.remove_leftovers(self) {
   // A killed run may have replaced the catalog without syncing. A power cut would then bring back
   // the one that needs these files.
   @folder.sync()
+
+  // It may also have removed a later night's file without syncing. If that came back beside the one
+  // that's about to be written, the catalog would seem to be behind.
+  @folder.sync(nights_folder)
   for name in @catalog.leftovers(present) { @remove_night_file(name) }
 }
 

@@ -1,8 +1,12 @@
 // Interrupts changes that begin on an archive that isn't clean.
 import system { FakeDisk }
-import server/scenarios { main_host, read_file, run_command }
+import server/scenarios {
+  check_all_or_nothing, main_host, read_file, remove_file, run_command, write_file,
+}
 import ./main
-import ./helpers { deliver, kill_during, night_files, save_days, succeed }
+import ./helpers {
+  date, deliver, expect_days, kill_during, night_files, save_days, succeed, table_of,
+}
 
 // Nights 3 and 4 are whole, and night 1 is official. Tables 5 and 6 have been delivered.
 fn with_four_nights(scene: fn()) {
@@ -33,9 +37,9 @@ fn after_each_kill(command: Str, check: fn(Bool)) {
 }
 
 // Seed 0 loses every change that wasn't synced, and the others each lose some.
-fn after_each_power_cut(check: fn()) {
+fn after_each_power_cut(seeds: Int = 4, check: fn()) {
   start = copy_disk()
-  for seed in 0..4 {
+  for seed in 0..seeds {
     restore(start)
     main_host().edit_disk(disk => disk.restart(seed))
     check()
@@ -132,6 +136,104 @@ test "a change is made or it isn't, whatever a killed one left" with scenarios {
           expect left == now or (not has_succeeded and (left == before or left == untouched))
         })
       })
+    })
+  })
+}
+
+// Each of these leaves a file for a night that the catalog doesn't have. Two such files would look
+// like a catalog from an old backup.
+test "saves that are interrupted night after night don't shut out the next" with scenarios {
+  set_time_limit(120s)
+  with_four_nights(() => {
+    kill_once_written(deliver(5), "2020-03-05.csv")
+    (sixth, seventh, eighth) = (deliver(6), deliver(7), deliver(8))
+    var seen = Set<Files>()
+    after_each_kill(
+      sixth,
+      _ => after_each_kill(seventh, _ => after_each_power_cut(seeds: 24, () => {
+        if not seen.add(finished_files()) { return }
+        _ = succeed(eighth)
+        expect_days([1, 2, 3, 4, 8])
+      })),
+    )
+  })
+}
+
+fn kill_once_written(command: Str, name: Str) {
+  start = copy_disk()
+  var steps = 0
+  while not night_files().has(name) {
+    restore(start)
+    expect kill_during(command, after: steps)
+    steps += 1
+  }
+}
+
+// Damages a night's file, which also costs the nights whose chains lead through it.
+fn damage(day: Int, is_removed: Bool) {
+  path = "a/nights/{night_files()[day - 1]}"
+  if is_removed { remove_file(path) } else { write_file(path, "scribbled on") }
+}
+
+// Kills a command twice over at each of its steps, and checks what's left with and without a power
+// cut.
+fn after_interrupting_twice(command: Str, check: fn()) {
+  var seen = Set<Files>()
+  after_each_kill(command, _ => after_each_kill(command, _ => {
+    after_each_power_cut(() => if seen.add(finished_files()) { check() })
+    if seen.add(finished_files()) { check() }
+  }))
+}
+
+// A night is mended by its own original, or by current.csv as the next night arrives.
+table Mending | damaged: Int | saved: Int | sound: List<Int> {
+  difference  | 2            | 2          | [3, 4]
+  whole_copy  | 3            | 3          | [4]
+  newest      | 4            | 4          | [1, 2, 3]
+  predecessor | 4            | 5          | [1, 2, 3]
+}
+
+test "a save that's mending a night can be interrupted, and run again" with scenarios {
+  set_time_limit(120s)
+  (mending, is_removed) = (each(Mending.all), each(false, true))
+  with_four_nights(() => {
+    damage(mending.damaged, is_removed)
+    command = deliver(mending.saved)
+    after_interrupting_twice(command, () => {
+      expect_days(mending.sound)
+      outcome = run_command("a get {date(mending.damaged)}")
+      expect (outcome.exit_code, outcome.stdout) == (0, table_of(mending.damaged))
+        or (outcome.exit_code, outcome.stdout) == (3, "")
+
+      expect run_command("a {command}").exit_code == 0
+      days = List.filled_by(max(4, mending.saved), at => Int(at) + 1)
+      expect_days(days)
+      expect night_files().map(name => copy name[..10]) == days.map(day => date(day))
+    })
+  })
+}
+
+// Mending the predecessor is a change of its own, so only the other nights are compared there.
+test "whatever fails, a night is mended or it isn't" with scenarios {
+  (mending, is_removed) = (each(Mending.all), each(false, true))
+  with_four_nights(() => {
+    damage(mending.damaged, is_removed)
+    days = [1, 2, 3, 4, 5].filter(day => mending != :predecessor or day != 4)
+    reads = days.map(day => "a get {date(day)}") + ["a list"]
+    check_all_or_nothing("a {deliver(mending.saved)}", reads: reads)
+  })
+}
+
+test "an interrupted save after a lost night doesn't shut out the next" with scenarios {
+  (is_removed, next_day) = (each(false, true), each(5, 6))
+  with_four_nights(() => {
+    damage(4, is_removed)
+    remove_file("a/current.csv")
+    after_interrupting_twice(deliver(5), () => {
+      is_lost_night_newest = not succeed("list").contains(date(5))
+      outcome = run_command("a {deliver(next_day)}")
+      expect outcome.exit_code == if is_lost_night_newest { 3 } else { 0 }
+      expect_days([1, 2, 3, next_day])
     })
   })
 }

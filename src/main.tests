@@ -311,6 +311,16 @@ test "a predecessor that's lost doesn't stop later nights" with scenarios {
   })
 }
 
+test "a missing predecessor is noted until it's mended" with scenarios {
+  with_days(1, limit: 9, () => {
+    for path in ["a/nights/2020-03-01.csv", "a/current.csv"] { remove_file(path) }
+    expect run_command("a {deliver(2)}").exit_code == 3
+    expect night_files() == ["2020-03-01.lost", "2020-03-02.csv"]
+    _ = succeed(deliver(1))
+    expect night_files() == ["2020-03-01.csv", "2020-03-02.csv"]
+  })
+}
+
 test "a catalog from an old backup doesn't get the later nights removed" with scenarios {
   (days, last_day) = each((1, 2), (1, 5), (2, 5))
   with_days(days, limit: 1, () => {
