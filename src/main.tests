@@ -1,9 +1,12 @@
+import json
+import sim
 import server/scenarios {
   CommandResult, check_all_or_nothing, read_file_bytes, check_concurrent, read_file, remove_file,
-  run_command, write_file, move_clock,
+  run_command, write_file, move_clock, main_host,
 }
 import ./helpers {
-  date, deliver, expect_days, expect_failure, night_files, save_days, succeed, table_of,
+  date, deliver, expect_days, expect_failure, kill_during, night_files, save_days, succeed,
+  table_of,
 }
 
 fn with_days(last_day: Int, limit: Int, scene: fn()) {
@@ -340,30 +343,48 @@ type Action = save(skipped: Few) | mark(offset: Few) | thin(extra_days: Few) | l
 // The spec in its plainest form, with nights as days of one month.
 type Model { limit: Int, days: List<Int>, official: List<Int> = [] }
 
-// Takes the action in both the model and the real archive.
-fn Model.act(edit self, action: Action) {
+// Takes the action in the model. Returns its command, and the exit code that it should have.
+fn Model.act(edit self, action: Action) -> (Text, Int) {
   newest = @days.last() else panic("the newest night stays")
   match action {
     :save(skipped) => {
       @days.push(newest + 1 + skipped)
-      _ = succeed(deliver(newest + 1 + skipped))
+      (deliver(newest + 1 + skipped), 0)
     }
     :mark(offset) => {
       day = newest - 2 + offset
       is_allowed = @days.has(day) or @official.has(day) or day > newest
-      expect run_command("a official {date(day)}").exit_code == if is_allowed { 0 } else { 1 }
-      if is_allowed { @official.push(day) }
+      if is_allowed { @official.push_unique(day) }
+      ("official {date(day)}", if is_allowed { 0 } else { 1 })
     }
     :thin(extra_days) => {
       counted = @official.filter_map(count => @days.filter(day => day <= count).max())
       @days.retain(day => day >= newest - extra_days or counted.has(day))
-      _ = succeed("thin --days {extra_days + 1}")
+      ("thin --days {extra_days + 1}", 0)
     }
     :limit(limit) => {
       @limit = limit
-      _ = succeed("limit {limit}")
+      ("limit {limit}", 0)
     }
   }
+}
+
+// Takes the action in both the model and the real archive.
+fn Model.run_to_end(edit self, action: Action) {
+  (command, exit_code) = @act(action)
+  if exit_code != 0 {
+    expect run_command("a {command}").exit_code == exit_code
+    return
+  }
+
+  _ = succeed(command)
+  expect read_file("a/current.csv") == @days.last().map(day => table_of(day))
+}
+
+fn Model.expect_tidy_files(self) {
+  files = night_files()
+  expect files.map(name => copy name[..10]) == @days.map(day => date(day))
+  expect files.split_where(name => name.ends_with(".csv")).all(chain => chain.size <= @limit)
 }
 
 // Seven saves can't run past the end of the month.
@@ -373,14 +394,52 @@ test "the archive matches a simple model" (limit: Few, actions: Actions) with sc
   with_days(3, limit, () => {
     var model = Model { limit, days: [1, 2, 3] }
     for action in actions {
-      model.act(action)
+      model.run_to_end(action)
       expect_days(model.days)
-
-      files = night_files()
-      expect files.map(name => copy name[..10]) == model.days.map(day => date(day))
-      expect files
-        .split_where(name => name.ends_with(".csv"))
-        .all(chain => chain.size <= model.limit)
+      model.expect_tidy_files()
     }
+  })
+}
+
+// What the archive's catalog says now.
+fn saved_model() -> Model {
+  saved = json.decode<catalog.Catalog>(read_file("a/catalog.json") else panic("there's a catalog"))
+  Model {
+    limit: saved.limit,
+    days: saved.dates().map(night => Int(night.day)),
+    official: saved.official.map(count => Int(count.day)),
+  }
+}
+
+type Fate = finishes | killed | loses_power
+type Fates = List<(Action, Fate)> where it.size <= 7
+
+test "the archive matches that model when commands are interrupted" (limit: Few, fates: Fates)
+    with scenarios {
+  with_days(3, limit, () => {
+    // A power cut may go back to any history since the last change that finished.
+    var model = Model { limit, days: [1, 2, 3] }, unsynced = List<Model>()
+    for (action, fate) in fates {
+      before = copy model
+      if fate == :finishes {
+        model.run_to_end(action)
+        if model != before { unsynced.clear() }
+      } else {
+        _ = kill_during(model.act(action).0, after: Sim.below(40))
+        if fate == :loses_power { main_host().edit_disk(disk => disk.restart(Sim.below(9))) }
+
+        found = saved_model()
+        expect found == model or found == before or (fate == :loses_power and unsynced.has(found))
+        if fate == :loses_power { unsynced.clear() } else { unsynced.push(before) }
+        model = found
+      }
+
+      expect saved_model() == model
+      expect_days(model.days)
+    }
+
+    model.run_to_end(:limit(model.limit))
+    expect_days(model.days)
+    model.expect_tidy_files()
   })
 }
