@@ -8,7 +8,7 @@ import file_trees
 import io
 import json
 import time { Date }
-import ./catalog { Catalog, checksum, keeps_essentials, loss_note_name }
+import ./catalog { Catalog, adds_only_later, checksum, keeps_essentials, loss_note_name }
 import ./chains { Limit }
 import ./difference { Difference }
 
@@ -162,7 +162,7 @@ pub fn Archive.read_current(self) -> Table? {
 // Puts `next` in force. `arriving` is the table of a night that's being added or mended. If this
 // fails with Damaged, the history hasn't changed.
 pub fn Archive.commit(edit self, take next: Catalog, arriving: Table? = none) {
-  proved require keeps_essentials(@catalog, next)
+  proved require keeps_essentials(@catalog, next) and adds_only_later(@catalog, next)
 
   // **Safe order.** The catalog is only replaced once its new files have all been written.
   claim before write_catalog(_, written) {

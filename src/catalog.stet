@@ -27,6 +27,12 @@ pub type Catalog {
   // **Official dates stay.** No change loses a mark, the night that it relies on, or the newest
   // night.
   claim every method { keeps_essentials(old self, self) }
+  // **The past is fixed.** No change gives a night another table, or adds one before the newest.
+  claim every method { adds_only_later(old self, self) }
+  // **Only thinning drops a night.**
+  claim every method except [thin] {
+    every night in old @nights { @retains(night) }
+  }
 
 pub Catalog is Json { is_saved = true }
 
@@ -34,6 +40,12 @@ pub spec fn keeps_essentials(was: Catalog, now: Catalog) -> Bool {
   keeps_marks = every count in was.official { now.official.has(count) }
   keeps_nights = every night in was.nights { not was.must_keep(night) or now.retains(night) }
   keeps_marks and keeps_nights
+}
+
+pub spec fn adds_only_later(was: Catalog, now: Catalog) -> Bool {
+  every night in now.nights {
+    was.retains(night) or every earlier in was.nights { earlier.date < night.date }
+  }
 }
 
 spec fn Catalog.must_keep(self, night: Night) -> Bool {
@@ -74,6 +86,18 @@ pub fn Catalog.file_name(self, at: Size) -> Text {
 
   night = @nights[at]
   if night.is_whole { "{night.date}.csv" } else { "{night.date}.from-{@nights[at + 1].date}.diff" }
+}
+
+pub proof fn same_name_same_tables(was: Catalog, was_at: Size, now: Catalog, now_at: Size) {
+  require adds_only_later(was, now), was_at < was.nights.size, now_at < now.nights.size
+
+  // **Names keep their meaning.** If two catalogs share a file, they agree on the table that it
+  // gives, and on the table that it's a difference from.
+  claim if was.file_name(was_at) == now.file_name(now_at) {
+    was.nights[was_at] == now.nights[now_at]
+      and (was.nights[was_at].is_whole
+        or was.nights[was_at + 1].sha256 == now.nights[now_at + 1].sha256)
+  }
 }
 
 pub fn Catalog.file_names(self) -> List<Text> { List.filled_by(@nights.size, at => @file_name(at)) }
