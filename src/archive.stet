@@ -93,6 +93,8 @@ pub fn Archive.rebuild(self, at: Size) -> List<u8> {
 
 // Turns the table of the night at one position into that of an earlier one.
 fn Archive.walk_back(self, take contents: List<u8>, from: Size, to: Size) -> List<u8> {
+  claim if succeeds and to < from { checksum(result) == @catalog.nights[to].sha256 }
+
   for at in reverse to..from { contents = @step_back(at, contents) }
   contents
 }
@@ -163,10 +165,34 @@ pub fn Archive.read_current(self) -> Table? {
 // fails with Damaged, the history hasn't changed.
 pub fn Archive.commit(edit self, take next: Catalog, arriving: Table? = none) {
   proved require keeps_essentials(@catalog, next) and adds_only_later(@catalog, next)
+  proved require if arriving is some(given) { next.has_table(given.date, given.contents) }
 
   // **Safe order.** The catalog is only replaced once its new files have all been written.
   claim before write_catalog(_, written) {
     Archive.write_new_files(next: written) returned _ and io.Folder.save never failed
+  }
+
+  // **Nothing is missing.** Each file that the new catalog names was in force or has been saved.
+  claim before write_catalog(_, written) {
+    written == old next and every at in 0..written.nights.size {
+      (old @catalog).file_names().has(written.file_name(at)) or is_saved(written, at)
+    }
+  }
+
+  // **Nothing is overwritten.** A file in force is only ever replaced by its own whole table.
+  claim before io.Folder.save(_, path, contents, _, _) {
+    every at, night in (old @catalog).nights {
+      if path == night_path((old @catalog).file_name(at)) {
+        night.is_whole and checksum(contents) == night.sha256
+      }
+    }
+  }
+
+  // **The right files.** What's saved under a night's name gives that night's table.
+  claim before io.Folder.save(_, path, contents, _, _) {
+    every at in 0..(old next).nights.size {
+      if path == night_path((old next).file_name(at)) { gives_night(old next, at, contents) }
+    }
   }
 
   // A night's file is only removed if the catalog in force doesn't name it.
@@ -192,6 +218,22 @@ pub fn Archive.commit(edit self, take next: Catalog, arriving: Table? = none) {
   if newest is some(current) { @folder.save(current_file, current.contents) }
 }
 
+spec fn is_saved(next: Catalog, at: Size) -> Bool {
+  any io.Folder.save(_, path, _, _, _) returned _ { path == night_path(next.file_name(at)) }
+}
+
+spec fn gives_night(next: Catalog, at: Size, contents: [u8]) -> Bool {
+  if next.nights[at].is_whole {
+    checksum(contents) == next.nights[at].sha256
+  } else {
+    any difference_file(newer, older) returned saved {
+      saved == contents
+        and checksum(newer) == next.nights[at + 1].sha256
+        and checksum(older) == next.nights[at].sha256
+    }
+  }
+}
+
 // Without this note, a save that's then interrupted would look like a catalog from an old backup.
 fn Archive.note_lost_newest(self) {
   at = Size.of(@catalog.nights.size - 1) else return
@@ -201,11 +243,19 @@ fn Archive.note_lost_newest(self) {
 }
 
 fn Archive.write_new_files(self, next: Catalog, arriving: Table?) {
+  proved require adds_only_later(@catalog, next)
+  proved require if arriving is some(given) { next.has_table(given.date, given.contents) }
+
   in_force = Set.of(@catalog.file_names())
 
   // Going from the newest night back, each table can be rebuilt from the one just written.
   var at_hand = copy arriving
   for at, night in reverse next.nights {
+    invariant if at_hand is some(known) { next.has_table(known.date, known.contents) }
+    invariant every done in at..next.nights.size {
+      in_force.has(next.file_name(done)) or is_saved(next, done)
+    }
+
     name = next.file_name(at)
     may_need_mending = night.is_whole and arriving?.date == night.date
     if in_force.has(name) and not may_need_mending { continue }
@@ -225,6 +275,10 @@ fn Archive.write_new_files(self, next: Catalog, arriving: Table?) {
 
 // Starts from the table at hand if that's in this night's chain, and otherwise from a whole copy.
 fn Archive.table_of(self, date: Date, at_hand: Table?) -> Table {
+  claim if succeeds {
+    result.date == date and (at_hand == result or @catalog.has_table(date, result.contents))
+  }
+
   if at_hand is some(known) and known.date == date { return known }
 
   at = @catalog.find(date) else panic("a night is either at hand or retained")
@@ -239,6 +293,8 @@ fn Archive.table_of(self, date: Date, at_hand: Table?) -> Table {
 
 // This will soon be all that's left of `older`, so it's tried out just as a reader would use it.
 fn difference_file(newer: [u8], older: [u8]) -> List<u8> {
+  claim apply_saved(result, newer) == older
+
   saved = bytes.encode(difference.between(newer, older))
   if apply_saved(saved, newer) != older { panic("a difference gives back its table") }
   saved

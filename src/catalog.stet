@@ -61,6 +61,10 @@ pub spec fn Catalog.retains(self, night: Night) -> Bool {
   any kept in @nights { kept.date == night.date and kept.sha256 == night.sha256 }
 }
 
+pub spec fn Catalog.has_table(self, date: Date, contents: [u8]) -> Bool {
+  any night in @nights { night.date == date and night.sha256 == checksum(contents) }
+}
+
 pub fn checksum(contents: [u8]) -> Text { codec.hex(sha256.sha256(contents)) }
 
 pub fn Catalog.new(limit: Limit) -> Catalog { Catalog { limit, official: [], nights: [] } }

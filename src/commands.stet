@@ -40,6 +40,8 @@ pub fn save(path: Path, date: Date, file: Path) {
 
 // If the night is damaged, this mends it.
 fn save_again(edit opened: Archive, at: Size, arriving: Table) {
+  require opened.catalog.nights.get(at)?.date == arriving.date
+
   var next = copy opened.catalog
   if next.nights[at].sha256 != checksum(arriving.contents) {
     fail Refusal.already_saved(arriving.date)
