@@ -34,6 +34,22 @@ pub fn Damaged.message(self) -> Text { "{@file} is damaged: {@reason}" }
 
 // Repeating this is harmless until a night has been saved or marked.
 pub fn create(path: Path, limit: Limit) {
+  claim never uses files except [
+    files.read,
+    io.Folder.open_or_create,
+    io.Folder.lock,
+    write_catalog,
+  ]
+
+  // It never replaces a catalog that has a night or an official date.
+  claim before write_catalog {
+    io.Folder.lock(shared: false) returned _
+      and (io.Folder.exists(path: catalog_file) returned false
+        or any read_catalog(_) returned found {
+          found.nights.size == 0 and found.official.size == 0
+        })
+  }
+
   folder = io.Folder.open_or_create(path)
   _lock = folder.lock()
   is_unused = if folder.exists(catalog_file) {
@@ -48,12 +64,16 @@ pub fn create(path: Path, limit: Limit) {
 
 // Readers share the lock, and need no permission to write.
 pub fn open_to_read(path: Path) -> Archive {
+  claim before read_catalog { io.Folder.lock returned _ }
+
   folder = io.Folder.open_to_read(path)
   lock = folder.lock(shared: true)
   Archive { catalog: read_catalog(folder), folder, lock }
 }
 
 pub fn open_to_change(path: Path) -> Archive {
+  claim before read_catalog { io.Folder.lock(shared: false) returned _ }
+
   folder = io.Folder.open_to_edit(path)
   lock = folder.lock()
   Archive { catalog: read_catalog(folder), folder, lock }
@@ -70,11 +90,15 @@ fn read_catalog(folder: io.Folder) -> Catalog {
   json.decode_saved<Catalog>(saved) catch e { fail Damaged { file: catalog_file, reason: "{e}" } }
 }
 
-fn write_catalog(folder: io.Folder, next: Catalog) {
-  folder.save(catalog_file, json.pretty(json.encode(next)) + "\n")
-}
+fn write_catalog(folder: io.Folder, next: Catalog) { folder.save(catalog_file, saved_form(next)) }
+
+fn saved_form(next: Catalog) -> Text { json.pretty(json.encode(next)) + "\n" }
 
 fn night_path(name: Str) -> Text { "{nights_folder}/{name}" }
+
+proof fn same_path_same_name(one: Str, other: Str) {
+  claim if night_path(one) == night_path(other) { one == other }
+}
 
 // Returns the table of the night at this position in the catalog.
 pub fn Archive.rebuild(self, at: Size) -> List<u8> {
@@ -167,15 +191,30 @@ pub fn Archive.commit(edit self, take next: Catalog, arriving: Table? = none) {
   proved require keeps_essentials(@catalog, next) and adds_only_later(@catalog, next)
   proved require if arriving is some(given) { next.has_table(given.date, given.contents) }
 
+  // The claims below see every change that it makes, and each is synced before the next.
+  claim never uses files except [
+    files.read,
+    io.Folder.make_folders,
+    io.Folder.save,
+    io.Folder.sync,
+    io.Folder.remove,
+  ]
+
+  claim before io.Folder.save(_, _, _, _, is_durable) { is_durable }
+  claim before io.Folder.remove(_, _, is_durable) { is_durable }
+  claim before io.Folder.make_folders(_, _, _, is_durable) { is_durable }
+
   // **Safe order.** The catalog is only replaced once its new files have all been written.
   claim before write_catalog(_, written) {
     Archive.write_new_files(next: written) returned _ and io.Folder.save never failed
   }
 
   // **Nothing is missing.** Each file that the new catalog names was in force or has been saved.
-  claim before write_catalog(_, written) {
-    written == old next and every at in 0..written.nights.size {
-      (old @catalog).file_names().has(written.file_name(at)) or is_saved(written, at)
+  claim before io.Folder.save(_, path, contents, _, _) {
+    if path == catalog_file {
+      contents == saved_form(old next).bytes and every at in 0..(old next).nights.size {
+        (old @catalog).file_names().has((old next).file_name(at)) or is_saved(old next, at)
+      }
     }
   }
 
@@ -196,11 +235,27 @@ pub fn Archive.commit(edit self, take next: Catalog, arriving: Table? = none) {
   }
 
   // A night's file is only removed if the catalog in force doesn't name it.
-  claim before Archive.remove_night_file(_, name) {
-    if write_catalog called {
-      write_catalog returned _ and not (old next).file_names().has(name)
+  claim before io.Folder.remove(_, path, _) {
+    if io.Folder.save(path: catalog_file) called {
+      io.Folder.save(path: catalog_file) returned _ and not is_needed(old next, path)
     } else {
-      not (old @catalog).file_names().has(name)
+      not is_needed(old @catalog, path)
+    }
+  }
+
+  // What a killed run left unsynced is synced before anything is removed.
+  claim before io.Folder.remove {
+    io.Folder.sync(path: "") returned _ and io.Folder.sync(path: nights_folder) returned _
+  }
+
+  // It only succeeds once the new catalog is in force, and current.csv is its newest night.
+  claim if succeeds {
+    io.Folder.save(path: catalog_file) returned _ and @catalog == old next
+  }
+
+  claim if succeeds and @catalog.nights.last() is some(newest) {
+    any io.Folder.save(_, path, contents, _, _) returned _ {
+      path == current_file and checksum(contents) == newest.sha256
     }
   }
 
@@ -216,6 +271,10 @@ pub fn Archive.commit(edit self, take next: Catalog, arriving: Table? = none) {
 
   @remove_leftovers()
   if newest is some(current) { @folder.save(current_file, current.contents) }
+}
+
+spec fn is_needed(in_force: Catalog, path: Str) -> Bool {
+  path == catalog_file or any name in in_force.file_names() { path == night_path(name) }
 }
 
 spec fn is_saved(next: Catalog, at: Size) -> Bool {
@@ -316,4 +375,13 @@ fn Archive.remove_leftovers(self) {
   for name in @catalog.leftovers(present) { @remove_night_file(name) }
 }
 
-fn Archive.remove_night_file(self, name: Str) { @folder.remove(night_path(name)) }
+fn Archive.remove_night_file(self, name: Str) {
+  proved require not @catalog.file_names().has(name)
+
+  // No other name leads to this path.
+  prove every needed in @catalog.file_names() { night_path(name) != night_path(needed) } by {
+    same_path_same_name(name, needed)
+  }
+
+  @folder.remove(night_path(name))
+}

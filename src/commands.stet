@@ -83,6 +83,8 @@ fn read_delivery(file: Path) -> List<u8> {
 }
 
 pub fn get(path: Path, date: Date, out: Path?) {
+  claim before io.save_or_print(target, _) { target is none or io.is_within returned false }
+
   if out is some(file) and io.is_within(file, path) { fail Refusal.output_in_archive }
   contents = retrieve(path, date)
   io.save_or_print(out, add => add(contents))
