@@ -48,7 +48,7 @@ pub spec fn adds_only_later(was: Catalog, now: Catalog) -> Bool {
   }
 }
 
-spec fn Catalog.must_keep(self, night: Night) -> Bool {
+pub spec fn Catalog.must_keep(self, night: Night) -> Bool {
   @nights.last() == night or any count in @official { @is_in_force(night, count) }
 }
 
@@ -208,7 +208,7 @@ pub fn Catalog.set_limit(edit self, limit: Limit) {
 // Drops each night that's neither wanted, nor needed for an official date, nor the newest.
 pub fn Catalog.thin(edit self, wanted: [Date]) {
   claim every night in old @nights {
-    if wanted.has(night.date) { @retains(night) }
+    @retains(night) == (wanted.has(night.date) or (old self).must_keep(night))
   }
 
   claim @limit == old @limit
@@ -217,6 +217,10 @@ pub fn Catalog.thin(edit self, wanted: [Date]) {
   for at, night in @nights {
     invariant every done in @nights[..at] {
       if @must_keep(done) or wanted.has(done.date) { kept.has(done) }
+    }
+
+    invariant every stays in kept {
+      @nights[..at].has(stays) and (@must_keep(stays) or wanted.has(stays.date))
     }
 
     if @is_essential(at) or wanted.has(night.date) { kept.push(night) }
@@ -228,7 +232,7 @@ pub fn Catalog.thin(edit self, wanted: [Date]) {
 
 fn Catalog.is_essential(self, at: Size) -> Bool {
   require at < @nights.size
-  claim if @must_keep(@nights[at]) { result }
+  claim result == @must_keep(@nights[at])
 
   at == @nights.size - 1 or not @counts_using(at).is_empty()
 }

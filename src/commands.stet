@@ -157,6 +157,12 @@ pub fn thin(path: Path, policy: Policy, is_dry_run: Bool) {
 
 // Returns the dates that it dropped.
 fn drop_unneeded(edit next: Catalog, policy: Policy) -> List<Date> {
+  // **Thinning follows the policy.** A night stays just if the policy keeps it or it's essential.
+  claim every night in old next.nights {
+    next.retains(night)
+      == (policy.keeps(night.date, (old next).dates()) or (old next).must_keep(night))
+  }
+
   dates = next.dates()
   next.thin(policy.wanted(dates))
   dates.filter(date => next.find(date) is none)

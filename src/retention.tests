@@ -22,6 +22,11 @@ test "the same month of another year is another month" {
   expect Policy { days: 1, months: 12 }.wanted(dates) == days("03-11")
 }
 
+test "the first week of the calendar is a week of its own" {
+  dates = ["0000-01-01", "0000-01-03"].filter_map(text => Date.parse(text))
+  expect Policy { days: 1, weeks: 1 }.wanted(dates) == dates[1..]
+}
+
 type Few = Int where 0 <= it <= 9
 
 test "thinning every night keeps what thinning once would" (recent: Few, weeks: Few, months: Few) {
