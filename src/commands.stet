@@ -25,6 +25,12 @@ pub fn Refusal.message(self) -> Text {
 
 // Saving the same table again is harmless, so an interrupted save can simply be repeated.
 pub fn save(path: Path, date: Date, file: Path) {
+  // **Saved as received.** It only succeeds once a catalog is in force that has, for this date, the
+  // checksum of the bytes that it read.
+  claim if succeeds {
+    any io.read(_, _) returned contents { is_committed(date, contents) }
+  }
+
   // A mistyped year would otherwise shut out every night until then. No time zone is a whole day
   // ahead of UTC.
   if date > time.date(Clock.now() + 24h) { fail Refusal.in_the_future(date) }
@@ -38,9 +44,14 @@ pub fn save(path: Path, date: Date, file: Path) {
   }
 }
 
+spec fn is_committed(date: Date, contents: [u8]) -> Bool {
+  any Archive.commit(_, next, _) returned _ { next.has_table(date, contents) }
+}
+
 // If the night is damaged, this mends it.
 fn save_again(edit opened: Archive, at: Size, arriving: Table) {
   require opened.catalog.nights.get(at)?.date == arriving.date
+  claim if succeeds { is_committed(arriving.date, arriving.contents) }
 
   var next = copy opened.catalog
   if next.nights[at].sha256 != checksum(arriving.contents) {
@@ -53,6 +64,8 @@ fn save_again(edit opened: Archive, at: Size, arriving: Table) {
 
 // Damage to yesterday mustn't cost today's table too, so it's only reported afterward.
 fn save_newest(edit opened: Archive, arriving: Table) {
+  claim if succeeds { is_committed(arriving.date, arriving.contents) }
+
   damage = mend_predecessor(edit opened)
   var next = copy opened.catalog
   next.add(arriving.date, arriving.contents)
@@ -92,6 +105,11 @@ pub fn get(path: Path, date: Date, out: Path?) {
 
 // The lock ends with this call, so a slow reader of the output can't hold up the nightly save.
 fn retrieve(path: Path, date: Date) -> List<u8> {
+  // **The right night.** What's returned has the checksum that was saved for this date.
+  claim if succeeds {
+    any archive.open_to_read(_) returned opened { opened.catalog.has_table(date, result) }
+  }
+
   opened = archive.open_to_read(path)
   opened.rebuild(opened.catalog.find(date) else fail NotRetained { date })
 }
