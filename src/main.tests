@@ -30,6 +30,28 @@ test "the newest night is an ordinary file, and older ones are differences" with
   })
 }
 
+// Never write these files again. A difference names rows and cells by position, so a change to how
+// tables are cut up could keep every proof true, and yet lose the nights that are already saved.
+// Their tables have quoted line breaks, stray quotes, short rows and changing columns.
+const golden = embed "golden/"
+
+test "an archive that an earlier version wrote still rebuilds" with scenarios {
+  with_days(0, limit: 2, () => {
+    for (name, contents) in golden {
+      write_file(if name == "catalog.json" { "a/{name}" } else { "a/nights/{name}" }, contents)
+    }
+
+    _ = succeed("get 2020-03-01 --out copy")
+    expect read_file_bytes("copy") == concat([
+      "id,name,aid,day\r\n1,\"Ng, \"\"Al\"\"\nJr\",y,Mon\r\n2,5'10\",n,Mon\r\n3,Ren",
+      [0xe9],
+      "e,y,Mon\r\n4,gone,n,Mon\r\ntotal\r\n",
+    ])
+    expect run_command("a verify").stdout == "3 nights rebuilt exactly\n"
+    expect succeed("list").starts_with("2020-03-01  2 differences  official\n")
+  })
+}
+
 test "list shows what each retrieval needs" with scenarios {
   with_days(3, limit: 9, () => {
     expect succeed("list")
