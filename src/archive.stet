@@ -117,7 +117,9 @@ pub fn Archive.rebuild(self, at: Size) -> List<u8> {
 
 // Turns the table of the night at one position into that of an earlier one.
 fn Archive.walk_back(self, take contents: List<u8>, from: Size, to: Size) -> List<u8> {
-  claim if succeeds and to < from { checksum(result) == @catalog.nights[to].sha256 }
+  claim if succeeds {
+    if to < from { checksum(result) == @catalog.nights[to].sha256 } else { result == old contents }
+  }
 
   for at in reverse to..from { contents = @step_back(at, contents) }
   contents
@@ -125,6 +127,8 @@ fn Archive.walk_back(self, take contents: List<u8>, from: Size, to: Size) -> Lis
 
 // Applies a night's difference file to the table of the night after it.
 fn Archive.step_back(self, at: Size, newer: [u8]) -> List<u8> {
+  claim if succeeds { checksum(result) == @catalog.nights[at].sha256 }
+
   older = apply_saved(@read_night_file(at), newer) else fail @damage(at, "it can't be applied")
   @checked(at, older)
 }
