@@ -66,14 +66,7 @@ proof fn Policy.next_night_decides(self, dates: [Date], at: Size) {
     prove every other in dates { other <= dates[at] or next <= other }
     prove every other in dates {
       if next <= other { month_number(next) <= month_number(other) }
-    } by {
-      time.epoch_day_is_monotonic(other, next)
     }
-
-    time.epoch_day_is_monotonic(dates[at], next)
-    prove monday(dates[at]) == week_number(dates[at]) * 7 + 4
-    prove monday(next) == week_number(next) * 7 + 4
-    prove monday(dates[dates.size - 1]) == week_number(dates[dates.size - 1]) * 7 + 4
   }
 }
 
