@@ -34,4 +34,6 @@
   if it would have to rewrite a damaged one.
 - Changes are refused if the files show that catalog.json is from an old backup. One that's just a
   night behind can look like an interrupted save, so restore the whole folder together.
+  If the newest night's file goes missing just after an interrupted save, that looks like a backup
+  too. Changes are then refused until the file is restored.
 - Files in nights/ with other names are left alone. Links inside the archive aren't followed.

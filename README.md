@@ -45,16 +45,46 @@ takes 0.6 MB, and a save about 1 s and 400 MB of memory. Going back 30 differenc
 9 s if a date stamp changes in every row.
 
 ## What's proved
+**The history**
 - Applying the difference between any two tables gives the older one, byte for byte.
 - A retrieval reads no more difference files than the limit.
 - No saving, marking, thinning or new limit drops an official date from the catalog, or the night
-  that it relies on, or the newest night, or changes their checksums.
-- The catalog is replaced only after the step that writes its new files has succeeded. No file that
-  the catalog in force names is removed. That this step writes the right files is only tested.
+  that it relies on, or the newest night. None changes a night's checksum, or adds a night before
+  the newest. Only `thin` drops nights.
+- A thinning keeps exactly those nights, and the ones that its days, weeks and months ask for.
+  Passing the options to it, and its result to the archive, is only tested.
+- `save` only succeeds once it has put a catalog in force that has, for that date, the checksum of
+  the bytes that it read.
 
-**Checked on every run:** each new difference file is decoded and applied before it's written, and
-each rebuilt table is compared with its checksum before it's used.
+**The files**
+- Apart from `get`'s output, only `init` and one function, `Archive.commit`, change any file. Each
+  takes the exclusive lock before it reads the catalog. `init` never replaces a catalog that has a
+  night or an official date.
+- The catalog is only replaced once each file that it names has been written and synced, or was
+  named by the catalog before it. A name that both have stands for the same tables in both.
+- What's written under a night's name is a table with that night's checksum, or the difference that
+  leads to one from a table with the next night's.
+- A file that's in force when a change begins is never overwritten, except that a whole copy may be
+  replaced by a table with its own checksum.
+- No file that the catalog in force names is removed, and nothing is removed until what a killed
+  run left has been synced.
+- A change that succeeds has written the newest night to current.csv.
 
-**Only tested:** surviving a kill, a power cut or a failing disk at each file operation, commands
-that run at the same time, which other nights a thinning keeps, that differences are small, that
-`init` leaves a used folder alone, and handling damage.
+These proofs are about the calls that the program makes. They take it that a save is atomic, that a
+sync lasts, that nobody else edits the folder, and that tables with the same SHA-256 are the same.
+They don't say that a command succeeds, or that a file from an earlier change is still sound.
+
+**Checked on every run:** each new difference file is decoded and applied before it's written. Each
+rebuilt table is compared with its checksum before it's used, and it's proved that a retrieval
+can't skip that, or use another date's checksum. A catalog is refused as it's read if its nights
+are out of order or a chain is too long.
+
+**Only tested:**
+- Surviving a kill, a power cut or a failing disk at each file operation, also in a save that's
+  mending a night. Kills and power cuts are also tried in a change that follows a killed one.
+- Commands that run at the same time.
+- That catalog.json reads back as it was written, and that an earlier version's archive rebuilds.
+- Finding damage, which nights `verify` calls lost, and noticing a catalog from an old backup.
+- That valid commands succeed, what they print, and the other refusals, such as of a night after
+  tomorrow or of `init` in a folder that has other files.
+- That differences are small, and that leftover files are removed.

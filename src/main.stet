@@ -66,6 +66,9 @@ claim never uses files except [
 
 claim never uses io.save_or_print except [commands.get]
 
+// No other command drops a night, since no other method of the catalog can.
+claim never uses catalog.Catalog.thin except [commands.thin]
+
 // Nothing removes a file except the step that `Archive.commit`'s claims are about.
 claim never uses io.Folder.remove except [archive.Archive.remove_night_file]
 
