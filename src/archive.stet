@@ -41,6 +41,9 @@ pub fn create(path: Path, limit: Limit) {
     write_catalog,
   ]
 
+  claim before io.Folder.exists { io.Folder.lock(shared: false) returned _ }
+  claim before read_catalog { io.Folder.lock(shared: false) returned _ }
+
   // It never replaces a catalog that has a night or an official date.
   claim before write_catalog {
     io.Folder.lock(shared: false) returned _

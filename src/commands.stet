@@ -80,6 +80,8 @@ fn save_newest(edit opened: Archive, arriving: Table) {
 
 // This is the last chance to use current.csv as a spare. Returns the damage that remains.
 fn mend_predecessor(edit opened: Archive) -> Damaged? {
+  claim if succeeds { Archive.commit never failed }
+
   at = try Size.of(opened.catalog.nights.size - 1)
   damage = try opened.find_damage(at)
   spare = opened.read_current() else return damage
