@@ -359,6 +359,29 @@ test "a catalog from an old backup doesn't get the later nights removed" with sc
   })
 }
 
+// Night 3 stays whole, so the backup still has all of its files.
+test "a catalog that's one night behind doesn't cost an official night" with scenarios {
+  with_days(3, limit: 2, () => {
+    backup = read_file("a/catalog.json") else panic("there's a catalog")
+    for command in [deliver(4), "official 2020-03-04"] { _ = succeed(command) }
+
+    write_file("a/catalog.json", backup)
+    outcome = run_command("a {deliver(5)}")
+    expect read_file("a/nights/2020-03-04.csv") == table_of(4)
+    expect outcome.exit_code == 3
+  })
+}
+
+test "verify doesn't pass a catalog from an old backup" with scenarios {
+  with_days(3, limit: 2, () => {
+    backup = read_file("a/catalog.json") else panic("there's a catalog")
+    for day in [4, 5] { _ = succeed(deliver(day)) }
+
+    write_file("a/catalog.json", backup)
+    expect run_command("a verify").exit_code == 3
+  })
+}
+
 type Few = Int where 0 <= it <= 3
 type Action = save(skipped: Few) | mark(offset: Few) | thin(extra_days: Few) | limit(Few)
 
