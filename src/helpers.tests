@@ -39,15 +39,19 @@ pub fn expect_days(days: [Int]) {
   for day in days { expect succeed("get {date(day)}") == table_of(day) }
 }
 
-pub fn night_files() -> List<Text> {
-  var names = List<Text>()
+pub fn archive_files() -> Map<Text, List<u8>> {
+  var files = Map<Text, List<u8>>()
   main_host().edit_disk(disk => {
-    for path, _ in disk.files {
-      if path.cut_text("a/nights/") is (_, some(name)) { names.push(name) }
+    for path, contents in disk.files {
+      if path.cut_text("a/") is (_, some(name)) { files["a/{name}"] = contents }
     }
   })
 
-  names.sorted()
+  files
+}
+
+pub fn night_files() -> List<Text> {
+  archive_files().filter_map((path, _) => copy try path.strip_prefix("a/nights/")).sorted()
 }
 
 // Leaves the disk as if the command had been killed after this many writes, syncs, renames and

@@ -5,8 +5,8 @@ import server/scenarios {
   run_command, write_file, move_clock, main_host,
 }
 import ./helpers {
-  date, deliver, expect_days, expect_failure, kill_during, night_files, save_days, succeed,
-  table_of,
+  archive_files, date, deliver, expect_days, expect_failure, kill_during, night_files, save_days,
+  succeed, table_of,
 }
 
 fn with_days(last_day: Int, limit: Int, scene: fn()) {
@@ -442,6 +442,39 @@ test "the archive matches a simple model" (limit: Few, actions: Actions) with sc
       model.run_to_end(action)
       expect_days(model.days)
       model.expect_tidy_files()
+    }
+  })
+}
+
+type FewActions = List<Action> where it.size <= 3
+
+// What's copied from a backup over the archive.
+table Restored | prefix: Str {
+  catalog      | "a/catalog.json"
+  top_files    | "a/c"
+  everything   | "a/"
+}
+
+test "a backup that lacks a saved night is reported, and no change acts on it" (
+  limit: Few,
+  before_backup: FewActions,
+  after_save: FewActions,
+  restored: Restored,
+) with scenarios {
+  with_days(1, limit, () => {
+    var model = Model { limit, days: [1] }
+    for action in [Action.save(1)] + before_backup { model.run_to_end(action) }
+    backup = archive_files()
+    for action in [Action.save(0)] + after_save { model.run_to_end(action) }
+    for path, contents in backup {
+      if path.starts_with(restored.prefix) { write_file(path, contents) }
+    }
+
+    files = archive_files()
+    for command in [deliver(31), "official {date(31)}", "thin --days 1", "limit 1", "verify"] {
+      outcome = run_command("a {command}")
+      expect archive_files() == files
+      expect outcome.exit_code == 3 and outcome.stderr.contains("catalog.json is damaged")
     }
   })
 }
