@@ -32,8 +32,7 @@
 - If the previous night is damaged, a save mends it from current.csv. If it can't, it still saves
   the new night, and exits with 3. Any other change is refused if the newest night is damaged, or
   if it would have to rewrite a damaged one.
-- Changes are refused if the files show that catalog.json is from an old backup. One that's just a
-  night behind can look like an interrupted save, so restore the whole folder together.
-  If the newest night's file goes missing just after an interrupted save, that looks like a backup
-  too. Changes are then refused until the file is restored.
+- Changes are refused, and `verify` fails, if nights/ has a later night than catalog.json, unless a
+  note shows that its save never finished. An old catalog that has the newest night isn't noticed,
+  though it may lack an official mark.
 - Files in nights/ with other names are left alone. Links inside the archive aren't followed.

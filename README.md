@@ -25,6 +25,9 @@ moved or dropped since.
 - Commands wait for each other by an flock on the folder. Analysts only need permission to read.
   Files follow the umask, so restrict the folder to those who may see student records.
 - If `verify` finds damage, restore the file that it names, or `save` that night's original again.
+- If it says that catalog.json is older than the files in nights/, restore the right catalog. If
+  there's none, move the later nights' files out, and `save` the whole ones again. Do that too for
+  a save that was interrupted before this program wrote .pending notes.
 
 It exits with 1 if it refuses, 2 for a wrong command line, 3 if the archive is damaged, and 4 if a
 file can't be read or written.
@@ -34,7 +37,7 @@ file can't be read or written.
     current.csv                              a copy of the newest night, for other programs to read
     nights/2026-10-16.csv                    a whole night
     nights/2026-10-15.from-2026-10-16.diff   a difference
-    nights/2026-10-14.lost                   a note that a save found this night's file missing
+    nights/2026-10-17.pending                a note that this night's save hasn't finished
 
 A change writes new files beside the old ones, replaces the catalog in one rename, and then removes
 what it no longer needs. current.csv comes last, so after an interruption it can be behind until

@@ -8,7 +8,7 @@ import file_trees
 import io
 import json
 import time { Date }
-import ./catalog { Catalog, adds_only_later, checksum, keeps_essentials, loss_note_name }
+import ./catalog { Catalog, adds_only_later, checksum, keeps_essentials, pending_note_name }
 import ./chains { Limit }
 import ./difference { Difference }
 
@@ -266,12 +266,14 @@ pub fn Archive.commit(edit self, take next: Catalog, arriving: Table? = none) {
     }
   }
 
+  @check_catalog()
+  @folder.make_folders(nights_folder)
+
   // What an interrupted run left behind may be taking the room that this one needs.
   @remove_leftovers()
 
   newest = next.nights.last().map(night => @table_of(night.date, arriving))
-  @folder.make_folders(nights_folder)
-  @note_lost_newest()
+  @note_pending_night(next)
   @write_new_files(next, arriving)
   write_catalog(@folder, next)
   @catalog = next
@@ -301,11 +303,11 @@ spec fn gives_night(next: Catalog, at: Size, contents: [u8]) -> Bool {
 }
 
 // Without this note, a save that's then interrupted would look like a catalog from an old backup.
-fn Archive.note_lost_newest(self) {
-  at = Size.of(@catalog.nights.size - 1) else return
-  if @folder.exists(night_path(@catalog.file_name(at))) { return }
-  note = night_path(loss_note_name(@catalog.nights[at].date))
-  @folder.save(note, "This night's file was found to be missing.\n")
+// It's removed as a leftover, whether or not the night comes into force.
+fn Archive.note_pending_night(self, next: Catalog) {
+  newest = next.nights.last() else return
+  if not @catalog.is_awaited(newest.date) { return }
+  @folder.save(night_path(pending_note_name(newest.date)), "")
 }
 
 fn Archive.write_new_files(self, next: Catalog, arriving: Table?) {
@@ -366,12 +368,19 @@ fn difference_file(newer: [u8], older: [u8]) -> List<u8> {
   saved
 }
 
-fn Archive.remove_leftovers(self) {
-  present = @folder.list_names(nights_folder) catch io.Error { reason: :missing, .. } { return }
-  if @catalog.is_behind(present) {
+// Fails if a night was saved after this catalog was written.
+pub fn Archive.check_catalog(self) {
+  if @catalog.is_behind(@night_files()) {
     fail Damaged { file: catalog_file, reason: "it's older than the files in {nights_folder}/" }
   }
+}
 
+// Returns their names, sorted.
+fn Archive.night_files(self) -> List<Text> {
+  @folder.list_names(nights_folder) catch io.Error { reason: :missing, .. } { [] }
+}
+
+fn Archive.remove_leftovers(self) {
   // A killed run may have replaced the catalog without syncing. A power cut would then bring back
   // the one that needs these files.
   @folder.sync()
@@ -379,7 +388,7 @@ fn Archive.remove_leftovers(self) {
   // It may also have removed a later night's file without syncing. If that came back beside the one
   // that's about to be written, the catalog would seem to be behind.
   @folder.sync(nights_folder)
-  for name in @catalog.leftovers(present) { @remove_night_file(name) }
+  for name in @catalog.leftovers(@night_files()) { @remove_night_file(name) }
 }
 
 fn Archive.remove_night_file(self, name: Str) {

@@ -118,32 +118,28 @@ pub fn Catalog.leftovers(self, present: [Text]) -> List<Text> {
   })
 }
 
-// Whether the files show that later nights were saved, as when this catalog came from a backup. An
-// interrupted save leaves only one later file, and leaves the newest night's own file in place, or
-// else a note that it was already lost.
+// Whether the files show that a later night was saved, as when this catalog came from a backup. An
+// interrupted save may leave a later night's file too, but then its note is there.
 pub fn Catalog.is_behind(self, present: [Text]) -> Bool {
-  later = present.count(name => date_of_file(name) is some(date) and @is_awaited(date))
-  lacks_newest = @nights.last() is some(newest)
-    and @missing_dates(present).has(newest.date)
-    and not present.has(loss_note_name(newest.date))
-  later > 1 or (later == 1 and lacks_newest)
+  dates = present.filter_map(name => date_of_file(name))
+  dates.any(date => @is_awaited(date) and not present.has(pending_note_name(date)))
 }
 
-// Like any other file of that date, the note becomes a leftover once the night is mended or
-// dropped.
-pub fn loss_note_name(date: Date) -> Text { "{date}.lost" }
+// The note has to outlast the night's own file, so its name sorts later. Leftovers are removed in
+// that order.
+pub fn pending_note_name(date: Date) -> Text { "{date}.pending" }
 
 fn Catalog.missing_dates(self, present: [Text]) -> List<Date> {
   names = Set.of(present)
   @file_names().filter(name => not names.has(name)).filter_map(name => date_of_file(name))
 }
 
-// Returns none for a name that this program never gives a file.
+// Returns none for a name that this program never gave a file. Only earlier versions wrote .lost.
 fn date_of_file(name: Str) -> Date? {
   (date, some(rest)) = name.cut('.') else return none
   base = rest.strip_prefix("from-")?.strip_suffix(".diff")
   is_difference = base is some(text) and Date.parse(text) is not none
-  if rest is ("csv" | "lost") or is_difference { Date.parse(date) } else { none }
+  if rest is ("csv" | "pending" | "lost") or is_difference { Date.parse(date) } else { none }
 }
 
 pub data TooLate { date: Date, newest: Date }

@@ -142,6 +142,7 @@ pub data NightsLost { count: Size }
 
 pub fn verify(path: Path) {
   opened = archive.open_to_read(path)
+  opened.check_catalog()
   (losses, has_current) = (opened.find_losses(), opened.read_current() is not none)
   count = opened.into_catalog().nights.size
   if count > 0 and not has_current {

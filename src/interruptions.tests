@@ -62,6 +62,7 @@ fn finished_files() -> Files {
 data History { catalog: Text?, tables: List<Text> }
 
 fn read_history() -> History {
+  expect run_command("a verify").exit_code == 0
   tables = succeed("list").lines().map(line => succeed("get {line[..10]}"))
   History { catalog: read_file("a/catalog.json"), tables }
 }
@@ -236,4 +237,25 @@ test "an interrupted save after a lost night doesn't shut out the next" with sce
       expect_days([1, 2, 3, next_day])
     })
   })
+}
+
+test "a night that's lost just after an interrupted save is mended by the next" with scenarios {
+  next_day = each(5, 6)
+  with_four_nights(() => {
+    catalog = read_file("a/catalog.json")
+    after_each_kill(deliver(5), _ => {
+      if read_file("a/catalog.json") != catalog { return }
+      remove_file("a/nights/2020-03-04.csv")
+      expect run_command("a {deliver(next_day)}").exit_code == 0
+      expect_days([1, 2, 3, 4, next_day])
+    })
+  })
+}
+
+test "an init that's killed and run again gives an archive that outlasts a power cut"
+    with scenarios {
+  scenarios.run(main.main, autostart: false, () => after_each_kill("init --limit 2", _ => {
+    save_days(1, limit: 2)
+    after_each_power_cut(() => expect_days([1]))
+  }))
 }

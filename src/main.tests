@@ -336,11 +336,12 @@ test "a predecessor that's lost doesn't stop later nights" with scenarios {
   })
 }
 
-test "a missing predecessor is noted until it's mended" with scenarios {
+test "a missing predecessor can be mended after the next night" with scenarios {
   with_days(1, limit: 9, () => {
     for path in ["a/nights/2020-03-01.csv", "a/current.csv"] { remove_file(path) }
     expect run_command("a {deliver(2)}").exit_code == 3
-    expect night_files() == ["2020-03-01.lost", "2020-03-02.csv"]
+    expect night_files() == ["2020-03-02.csv"]
+    write_file("a/nights/2020-03-01.lost", "an earlier version's note")
     _ = succeed(deliver(1))
     expect night_files() == ["2020-03-01.csv", "2020-03-02.csv"]
   })
@@ -503,7 +504,7 @@ test "the archive matches that model when commands are interrupted" (limit: Few,
         model.run_to_end(action)
         if model != before { unsynced.clear() }
       } else {
-        _ = kill_during(model.act(action).0, after: Sim.below(40))
+        _ = kill_during(model.act(action).0, after: Sim.below(48))
         if fate == :loses_power { main_host().edit_disk(disk => disk.restart(Sim.below(9))) }
 
         found = saved_model()
