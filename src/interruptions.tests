@@ -1,7 +1,7 @@
 // Interrupts changes that begin on an archive that isn't clean.
 import system { FakeDisk }
 import server/scenarios {
-  check_all_or_nothing, main_host, read_file, remove_file, run_command, write_file,
+  CommandResult, check_all_or_nothing, main_host, read_file, remove_file, run_command, write_file,
 }
 import ./main
 import ./helpers {
@@ -258,4 +258,28 @@ test "an init that's killed and run again gives an archive that outlasts a power
     save_days(1, limit: 2)
     after_each_power_cut(() => expect_days([1]))
   }))
+}
+
+// Runs a command on a disk that reports an error when it's first asked for a file. That's taken to
+// be the earliest call whose failure makes the command mention `name`.
+fn run_with_read_error(command: Str, name: Str) -> CommandResult {
+  start = copy_disk()
+  for calls in 0..100 {
+    restore(start)
+    main_host().edit_disk(disk => disk.failing_calls = [calls])
+    outcome = run_command("a {command}")
+    if outcome.stdout.contains(name) or outcome.stderr.contains(name) { return outcome }
+  }
+
+  panic("the command reads that file")
+}
+
+test "a predecessor that the disk can't read is mended from current.csv" with scenarios {
+  with_four_nights(() => {
+    expect run_with_read_error(deliver(5), date(4)) == CommandResult {
+      stderr: "yesterday: 2020-03-04 was damaged, and has been mended from current.csv\n",
+    }
+
+    expect_days([1, 2, 3, 4, 5])
+  })
 }
