@@ -283,3 +283,23 @@ test "a predecessor that the disk can't read is mended from current.csv" with sc
     expect_days([1, 2, 3, 4, 5])
   })
 }
+
+test "any table or difference that the disk can't read counts as a missing one" with scenarios {
+  at = each(0..5)
+  with_four_nights(() => {
+    path = if night_files().get(at) is some(name) { "nights/{name}" } else { "current.csv" }
+    start = copy_disk()
+    for command in ["verify", "get {date(1)}", "get {date(4)}", "thin --days 1"] {
+      remove_file("a/{path}")
+      missing = run_command("a {command}")
+      restore(start)
+      if not (missing.stdout + missing.stderr).contains(path) { continue }
+
+      expect run_with_read_error(command, path) == CommandResult {
+        ..missing,
+        stdout: missing.stdout.replace("it's missing", "the disk can't read it"),
+        stderr: missing.stderr.replace("it's missing", "the disk can't read it"),
+      }
+    }
+  })
+}
