@@ -29,6 +29,7 @@
 - An official mark can't be taken back. A date up to the newest night can only be marked if it's
   retained or already marked. If one of several dates is refused, none is marked.
 - Weeks run from Monday to Sunday.
+- A night's file counts as damaged if the disk reports an error for it, but not if access is denied.
 - If the previous night is damaged, a save mends it from current.csv. If it can't, it still saves
   the new night, and exits with 3. Any other change is refused if the newest night is damaged, or
   if it would have to rewrite a damaged one.

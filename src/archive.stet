@@ -141,8 +141,12 @@ fn apply_saved(saved: [u8], newer: [u8]) -> List<u8>? {
 }
 
 fn Archive.read_night_file(self, at: Size) -> List<u8> {
-  @folder.read(night_path(@catalog.file_name(at))) catch io.Error { reason: :missing, .. } {
-    fail @damage(at, "it's missing")
+  @folder.read(night_path(@catalog.file_name(at))) catch e {
+    match e.reason {
+      :missing => fail @damage(at, "it's missing")
+      :other => fail @damage(at, "the disk can't read it")
+      else => fail e
+    }
   }
 }
 
@@ -186,6 +190,7 @@ pub fn Archive.find_losses(self) -> List<Loss> {
 }
 
 // Returns the newest night from current.csv, or none if that's missing, behind or edited.
+// A read error isn't taken for those, since it may pass, and a save would overwrite the last spare.
 pub fn Archive.read_current(self) -> Table? {
   newest = try @catalog.nights.last()
   contents = @folder.read(current_file) catch io.Error { reason: :missing, .. } { return none }

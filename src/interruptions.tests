@@ -285,9 +285,9 @@ test "a predecessor that the disk can't read is mended from current.csv" with sc
 }
 
 test "any table or difference that the disk can't read counts as a missing one" with scenarios {
-  at = each(0..5)
+  at = each(0..4)
   with_four_nights(() => {
-    path = if night_files().get(at) is some(name) { "nights/{name}" } else { "current.csv" }
+    path = "nights/{night_files()[at]}"
     start = copy_disk()
     for command in ["verify", "get {date(1)}", "get {date(4)}", "thin --days 1"] {
       remove_file("a/{path}")
@@ -301,5 +301,14 @@ test "any table or difference that the disk can't read counts as a missing one" 
         stderr: missing.stderr.replace("it's missing", "the disk can't read it"),
       }
     }
+  })
+}
+
+test "a passing read error in current.csv doesn't cost the last spare" with scenarios {
+  with_four_nights(() => {
+    damage(4, is_removed: false)
+    expect run_with_read_error(deliver(5), "a/current.csv").exit_code == 4
+    expect run_command("a {deliver(5)}").exit_code == 0
+    expect_days([4, 5])
   })
 }

@@ -315,6 +315,13 @@ test "a broken chain is reported, stops a thinning, and is mended by the origina
   })
 }
 
+test "a file that this user may not read isn't called damaged" with scenarios {
+  with_days(2, limit: 9, () => {
+    main_host().edit_disk(disk => disk.denied = ["a/nights/2020-03-02.csv"])
+    expect_failure(deliver(3), 4, "a/nights/2020-03-02.csv: access is denied")
+  })
+}
+
 test "a damaged predecessor is mended from current.csv" with scenarios {
   with_days(2, limit: 9, () => {
     write_file("a/nights/2020-03-02.csv", "scribbled on")
