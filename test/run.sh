@@ -29,6 +29,8 @@ expect_exit 0 "$PROGRAM" archive save 2020-03-02 monday.csv
 exec 3>> tuesday.csv
 expect_exit 1 "$PROGRAM" archive save 2020-03-03 tuesday.csv
 expect_text err 'still writing'
+ln -s tuesday.csv latest.csv
+expect_exit 1 "$PROGRAM" archive save 2020-03-03 latest.csv
 exec 3>&-
 
 expect_exit 0 "$PROGRAM" archive save 2020-03-03 tuesday.csv
