@@ -25,15 +25,25 @@ printf 'id,name,aid\r\n1,Ren\351e,y\r\n3,Bo,n' > tuesday.csv
 expect_exit 0 "$PROGRAM" archive init
 expect_exit 0 "$PROGRAM" archive save 2020-03-02 monday.csv
 
-# A table isn't taken while its sender still has it open.
+# A table isn't taken while its sender still has it open, whatever it's called.
+mkdir inbox
+ln -s ../tuesday.csv inbox/link.csv
+ln -s "$PWD/inbox/link.csv" latest.csv
+ln -s . here
+ln tuesday.csv twin.csv
+names='tuesday.csv inbox/link.csv latest.csv here/tuesday.csv twin.csv /dev/stdin'
+
 exec 3>> tuesday.csv
-expect_exit 1 "$PROGRAM" archive save 2020-03-03 tuesday.csv
-expect_text err 'still writing'
-ln -s tuesday.csv latest.csv
-expect_exit 1 "$PROGRAM" archive save 2020-03-03 latest.csv
+for name in $names; do
+  expect_exit 1 "$PROGRAM" archive save 2020-03-03 "$name" < tuesday.csv
+  expect_text err 'still writing'
+done
 exec 3>&-
 
-expect_exit 0 "$PROGRAM" archive save 2020-03-03 tuesday.csv
+for name in $names; do
+  expect_exit 0 "$PROGRAM" archive save 2020-03-03 "$name" < tuesday.csv
+done
+cat tuesday.csv | expect_exit 0 "$PROGRAM" archive save 2020-03-03 /dev/stdin
 cmp tuesday.csv archive/current.csv
 test ! -e archive/nights/2020-03-02.csv
 
