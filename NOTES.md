@@ -21,8 +21,9 @@
 ## Other rules
 - Any bytes are kept, in any encoding, even with ragged rows. Only a blank file is refused. Columns
   are only recognized between commas, so with another separator a new column stores every row.
-- A table that another program has open for writing is refused, where Linux can tell. One that was
-  cut short and closed can't be told from a complete one.
+- A table that another program has open for writing is refused, where Linux can tell. It can't for
+  standard input, a network disk, or another user's file unless root is saving. A table that was cut
+  short and closed can't be told from a complete one.
 - A night can't be dated after tomorrow in UTC.
 - Saving the same table for the same date again succeeds.
 - The limit is 30 unless it's given. With 0, every night is whole.

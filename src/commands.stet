@@ -1,5 +1,6 @@
 // What each command does. `path` is always the archive's folder.
 import io
+import system
 import time { Date }
 import ./archive { Archive, Damaged, Table }
 import ./catalog { Catalog, NotRetained, checksum }
@@ -91,10 +92,18 @@ fn mend_predecessor(edit opened: Archive) -> Damaged? {
 }
 
 fn read_delivery(file: Path) -> List<u8> {
-  if io.is_open_for_writing(file) == true { fail Refusal.still_arriving }
+  if is_being_written(file) { fail Refusal.still_arriving }
   contents = io.read(file)
   if contents.trim().is_empty() { fail Refusal.empty_table }
   contents
+}
+
+// There's no answer for a link, so this asks by the file's real name. A pipe has none, and the one
+// behind standard input is outside this program's limits.
+fn is_being_written(file: Path) -> Bool {
+  if file.display() is "/dev/stdin" | "/dev/fd/0" { return false }
+  real = io.real_path(file) catch io.Error { reason: :missing, .. } { return false }
+  io.is_open_for_writing(system.any_path(real)) == true
 }
 
 pub fn get(path: Path, date: Date, out: Path?) {

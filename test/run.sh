@@ -31,18 +31,19 @@ ln -s ../tuesday.csv inbox/link.csv
 ln -s "$PWD/inbox/link.csv" latest.csv
 ln -s . here
 ln tuesday.csv twin.csv
-names='tuesday.csv inbox/link.csv latest.csv here/tuesday.csv twin.csv /dev/stdin'
+names='tuesday.csv inbox/link.csv latest.csv here/tuesday.csv twin.csv'
 
 exec 3>> tuesday.csv
 for name in $names; do
-  expect_exit 1 "$PROGRAM" archive save 2020-03-03 "$name" < tuesday.csv
+  expect_exit 1 "$PROGRAM" archive save 2020-03-03 "$name"
   expect_text err 'still writing'
 done
 exec 3>&-
 
 for name in $names; do
-  expect_exit 0 "$PROGRAM" archive save 2020-03-03 "$name" < tuesday.csv
+  expect_exit 0 "$PROGRAM" archive save 2020-03-03 "$name"
 done
+expect_exit 0 "$PROGRAM" archive save 2020-03-03 /dev/stdin < tuesday.csv
 cat tuesday.csv | expect_exit 0 "$PROGRAM" archive save 2020-03-03 /dev/stdin
 cmp tuesday.csv archive/current.csv
 test ! -e archive/nights/2020-03-02.csv
