@@ -53,6 +53,9 @@ cmp monday.csv out
 expect_exit 0 "$PROGRAM" archive get 2020-03-03 --out copy.csv
 cmp tuesday.csv copy.csv
 
+ln -s archive/nights/2020-03-02.csv census.csv
+expect_exit 1 "$PROGRAM" archive get 2020-03-02 --out census.csv
+
 if "$PROGRAM" archive get 2020-03-02 > /dev/full 2> err; then
   echo "a table that couldn't be written was reported as delivered"
   exit 1
