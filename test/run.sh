@@ -53,8 +53,23 @@ cmp monday.csv out
 expect_exit 0 "$PROGRAM" archive get 2020-03-03 --out copy.csv
 cmp tuesday.csv copy.csv
 
-ln -s archive/nights/2020-03-02.csv census.csv
-expect_exit 1 "$PROGRAM" archive get 2020-03-02 --out census.csv
+# No link takes the output into the archive, whether or not there's a file at its end.
+cp -R archive untouched
+ln -s inbox/out.csv census.csv
+for target in catalog.json new.csv nights/2020-03-02.csv nights/2020-03-03.csv; do
+  for folder in ../archive "$PWD/archive" ../here/archive; do
+    ln -sf "$folder/$target" inbox/out.csv
+    for name in inbox/out.csv census.csv; do
+      expect_exit 1 "$PROGRAM" archive get 2020-03-02 --out "$name"
+    done
+  done
+done
+diff -r untouched archive
+
+ln -sf ../new.csv inbox/out.csv
+expect_exit 0 "$PROGRAM" archive get 2020-03-02 --out census.csv
+cmp monday.csv new.csv
+"$PROGRAM" archive get 2020-03-02 --out /dev/stdout | cmp monday.csv -
 
 if "$PROGRAM" archive get 2020-03-02 > /dev/full 2> err; then
   echo "a table that couldn't be written was reported as delivered"
