@@ -1,4 +1,5 @@
 // What each command does. `path` is always the archive's folder.
+import file_details
 import io
 import system
 import time { Date }
@@ -109,7 +110,11 @@ fn is_being_written(file: Path) -> Bool {
 pub fn get(path: Path, date: Date, out: Path?) {
   claim before io.save_or_print(target, _) { target is none or io.is_within returned false }
 
-  if out is some(file) and io.is_within(file, path) { fail Refusal.output_in_archive }
+  // A save follows a link that leads to nothing yet, and `is_within` doesn't.
+  if out is some(file) and io.is_within(file_details.resolve_link(file), path) {
+    fail Refusal.output_in_archive
+  }
+
   contents = retrieve(path, date)
   io.save_or_print(out, add => add(contents))
 }
