@@ -26,6 +26,12 @@ test "an added column or a new line ending stores no rows" {
   expect between(older.replace("\n", "\r\n"), older).steps == [:keep(0, 3)]
 }
 
+test "a title line that changes stores no other rows" {
+  body = "id,name\n1,Ada\n2,Bo\n"
+  expect between("As of Tuesday\n{body}", "As of Monday\n{body}").steps
+    == [restore("As of Monday\n"), :keep(1, 4)]
+}
+
 test "a dropped column stores only its own cells" {
   expect between("id\n1\n2\n", "id,aid\n1,y\n2,n\n").steps
     == [refill(0, "aid"), refill(1, "y"), refill(2, "n")]
