@@ -68,3 +68,15 @@ test "ragged and oddly quoted tables come back from a saved difference" (
   expect bytes.try_decode<Difference>(saved) is some(found)
     and found.apply(table_of(newer)) == table_of(older).bytes
 }
+
+test "unchanged rows take no space, whatever the first lines say" (
+  newer_cells: List<u8>,
+  older_cells: List<u8>,
+) {
+  (newer_line, older_line) = (heading_line(newer_cells), heading_line(older_cells))
+  body = List.filled_by(200, id => "{id},student {id},{id % 7},fall\n").join("")
+  saved = bytes.encode(between(newer_line + body, older_line + body))
+  expect saved.size <= older_line.size + 200
+}
+
+fn heading_line(cells: [u8]) -> Text { cells.map(cell => "h{cell % 5}").join(",") + "\n" }
