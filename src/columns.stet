@@ -31,6 +31,10 @@ pub fn older_layout(newer: [u8], older: [u8]) -> Layout? {
 
   // A very wide table followed by a very long one would multiply out to more than memory holds.
   if filler_size(columns) > (newer.size + older.size) / newer_rows.size { return none }
+
+  // The first line may be a title, or have new names for the same columns.
+  as_they_are = Set.of(newer_rows)
+  if older_rows.count(row => as_they_are.has(row)) > older_rows.size / 2 { return none }
   Layout { columns, line_ending }
 }
 
