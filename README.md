@@ -50,14 +50,15 @@ takes 0.6 MB, and a save about 1 s and 400 MB of memory. Going back 30 differenc
 ## What's proved
 **The history**
 - Applying the difference between any two tables gives the older one, byte for byte.
-- A retrieval reads no more difference files than the limit.
+- A retrieval reads no more difference files than the limit, and no saving, marking or thinning
+  changes that limit.
 - No saving, marking, thinning or new limit drops an official date from the catalog, or the night
   that it relies on, or the newest night. None changes a night's checksum, or adds a night before
   the newest. Only `thin` drops nights.
 - A thinning keeps exactly those nights, and the ones that its days, weeks and months ask for.
   Passing the options to it, and its result to the archive, is only tested.
 - `save` only succeeds once it has put a catalog in force that has, for that date, the checksum of
-  the bytes that it read.
+  the bytes that it read. The same goes for `official` and its dates, and `limit` and its number.
 
 **The files**
 - Apart from `get`'s output, only `init` and one function, `Archive.commit`, change any file. Each
@@ -88,6 +89,7 @@ are out of order or a chain is too long.
 - Commands that run at the same time.
 - That catalog.json reads back as it was written, and that an earlier version's archive rebuilds.
 - Finding damage, which nights `verify` calls lost, and noticing a catalog from an old backup.
-- That valid commands succeed, what they print, and the other refusals, such as of a night after
-  tomorrow or of `init` in a folder that has other files.
+- That valid commands succeed, what they print, and that `get` writes out the table it checked.
+- The other refusals, such as of a night after tomorrow, of a table that's still being written, of
+  an output inside the archive, or of `init` in a folder that has other files.
 - That differences are small, and that leftover files are removed.

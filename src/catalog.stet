@@ -33,6 +33,8 @@ pub type Catalog {
   claim every method except [thin] {
     every night in old @nights { @retains(night) }
   }
+  // **The limit is the configured one.** No other change gets room for a chain by raising it.
+  claim every method except [set_limit] { @limit == old @limit }
 
 pub Catalog is Json { is_saved = true }
 

@@ -126,6 +126,10 @@ fn retrieve(path: Path, date: Date) -> List<u8> {
     any archive.open_to_read(_) returned opened { opened.catalog.has_table(date, result) }
   }
 
+  // It reads no night's file except in one rebuild, so that function's limit covers all of it.
+  claim never uses io.Folder.read except [archive.read_catalog, Archive.rebuild]
+  claim Archive.rebuild.calls.size <= 1
+
   opened = archive.open_to_read(path)
   opened.rebuild(opened.catalog.find(date) else fail NotRetained { date })
 }
@@ -169,10 +173,30 @@ pub fn verify(path: Path) {
 }
 
 pub fn mark_official(path: Path, dates: [Date]) {
-  change(path, (edit next) => for date in dates { next.mark_official(date) })
+  // **Marks are made.** It only succeeds once a catalog is in force that has each of these dates.
+  claim if succeeds {
+    any Archive.commit(_, next, _) returned _ {
+      every date in dates { next.official.has(date) }
+    }
+  }
+
+  change(
+    path,
+    (edit next) => for at, date in dates {
+      invariant every done in dates[..at] { next.official.has(done) }
+
+      next.mark_official(date)
+    },
+  )
 }
 
-pub fn set_limit(path: Path, limit: Limit) { change(path, (edit next) => next.set_limit(limit)) }
+pub fn set_limit(path: Path, limit: Limit) {
+  claim if succeeds {
+    any Archive.commit(_, next, _) returned _ { next.limit == limit }
+  }
+
+  change(path, (edit next) => next.set_limit(limit))
+}
 
 pub fn thin(path: Path, policy: Policy, is_dry_run: Bool) {
   claim if is_dry_run { archive.Archive.commit never called }
