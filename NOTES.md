@@ -3,11 +3,20 @@
 ## Open questions
 - **May a night be corrected, or arrive late?** For now, neither. Someone may already have counted
   from the first table, so a different one for the same date is refused. So is a new night that's
-  older than the newest.
+  older than the newest, even on an official date.
 - **What if no table arrives on an official date?** For now, the last night before it is kept for
   good, since that was the table in force. It's retrieved by its own date.
 - **Which days are unneeded?** The spec doesn't say, so whoever thins says how many days, weeks and
   months to keep. Saving never thins.
+- **Should catalog.json have a checksum of its own?** For now it has none, so a date in it that's
+  edited or damaged into another valid date is believed. If that's an official date, thinning can
+  drop the real one. If it's a night's, the next change removes that night's file. A checksum would
+  stop both, but also hand edits, and earlier versions couldn't read the archive.
+- **May analysts hold up the nightly save?** For now a change waits until nobody is reading, so
+  retrievals that keep overlapping, or one that's suspended, delay it for as long as they last.
+  It could make new readers wait for it instead, or give up after a time.
+- **Should thinning go on around a night that's lost for good?** For now it's refused if it would
+  rewrite that night, so a lost official night can stop all thinning. Saving goes on.
 
 ## Rules that must always hold
 1. Every retained night comes back byte for byte as it was received.
@@ -15,7 +24,7 @@
    would be after it.
 3. An official count date is never thinned away, and nor is the newest night.
 4. No retrieval reads more difference files than the configured limit.
-5. Nobody is handed a wrong table. If the archive is damaged, they're told so.
+5. Nobody is handed a wrong table. If a night is damaged, they're told so.
 6. Commands that run at the same time act as if one ran after the other.
 
 ## Other rules
@@ -26,7 +35,8 @@
   short and closed can't be told from a complete one.
 - A night can't be dated after tomorrow in UTC.
 - Saving the same table for the same date again succeeds.
-- The limit is 30 unless it's given. With 0, every night is whole.
+- The limit is 30 unless it's given. With 0, every night is whole. Until a night is saved or marked,
+  `init` can be run again, and sets the limit anew.
 - An official mark can't be taken back. A date up to the newest night can only be marked if it's
   retained or already marked. If one of several dates is refused, none is marked.
 - Weeks run from Monday to Sunday.

@@ -26,8 +26,9 @@ moved or dropped since.
   Files follow the umask, so restrict the folder to those who may see student records.
 - If `verify` finds damage, restore the file that it names, or `save` that night's original again.
 - If it says that catalog.json is older than the files in nights/, restore the right catalog. If
-  there's none, move the later nights' files out, and `save` the whole ones again. Do that too for
-  a save that was interrupted before this program wrote .pending notes.
+  there's only an older backup, restore all of it, move the later nights' files out, and `save` those
+  nights again. A save that an earlier version left interrupted needs its file moved out too.
+- Don't edit catalog.json. It has no checksum, and a wrong date in it can cost a night.
 
 It exits with 1 if it refuses, 2 for a wrong command line, 3 if the archive is damaged, and 4 if a
 file can't be read or written.
