@@ -390,8 +390,8 @@ fn Archive.remove_leftovers(self) {
   // the one that needs these files.
   @folder.sync()
 
-  // It may also have removed a later night's file without syncing. If that came back beside the one
-  // that's about to be written, the catalog would seem to be behind.
+  // It may also have removed a later night's file without syncing. If that came back without its
+  // note, the catalog would seem to be behind.
   @folder.sync(nights_folder)
   for name in @catalog.leftovers(@night_files()) { @remove_night_file(name) }
 }

@@ -141,8 +141,8 @@ test "a change is made or it isn't, whatever a killed one left" with scenarios {
   })
 }
 
-// Each of these leaves a file for a night that the catalog doesn't have. Two such files would look
-// like a catalog from an old backup.
+// Each of these leaves a file for a night that the catalog doesn't have. Without its note, that
+// would look like a catalog from an old backup.
 test "saves that are interrupted night after night don't shut out the next" with scenarios {
   set_time_limit(120s)
   with_four_nights(() => {
