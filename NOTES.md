@@ -1,13 +1,6 @@
 # Notes
 
 ## Open questions
-- **May a night be corrected, or arrive late?** For now, neither. Someone may already have counted
-  from the first table, so a different one for the same date is refused. So is a new night that's
-  older than the newest, even on an official date.
-- **What if no table arrives on an official date?** For now, the last night before it is kept for
-  good, since that was the table in force. It's retrieved by its own date.
-- **Which days are unneeded?** The spec doesn't say, so whoever thins says how many days, weeks and
-  months to keep. Saving never thins.
 - **Should catalog.json have a checksum of its own?** For now it has none, so a date in it that's
   edited or damaged into another valid date is believed. If that's an official date, thinning can
   drop the real one. If it's a night's, the next change removes that night's file. A checksum would
@@ -15,8 +8,6 @@
 - **May analysts hold up the nightly save?** For now a change waits until nobody is reading, so
   retrievals that keep overlapping, or one that's suspended, delay it for as long as they last.
   It could make new readers wait for it instead, or give up after a time.
-- **Should thinning go on around a night that's lost for good?** For now it's refused if it would
-  rewrite that night, so a lost official night can stop all thinning. Saving goes on.
 
 ## Rules that must always hold
 1. Every retained night comes back byte for byte as it was received.
@@ -34,12 +25,17 @@
   standard input, a network disk, or another user's file unless root is saving. A table that was cut
   short and closed can't be told from a complete one.
 - A night can't be dated after tomorrow in UTC.
-- Saving the same table for the same date again succeeds.
+- Saving the same table for the same date again succeeds. A different one is refused, since someone
+  may have counted from the first. So is a new night that's older than the newest, even on an
+  official date.
 - The limit is 30 unless it's given. With 0, every night is whole. Until a night is saved or marked,
   `init` can be run again, and sets the limit anew.
 - An official mark can't be taken back. A date up to the newest night can only be marked if it's
   retained or already marked. If one of several dates is refused, none is marked.
-- Weeks run from Monday to Sunday.
+- An official date with no table keeps the last night before it, which is retrieved by its own date.
+- Whoever thins gives the days, weeks and months. Saving never thins. Weeks run from Monday to Sunday.
+- Thinning is refused if it would have to rewrite a lost night, since the nights around it may be
+  needed to bring it back.
 - A night's file counts as damaged if the disk reports an error for it, but not if access is denied.
 - If the previous night is damaged, a save mends it from current.csv. If it can't, it still saves
   the new night, and exits with 3. Any other change is refused if the newest night is damaged, or

@@ -21,6 +21,8 @@ moved or dropped since.
 - `thin` keeps every night of the last `--days`, and the last night of each of the last `--weeks`
   and `--months`, all counted from the newest night. Official dates always stay. `--dry-run` shows
   what would go.
+- `thin` is refused if it would have to rewrite a lost night, since the nights around it may be
+  needed to bring that back. So a lost official night can stop all thinning. Saving goes on.
 - After an interruption, every night can be retrieved at once. Run the command again to finish it.
 - Commands wait for each other by an flock on the folder. Analysts only need permission to read.
   Files follow the umask, so restrict the folder to those who may see student records.
