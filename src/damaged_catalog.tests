@@ -1,7 +1,7 @@
 // Damages catalog.json, and runs the real main on it.
 import server/scenarios { read_file, run_command, write_file }
 import ./main
-import ./helpers { deliver, expect_days, save_days, succeed }
+import ./helpers { archive_files, date, deliver, expect_days, save_days, succeed }
 
 fn with_days(last_day: Int, limit: Int, scene: fn()) {
   scenarios.run(main.main, autostart: false, () => {
@@ -41,5 +41,74 @@ test "a wrong digit in a night's date doesn't get its file removed" with scenari
     write_file("a/catalog.json", sound)
     expect_days([1, 2, 3, 4, 5, 6, 7, 8, 9])
     expect exit_code == 3
+  })
+}
+
+// A stray byte seldom leaves valid JSON, so the last two are the slips that often do.
+type Slip = replace(u8) | insert(u8) | remove | truncate | change_digit(Digit) | remove_lines(Digit)
+
+type Digit = u8 where it <= 9
+
+fn Slip.apply(self, saved: Str, position: Size) -> List<u8> {
+  var contents = copy saved.bytes
+  at = position % saved.size
+  match self {
+    :replace(byte) => contents[at] = byte
+    :insert(byte) => contents.insert(at, byte)
+    :remove => _ = contents.remove(at)
+    :truncate => contents.truncate(at)
+    :change_digit(digit) => {
+      digits = List.filled_by(saved.size, place => place).filter(place => saved[place].is_digit())
+      contents[digits[position % digits.size]] = '0' + digit
+    }
+    :remove_lines(more) => {
+      var lines = saved.lines()
+      first = position % lines.size
+      lines.remove_range(first, min(first + 1 + more, lines.size))
+      contents = lines.join("\n").into_bytes()
+    }
+  }
+
+  contents
+}
+
+fn expect_every_command_to_report_damage() {
+  files = archive_files()
+  commands: List<Text> = [
+    "init",
+    deliver(3),
+    deliver(4),
+    "get {date(3)}",
+    "get {date(1)} --out copy",
+    "list",
+    "verify",
+    "official {date(3)}",
+    "limit 1",
+    "thin --days 1",
+    "thin --days 1 --dry-run",
+  ]
+  for command in commands {
+    outcome = run_command("a {command}")
+    expect outcome.exit_code == 3 and outcome.stdout == ""
+    expect outcome.stderr.starts_with("yesterday: catalog.json is damaged: ")
+    expect archive_files() == files and read_file("copy") is none
+  }
+}
+
+test "no command acts on a catalog that says something else" (limit: Digit, slip: Slip, at: u16)
+    with scenarios {
+  with_days(3, limit, () => {
+    _ = succeed("official {date(2)} {date(9)}")
+    (sound, files) = (saved_catalog(), archive_files())
+    write_file("a/catalog.json", slip.apply(sound, at))
+
+    // Marking a date again only writes back what was read, so it shows whether that's the same.
+    if run_command("a official {date(9)}").exit_code != 0 {
+      expect_every_command_to_report_damage()
+      write_file("a/catalog.json", sound)
+    }
+
+    expect archive_files() == files
+    expect succeed("verify") == "3 nights rebuilt exactly\n"
   })
 }
