@@ -1,10 +1,6 @@
 # Notes
 
 ## Open questions
-- **Should catalog.json have a checksum of its own?** For now it has none, so a date in it that's
-  edited or damaged into another valid date is believed. If that's an official date, thinning can
-  drop the real one. If it's a night's, the next change removes that night's file. A checksum would
-  stop both, but also hand edits, and earlier versions couldn't read the archive.
 - **May analysts hold up the nightly save?** For now a change waits until nobody is reading, so
   retrievals that keep overlapping, or one that's suspended, delay it for as long as they last.
   It could make new readers wait for it instead, or give up after a time.
@@ -17,6 +13,8 @@
 4. No retrieval reads more difference files than the configured limit.
 5. Nobody is handed a wrong table. If a night is damaged, they're told so.
 6. Commands that run at the same time act as if one ran after the other.
+7. No one damaged byte in a protected catalog costs a night or an official mark, or lets it pass for
+   an earlier version's. If what it says has changed, every command exits with 3 and changes no file.
 
 ## Other rules
 - Any bytes are kept, in any encoding, even with ragged rows. Only a blank file is refused. Columns
@@ -40,6 +38,8 @@
 - If the previous night is damaged, a save mends it from current.csv. If it can't, it still saves
   the new night, and exits with 3. Any other change is refused if the newest night is damaged, or
   if it would have to rewrite a damaged one.
+- The catalog's checksum covers what it says, and not its spacing or line endings. A command that's
+  refused before it opens the archive, such as the save of a blank table, doesn't look at it.
 - Changes are refused, and `verify` fails, if nights/ has a later night than catalog.json, unless a
   note shows that its save never finished. An old catalog that has the newest night isn't noticed,
   though it may lack an official mark.

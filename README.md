@@ -30,7 +30,11 @@ moved or dropped since.
 - If it says that catalog.json is older than the files in nights/, restore the right catalog. If
   there's only an older backup, restore all of it, move the later nights' files out, and `save` those
   nights again. A save that an earlier version left interrupted needs its file moved out too.
-- Don't edit catalog.json. It has no checksum, and a wrong date in it can cost a night.
+- catalog.json has a checksum. If damage or an edit changes what it says, every command exits with 3
+  and changes nothing.
+- An earlier version's archive works as it is, and gets its checksum from its next change. Earlier
+  versions can't read it after that. The checksum vouches for whatever the catalog said then, so run
+  `verify` and look over `list` first.
 
 It exits with 1 if it refuses, 2 for a wrong command line, 3 if the archive is damaged, and 4 if a
 file can't be read or written.

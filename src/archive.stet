@@ -6,9 +6,9 @@
 import bytes
 import file_trees
 import io
-import json
 import time { Date }
 import ./catalog { Catalog, adds_only_later, checksum, keeps_essentials, pending_note_name }
+import ./catalog_format
 import ./chains { Limit }
 import ./difference { Difference }
 
@@ -90,12 +90,12 @@ fn read_catalog(folder: io.Folder) -> Catalog {
     fail WrongFolder.not_an_archive
   }
 
-  json.decode_saved<Catalog>(saved) catch e { fail Damaged { file: catalog_file, reason: "{e}" } }
+  catalog_format.decode(saved) catch e { fail Damaged { file: catalog_file, reason: e.reason } }
 }
 
-fn write_catalog(folder: io.Folder, next: Catalog) { folder.save(catalog_file, saved_form(next)) }
-
-fn saved_form(next: Catalog) -> Text { json.pretty(json.encode(next)) + "\n" }
+fn write_catalog(folder: io.Folder, next: Catalog) {
+  folder.save(catalog_file, catalog_format.encode(next))
+}
 
 fn night_path(name: Str) -> Text { "{nights_folder}/{name}" }
 
@@ -224,7 +224,7 @@ pub fn Archive.commit(edit self, take next: Catalog, arriving: Table? = none) {
   // **Nothing is missing.** Each file that the new catalog names was in force or has been saved.
   claim before io.Folder.save(_, path, contents, _, _) {
     if path == catalog_file {
-      contents == saved_form(old next).bytes and every at in 0..(old next).nights.size {
+      contents == catalog_format.encode(old next).bytes and every at in 0..(old next).nights.size {
         (old @catalog).file_names().has((old next).file_name(at)) or is_saved(old next, at)
       }
     }

@@ -1,9 +1,9 @@
-import json
 import sim
 import server/scenarios {
   CommandResult, check_all_or_nothing, read_file_bytes, check_concurrent, read_file, remove_file,
   run_command, write_file, move_clock, main_host,
 }
+import ./catalog_format
 import ./helpers {
   archive_files, date, deliver, expect_days, expect_failure, kill_during, night_files, save_days,
   succeed, table_of,
@@ -489,7 +489,7 @@ test "a backup that lacks a saved night is reported, and no change acts on it" (
 
 // What the archive's catalog says now.
 fn saved_model() -> Model {
-  saved = json.decode<catalog.Catalog>(read_file("a/catalog.json") else panic("there's a catalog"))
+  saved = catalog_format.decode(read_file("a/catalog.json") else panic("there's a catalog"))
   Model {
     limit: saved.limit,
     days: saved.dates().map(night => Int(night.day)),

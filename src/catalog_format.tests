@@ -1,0 +1,41 @@
+import time { Date }
+
+fn march(day: Int) -> Date { Date.of(2020, 3, day) else panic("not a day in March") }
+
+fn sample() -> Catalog {
+  var contents = Catalog(12)
+  for day in [1, 2] {
+    contents.add(march(day), "table {day}")
+    contents.fold_predecessor()
+  }
+
+  contents.mark_official(march(2))
+  contents
+}
+
+fn try_decode(saved: [u8]) -> Catalog? {
+  decode(saved) catch _ { none }
+}
+
+test "no one changed byte gives another catalog, or one of an earlier version" {
+  sound = sample()
+  saved = encode(sound)
+  for at in 0..saved.size {
+    var damaged = copy saved.bytes
+    for byte in 0..256 {
+      damaged[at] = u8(byte)
+      found = try_decode(damaged)
+      expect found is none or found == sound
+      expect json.decode_saved<Catalog>(damaged) fails json.Error { .. }
+    }
+  }
+}
+
+test "a catalog that has lost its checksum isn't taken for an earlier version's" {
+  lines = encode(sample()).lines().filter(line => not line.contains("checksum"))
+  expect decode(lines.join("\n")) fails Unreadable { .. }
+}
+
+test "spacing and line endings don't matter" {
+  expect decode(encode(sample()).replace("\n", "\r\n\t")) == sample()
+}
