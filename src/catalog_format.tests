@@ -39,3 +39,12 @@ test "a catalog that has lost its checksum isn't taken for an earlier version's"
 test "spacing and line endings don't matter" {
   expect decode(encode(sample()).replace("\n", "\r\n\t")) == sample()
 }
+
+const bare: [u8] = embed "golden/catalog.json"
+
+// Never change this checksum. If catalogs came to be encoded another way, every saved one would
+// seem damaged. It was worked out by another program.
+test "a catalog that's already protected still reads" {
+  sum = "7c27f3eaf128eb67493a3ac5392237e4752b62bf030bbb26441bb4fd655d143f"
+  expect decode(concat(["\{\"checksum\": \"{sum}\", \"catalog\": ", bare, "}"])) == decode(bare)
+}

@@ -1,7 +1,7 @@
 // Damages catalog.json, and runs the real main on it.
 import server/scenarios { read_file, run_command, write_file }
 import ./main
-import ./helpers { archive_files, date, deliver, expect_days, save_days, succeed }
+import ./helpers { archive_files, date, deliver, expect_days, save_days, saved_catalog, succeed }
 
 fn with_days(last_day: Int, limit: Int, scene: fn()) {
   scenarios.run(main.main, autostart: false, () => {
@@ -9,8 +9,6 @@ fn with_days(last_day: Int, limit: Int, scene: fn()) {
     scene()
   })
 }
-
-fn saved_catalog() -> Text { read_file("a/catalog.json") else panic("there's a catalog") }
 
 // Replaces the first mention of something.
 fn edit_catalog(from: Str, to: Str) {

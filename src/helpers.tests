@@ -1,5 +1,7 @@
 // For tests that run the real main on a simulated machine. The archive is the folder "a".
-import server/scenarios { CommandResult, main_host, run_command, write_file }
+import json
+import server/scenarios { CommandResult, main_host, read_file, run_command, write_file }
+import ./catalog_format
 
 // These tables change rows, add a column, drop one, and change their line endings.
 pub const tables: List<Text> = [
@@ -37,6 +39,16 @@ pub fn save_days(last_day: Int, limit: Int) {
 
 pub fn expect_days(days: [Int]) {
   for day in days { expect succeed("get {date(day)}") == table_of(day) }
+}
+
+pub fn saved_catalog() -> Text { read_file("a/catalog.json") else panic("there's a catalog") }
+
+// Leaves the catalog as an earlier version would have written it.
+pub fn remove_checksum() {
+  write_file(
+    "a/catalog.json",
+    json.pretty(json.encode(catalog_format.decode(saved_catalog()))) + "\n",
+  )
 }
 
 pub fn archive_files() -> Map<Text, List<u8>> {

@@ -5,7 +5,8 @@ import server/scenarios {
 }
 import ./main
 import ./helpers {
-  date, deliver, expect_days, kill_during, night_files, save_days, succeed, table_of,
+  date, deliver, expect_days, kill_during, night_files, remove_checksum, save_days, succeed,
+  table_of,
 }
 
 // Nights 3 and 4 are whole, and night 1 is official. Tables 5 and 6 have been delivered.
@@ -138,6 +139,29 @@ test "a change is made or it isn't, whatever a killed one left" with scenarios {
         })
       })
     })
+  })
+}
+
+test "the change that first protects a catalog is made or it isn't" with scenarios {
+  command = each(Change.all).command
+  with_four_nights(() => {
+    remove_checksum()
+    (start, untouched) = (copy_disk(), read_history())
+    ending = finish(command)
+    endings = Map.of_pairs([(untouched, ending), (ending.history, ending)])
+
+    restore(start)
+    var seen = Map<Files, History>()
+    after_interrupting_twice(command, () => _ = recover(command, endings, edit seen))
+  })
+}
+
+test "whatever fails in that change, every retained night comes back" with scenarios {
+  command = each("save 2020-03-05 in5", "thin --days 2", "official 2020-03-02")
+  with_four_nights(() => {
+    remove_checksum()
+    reads = [1, 2, 3, 4, 5].map(day => "a get {date(day)}") + ["a list"]
+    check_all_or_nothing("a {command}", reads: reads)
   })
 }
 

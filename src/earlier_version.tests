@@ -1,0 +1,84 @@
+// Begins from archives whose catalog has no checksum.
+import json
+import server/scenarios { write_file }
+import ./catalog
+import ./main
+import ./helpers { archive_files, expect_failure, saved_catalog, succeed }
+
+const first: Str = "id,credits\n101,12\n102,9\n"
+const second: Str = "id,credits\n101,12\n102,15\n"
+const third: Str = "id,credits\n101,12\n102,15\n103,6\n"
+const fourth: Str = "id,credits,aid\n101,12,Y\n102,15,N\n103,6,N\n"
+
+// The second night is official.
+fn write_catalog(nights: [(Int, Str, Bool)]) {
+  entries = nights.map(((day, contents, is_whole)) => {
+    sha256 = catalog.checksum(contents)
+    "\{\"date\":\"2025-03-0{day}\",\"sha256\":\"{sha256}\",\"is_whole\":{is_whole}}"
+  })
+
+  bare = "\{\"limit\":3,\"official\":[\"2025-03-02\"],\"nights\":[{entries.join(",")}]}"
+  write_file("a/catalog.json", json.pretty(bare) + "\n")
+}
+
+fn with_three_nights(scene: fn()) {
+  scenarios.run(main.main, autostart: false, () => {
+    write_catalog([(1, first, true), (2, second, true), (3, third, true)])
+    for at, contents in [first, second, third] {
+      write_file("a/nights/2025-03-0{at + 1}.csv", contents)
+    }
+
+    write_file("a/current.csv", third)
+    write_file("new.csv", fourth)
+    scene()
+  })
+}
+
+test "an earlier version's archive is verified, saved to and thinned" with scenarios {
+  with_three_nights(() => {
+    expect succeed("verify") == "3 nights rebuilt exactly\n"
+    expect succeed("save 2025-03-04 new.csv") == ""
+    expect succeed("thin --days 1") == "dropped 2025-03-01\ndropped 2025-03-03\n"
+    expect succeed("get 2025-03-02") == second
+    expect succeed("verify") == "2 nights rebuilt exactly\n"
+  })
+}
+
+test "a thinning that would rewrite a lost official night is refused" with scenarios {
+  scenarios.run(main.main, autostart: false, () => {
+    write_catalog([(2, second, false), (3, third, true), (4, fourth, true)])
+    write_file("a/nights/2025-03-03.csv", third)
+    for path in ["a/nights/2025-03-04.csv", "a/current.csv"] { write_file(path, fourth) }
+
+    lost = "nights/2025-03-02.from-2025-03-03.diff"
+    expect_failure("thin --days 1", 3, "{lost} is damaged: it's missing")
+    expect succeed("get 2025-03-03") == third
+  })
+}
+
+test "reading it, or a change that's refused, leaves it as it was" with scenarios {
+  with_three_nights(() => {
+    files = archive_files()
+    for command in ["verify", "list", "get 2025-03-01", "thin --days 1 --dry-run"] {
+      _ = succeed(command)
+    }
+
+    expect_failure("official 2025-02-01", 1, "no table is retained for 2025-02-01")
+    expect archive_files() == files
+  })
+}
+
+test "any change protects it, even one that has nothing else to do" with scenarios {
+  command = each(
+    "save 2025-03-04 new.csv",
+    "save 2025-03-03 a/current.csv",
+    "official 2025-03-02",
+    "limit 3",
+    "thin --days 9",
+  )
+  with_three_nights(() => {
+    _ = succeed(command)
+    write_file("a/catalog.json", saved_catalog().replace(`"limit": 3`, `"limit": 4`))
+    expect_failure("list", 3, "catalog.json is damaged: it doesn't match its checksum")
+  })
+}
