@@ -27,9 +27,6 @@ moved or dropped since.
 - Commands wait for each other by an flock on the folder. Analysts only need permission to read.
   Files follow the umask, so restrict the folder to those who may see student records.
 - If `verify` finds damage, restore the file that it names, or `save` that night's original again.
-- If it says that catalog.json is older than the files in nights/, restore the right catalog. If
-  there's only an older backup, restore all of it, move the later nights' files out, and `save` those
-  nights again. A save that an earlier version left interrupted needs its file moved out too.
 - catalog.json has a checksum. If damage or an edit changes what it says, every command exits with 3
   and changes nothing.
 - An earlier version's archive works as it is, and gets its checksum from its next change. Earlier
@@ -39,8 +36,39 @@ moved or dropped since.
 It exits with 1 if it refuses, 2 for a wrong command line, 3 if the archive is damaged, and 4 if a
 file can't be read or written.
 
+## If catalog.json is damaged
+Copy the whole folder first. Putting the right bytes back cures it, so if you can see the slip, undo it.
+
+**With a backup**
+1. Restore catalog.json, and run `verify`.
+2. If that says it's older than the files in nights/, or finds nights missing, the backup is from
+   before a save, a thinning or a new limit. Restore the whole backup into an empty folder, or, if
+   you no longer have the later nights' tables, go on as if there were no backup.
+3. **Mark again every date that was marked official since the backup.** Nothing notices that these
+   marks are gone. Do it before you thin, and before you save any later night.
+4. `save` the nights since the backup again, oldest first, and set the limit if it had changed.
+
+**With no backup**
+1. Cut the file down to the object after `"catalog":`, or write that anew. It's then an earlier
+   version's catalog, which is believed, so only run `verify`, `list` and `get` until step 5.
+
+       {"limit": 30, "official": ["2026-10-15"], "nights": [
+         {"date": "2026-10-15", "sha256": "…", "is_whole": false},
+         {"date": "2026-10-16", "sha256": "…", "is_whole": true}]}
+
+2. Check the limit and every official date against the office's own records. No file can confirm them.
+3. `nights` needs one entry for each date in nights/, oldest first. `is_whole` is true if that date
+   has a .csv. The next change would remove the files of a date that's left out.
+4. Run `verify`. Where a `sha256` is wrong, `get` of that night says which one its table has, so put
+   that in, working from the newest night back. This would also pass a damaged night, so if more
+   than a digit or two differed, look over the table.
+5. Once `verify` passes and `list` is right, run `limit` with your limit, to protect the catalog again.
+
+A save that was interrupted before there were .pending notes also makes the catalog seem older than
+the files. Move that night's file out of nights/, and save it again.
+
 ## The folder
-    catalog.json                             the limit, the official dates, and each night's SHA-256
+    catalog.json                             the limit, the official dates, each night's SHA-256, and its own
     current.csv                              a copy of the newest night, for other programs to read
     nights/2026-10-16.csv                    a whole night
     nights/2026-10-15.from-2026-10-16.diff   a difference

@@ -28,7 +28,9 @@ pub table WrongFolder | message: Str {
   in_use              | "is already in use"
 }
 
-pub data Damaged { file: Text, reason: Text }
+// `found_sha256` is that of the table that a night's file gave instead. If it's the catalog that's
+// wrong and there's no backup, nothing else can say what a difference's night should have.
+pub data Damaged { file: Text, reason: Text, found_sha256: Text? = none }
 
 pub fn Damaged.message(self) -> Text { "{@file} is damaged: {@reason}" }
 
@@ -151,8 +153,9 @@ fn Archive.read_night_file(self, at: Size) -> List<u8> {
 }
 
 fn Archive.checked(self, at: Size, take contents: List<u8>) -> List<u8> {
-  if checksum(contents) != @catalog.nights[at].sha256 {
-    fail @damage(at, "it doesn't give the table that was saved")
+  found_sha256 = checksum(contents)
+  if found_sha256 != @catalog.nights[at].sha256 {
+    fail Damaged { ..@damage(at, "it doesn't give the table that was saved"), found_sha256 }
   }
 
   contents

@@ -1,7 +1,9 @@
 // Damages catalog.json, and runs the real main on it.
 import server/scenarios { read_file, run_command, write_file }
 import ./main
-import ./helpers { archive_files, date, deliver, expect_days, save_days, saved_catalog, succeed }
+import ./helpers {
+  archive_files, date, deliver, expect_days, night_files, save_days, saved_catalog, succeed,
+}
 
 fn with_days(last_day: Int, limit: Int, scene: fn()) {
   scenarios.run(main.main, autostart: false, () => {
@@ -108,5 +110,47 @@ test "no command acts on a catalog that says something else" (limit: Digit, slip
 
     expect archive_files() == files
     expect succeed("verify") == "3 nights rebuilt exactly\n"
+  })
+}
+
+// The next two follow README.md.
+test "a damaged catalog is recovered from a backup, and its later marks are made again"
+    with scenarios {
+  with_days(4, limit: 2, () => {
+    backup = saved_catalog()
+    _ = succeed("official {date(2)}")
+    edit_catalog("2020-03-01", "2010-03-01")
+
+    write_file("a/catalog.json", backup)
+    expect succeed("verify") == "4 nights rebuilt exactly\n"
+    expect not succeed("list").contains("official")
+    for command in ["official {date(2)}", "thin --days 1"] { _ = succeed(command) }
+    expect_days([2, 4])
+  })
+}
+
+test "with no backup, a catalog is written again from the files in nights/" with scenarios {
+  with_days(5, limit: 2, () => {
+    _ = succeed("official {date(2)}")
+    files = archive_files()
+    entries = night_files().map(name => {
+      (night, is_whole) = (name[..10], name.ends_with(".csv"))
+      "\{\"date\": \"{night}\", \"sha256\": \"?{night}\", \"is_whole\": {is_whole}}"
+    })
+
+    write_file(
+      "a/catalog.json",
+      "\{\"limit\": 2, \"official\": [\"{date(2)}\"], \"nights\": [{entries.join(",")}]}",
+    )
+
+    for day in reverse 1..=5 {
+      outcome = run_command("a get {date(day)}")
+      expect outcome.exit_code == 3 and outcome.stdout == ""
+      edit_catalog("?{date(day)}", outcome.stderr.cut_text("SHA-256 ").1?.trim() else "")
+    }
+
+    expect succeed("verify") == "5 nights rebuilt exactly\n"
+    _ = succeed("limit 2")
+    expect archive_files() == files
   })
 }

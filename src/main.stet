@@ -107,7 +107,10 @@ fn main() -> u8 {
       catalog.TooLate(late) =>
         report(exit_refused, "{late.date} is older than the newest night, {late.newest}")
       archive.WrongFolder(wrong) => report(exit_refused, "{options.archive.text()} {wrong.message}")
-      archive.Damaged(damaged) => report(exit_damaged, damaged.message())
+      archive.Damaged(damaged) => {
+        found = damaged.found_sha256.map(sum => ", but one with the SHA-256 {sum}") else ""
+        report(exit_damaged, damaged.message() + found)
+      }
       commands.NightsLost(lost) =>
         report(exit_damaged, "{lost.count.with_noun("night", "nights")} can't be retrieved")
       io.Error(e) => report(exit_io_error, e.unquoted())
