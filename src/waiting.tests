@@ -2,7 +2,7 @@
 import server/scenarios { HostProcess, start_command, wait }
 import ./archive
 import ./main
-import ./helpers { date, deliver, expect_days, save_days, table_of }
+import ./helpers { date, deliver, expect_days, remove_checksum, save_days, succeed, table_of }
 
 // Stands for a retrieval that has begun to read, and goes on until it's killed.
 fn read_slowly() -> u8 {
@@ -11,9 +11,9 @@ fn read_slowly() -> u8 {
   loop { _ = Timer.sleep(1h) }
 }
 
-fn with_two_nights(scene: fn()) {
+fn with_days(last_day: Int, scene: fn()) {
   scenarios.run(main.main, autostart: false, other_programs: _ => read_slowly(), () => {
-    save_days(2, limit: 9)
+    save_days(last_day, limit: 9)
     scene()
   })
 }
@@ -33,7 +33,7 @@ fn kill(process: HostProcess) {
 }
 
 test "a retrieval that begins while a save is waiting goes after it" with scenarios {
-  with_two_nights(() => {
+  with_days(2, () => {
     (earlier, save, later) = (start_slow_reader(), start(deliver(3)), start_slow_reader())
     kill(earlier)
     expect save.exit_code() == 0 and later.stdout() == "reading\n"
@@ -42,7 +42,7 @@ test "a retrieval that begins while a save is waiting goes after it" with scenar
 }
 
 test "a long wait is mentioned once, and never given up" with scenarios {
-  with_two_nights(() => {
+  with_days(2, () => {
     (reader, save, get) = (start_slow_reader(), start(deliver(3)), start("get {date(3)}"))
     wait(5s)
     expect save.stderr() == "" and get.stderr() == ""
@@ -55,5 +55,70 @@ test "a long wait is mentioned once, and never given up" with scenarios {
     }
 
     expect save.stdout() == "" and get.stdout() == table_of(3)
+  })
+}
+
+type Kind = reader | slow_reader | change
+type Event = arrives(Kind) | is_killed(which: u8)
+type Events = List<Event> where it.size <= 12
+
+// A command that has neither ended nor been killed.
+data Visitor { kind: Kind, process: HostProcess, mark: Text }
+
+// The rule in its plainest form: a command waits just for the earlier ones that are still there,
+// and a reader doesn't wait for a reader. Each change marks a date, and `marks` has those made.
+fn expect_turns(edit present: List<Visitor>, edit marks: Text) {
+  var staying = List<Visitor>()
+  for visitor in present {
+    (process, is_change) = (visitor.process, visitor.kind == :change)
+    if staying.any(earlier => is_change or earlier.kind == :change) {
+      expect process.exit_code() is none and process.stdout() == ""
+      staying.push(visitor)
+    } else if visitor.kind == :slow_reader {
+      expect process.stdout() == "reading\n"
+      staying.push(visitor)
+    } else {
+      expect process.exit_code() == 0
+      if is_change { marks.add(visitor.mark) } else { expect process.stdout() == marks }
+    }
+  }
+
+  present = staying
+}
+
+// A new archive has no nights/ yet, and an earlier version's has only what that version made.
+test "commands take their turns in the order that they came" (
+  has_nights: Bool,
+  is_protected: Bool,
+  events: Events,
+) with scenarios {
+  with_days(if has_nights { 2 } else { 0 }, () => {
+    if not is_protected { remove_checksum() }
+    var present = List<Visitor>(), marks = succeed("list")
+    for at, event in [Event.arrives(:slow_reader)] + events {
+      match event {
+        :arrives(kind) => {
+          process = match kind {
+            :reader => start("list")
+            :slow_reader => start_slow_reader()
+            :change => start("official {date(10 + at)}")
+          }
+
+          present.push(Visitor { kind, process, mark: "{date(10 + at)}  awaited  official\n" })
+        }
+        :is_killed(which) => if not present.is_empty() {
+          kill(present.remove(Int(which) % present.size).process)
+        }
+      }
+
+      expect_turns(edit present, edit marks)
+    }
+
+    while not present.is_empty() {
+      kill(present.remove(0).process)
+      expect_turns(edit present, edit marks)
+    }
+
+    expect succeed("list") == marks
   })
 }
