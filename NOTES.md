@@ -1,20 +1,19 @@
 # Notes
 
 ## Open questions
-- **May analysts hold up the nightly save?** For now a change waits until nobody is reading, so
-  retrievals that keep overlapping, or one that's suspended, delay it for as long as they last.
-  It could make new readers wait for it instead, or give up after a time.
+None.
 
 ## Rules that must always hold
 1. Every retained night comes back byte for byte as it was received.
 2. A kill, a power cut or a full disk leaves the history as it was before the command, or as it
-   would be after it.
+   would be after it. That includes the change that first gives an old catalog its checksum.
 3. An official count date is never thinned away, and nor is the newest night.
 4. No retrieval reads more difference files than the configured limit.
 5. Nobody is handed a wrong table. If a night is damaged, they're told so.
 6. Commands that run at the same time act as if one ran after the other.
 7. No one damaged byte in a protected catalog costs a night or an official mark, or lets it pass for
    an earlier version's. If what it says has changed, every command exits with 3 and changes no file.
+8. Retrievals that begin while a change is waiting never keep it from its turn.
 
 ## Other rules
 - Any bytes are kept, in any encoding, even with ragged rows. Only a blank file is refused. Columns
@@ -43,4 +42,5 @@
 - Changes are refused, and `verify` fails, if nights/ has a later night than catalog.json, unless a
   note shows that its save never finished. An old catalog that has the newest night isn't noticed,
   though it may lack an official mark.
+- A save joins the queue once it has read its table, and `get` leaves it before writing one out.
 - Files in nights/ with other names are left alone. Links inside the archive aren't followed.

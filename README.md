@@ -24,8 +24,14 @@ moved or dropped since.
 - `thin` is refused if it would have to rewrite a lost night, since the nights around it may be
   needed to bring that back. So a lost official night can stop all thinning. Saving goes on.
 - After an interruption, every night can be retrieved at once. Run the command again to finish it.
-- Commands wait for each other by an flock on the folder. Analysts only need permission to read.
-  Files follow the umask, so restrict the folder to those who may see student records.
+- Commands take turns in the order that they came, and readers run side by side. So a change waits
+  for the readers that had already begun, and later readers wait for it.
+- Nothing gives up after a time, so **a suspended command can hold up the others** until it's resumed
+  or killed. After 10 s, a command says on standard error that it's waiting.
+- The lock is an flock on the folder. Other programs that take it, such as earlier versions, are kept
+  apart from changes too, but don't wait their turn.
+- Analysts only need permission to read. Files follow the umask, so restrict the folder to those who
+  may see student records.
 - If `verify` finds damage, restore the file that it names, or `save` that night's original again.
 - catalog.json has a checksum. If damage or an edit changes what it says, every command exits with 3
   and changes nothing.

@@ -6,11 +6,13 @@
 import bytes
 import file_trees
 import io
+import system { Disk }
 import time { Date }
 import ./catalog { Catalog, adds_only_later, checksum, keeps_essentials, pending_note_name }
 import ./catalog_format
 import ./chains { Limit }
 import ./difference { Difference }
+import ./turns
 
 const catalog_file: Str = "catalog.json"
 const nights_folder: Str = "nights"
@@ -40,6 +42,7 @@ pub fn create(path: Path, limit: Limit) {
     files.read,
     io.Folder.open_or_create,
     io.Folder.lock,
+    Disk.lock,
     write_catalog,
   ]
 
@@ -56,7 +59,7 @@ pub fn create(path: Path, limit: Limit) {
   }
 
   folder = io.Folder.open_or_create(path)
-  _lock = folder.lock()
+  _lock = turns.wait_for_lock(folder, :change)
   is_unused = if folder.exists(catalog_file) {
     read_catalog(folder).is_empty()
   } else {
@@ -72,7 +75,7 @@ pub fn open_to_read(path: Path) -> Archive {
   claim before read_catalog { io.Folder.lock returned _ }
 
   folder = io.Folder.open_to_read(path)
-  lock = folder.lock(shared: true)
+  lock = turns.wait_for_lock(folder, :reader)
   Archive { catalog: read_catalog(folder), folder, lock }
 }
 
@@ -80,7 +83,7 @@ pub fn open_to_change(path: Path) -> Archive {
   claim before read_catalog { io.Folder.lock(shared: false) returned _ }
 
   folder = io.Folder.open_to_edit(path)
-  lock = folder.lock()
+  lock = turns.wait_for_lock(folder, :change)
   Archive { catalog: read_catalog(folder), folder, lock }
 }
 

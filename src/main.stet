@@ -10,6 +10,7 @@ import ./catalog
 import ./chains { Limit }
 import ./commands
 import ./retention
+import ./turns
 
 // Keeps the newest nightly table whole, and older ones as backward differences.
 data Options { archive: cli.File, command: Command }
@@ -59,12 +60,16 @@ claim never uses files except [
   files.read,
   io.Folder.open_to_edit,
   io.Folder.lock,
+  system.Disk.lock,
   io.save_or_print,
   archive.create,
   archive.Archive.commit,
 ]
 
 claim never uses io.save_or_print except [commands.get]
+
+// Nothing jumps the queue.
+claim never uses io.Folder.lock except [turns.wait_for_lock]
 
 // No other command drops a night, since no other method of the catalog can.
 claim never uses catalog.Catalog.thin except [commands.thin]
