@@ -1,8 +1,12 @@
 // Starts commands while others are still running or waiting.
-import server/scenarios { HostProcess, start_command, wait }
+import file_details
+import system
+import server/scenarios { HostProcess, main_host, run_command, start_command, wait }
 import ./archive
 import ./main
-import ./helpers { date, deliver, expect_days, remove_checksum, save_days, succeed, table_of }
+import ./helpers {
+  archive_files, date, deliver, expect_days, remove_checksum, save_days, succeed, table_of,
+}
 
 // Stands for a retrieval that has begun to read, and goes on until it's killed.
 fn read_slowly() -> u8 {
@@ -55,6 +59,25 @@ test "a long wait is mentioned once, and never given up" with scenarios {
     }
 
     expect save.stdout() == "" and get.stdout() == table_of(3)
+  })
+}
+
+test "readers only need permission to read" with scenarios {
+  is_protected = each(false, true)
+  with_days(2, () => {
+    if not is_protected { remove_checksum() }
+    files = archive_files()
+    main_host().run_function(() => {
+      for path, _ in files { file_details.chmod(system.any_path(path), 0o444) }
+      file_details.chmod("a/nights", 0o555)
+      file_details.chmod("a", 0o555)
+    })
+
+    expect run_command("a limit 1").stderr.contains("access is denied")
+    expect start_slow_reader().stdout() == "reading\n"
+    expect_days([1, 2])
+    for command in ["list", "verify", "thin --days 1 --dry-run"] { _ = succeed(command) }
+    expect archive_files() == files
   })
 }
 
