@@ -43,7 +43,7 @@ It exits with 1 if it refuses, 2 for a wrong command line, 3 if the archive is d
 file can't be read or written.
 
 ## If catalog.json is damaged
-Copy the whole folder first. Putting the right bytes back cures it, so if you can see the slip, undo it.
+Copy the whole folder first. If you can see the slip, undo it: the right bytes cure it.
 
 **With a backup**
 1. Restore catalog.json, and run `verify`.
@@ -62,7 +62,7 @@ Copy the whole folder first. Putting the right bytes back cures it, so if you ca
          {"date": "2026-10-15", "sha256": "…", "is_whole": false},
          {"date": "2026-10-16", "sha256": "…", "is_whole": true}]}
 
-2. Check the limit and every official date against the office's own records. No file can confirm them.
+2. Check the limit and every official date against your own records. No file can confirm them.
 3. `nights` needs one entry for each date in nights/, oldest first. `is_whole` is true if that date
    has a .csv. The next change would remove the files of a date that's left out.
 4. Run `verify`. Where a `sha256` is wrong, `get` of that night says which one its table has, so put
@@ -74,7 +74,7 @@ A save that was interrupted before there were .pending notes also makes the cata
 the files. Move that night's file out of nights/, and save it again.
 
 ## The folder
-    catalog.json                             the limit, the official dates, each night's SHA-256, and its own
+    catalog.json                             the limit, official dates, nights' SHA-256s, a checksum
     current.csv                              a copy of the newest night, for other programs to read
     nights/2026-10-16.csv                    a whole night
     nights/2026-10-15.from-2026-10-16.diff   a difference
@@ -114,6 +114,8 @@ takes 0.6 MB, and a save about 1 s and 400 MB of memory. Going back 30 differenc
 - No file that the catalog in force names is removed, and nothing is removed until what a killed
   run left has been synced.
 - A change that succeeds has written the newest night to current.csv.
+- The text that the catalog's checksum is taken from leaves nothing out: catalogs that differ in
+  their limit, an official date or anything about a night have different texts.
 
 These proofs are about the calls that the program makes. They take it that a save is atomic, that a
 sync lasts, that nobody else edits the folder, and that tables with the same SHA-256 are the same.
@@ -122,12 +124,16 @@ They don't say that a command succeeds, or that a file from an earlier change is
 **Checked on every run:** each new difference file is decoded and applied before it's written. Each
 rebuilt table is compared with its checksum before it's used, and it's proved that a retrieval
 can't skip that, or use another date's checksum. A catalog is refused as it's read if its nights
-are out of order or a chain is too long.
+are out of order, a chain is too long, or it doesn't match its checksum. It's proved that decoding
+only skips that comparison for a file that reads as an earlier version's.
 
 **Only tested:**
 - Surviving a kill, a power cut or a failing disk at each file operation, also in a save that's
-  mending a night. Kills and power cuts are also tried in a change that follows a killed one.
-- Commands that run at the same time.
+  mending a night or first giving the catalog a checksum. Kills and power cuts are also tried in a
+  change that follows a killed one.
+- Commands that run at the same time, the order of their turns, and that readers needn't write.
+- That no one changed byte lets a protected catalog pass for an earlier version's, that every command
+  reports a damaged one, and the ways to recover it.
 - That catalog.json reads back as it was written, and that an earlier version's archive rebuilds.
 - Finding damage, which nights `verify` calls lost, and noticing a catalog from an old backup.
 - That valid commands succeed, what they print, and that `get` writes out the table it checked.

@@ -13,11 +13,26 @@ pub data Unreadable { reason: Text }
 // Spacing isn't covered, so a copy with other line endings still reads.
 fn checksum_of(contents: Catalog) -> Text { checksum(json.encode(contents)) }
 
+pub proof fn checksum_covers_everything(one: Catalog, other: Catalog) {
+  // **Nothing is left out.** Catalogs that differ in any way give different texts to be hashed.
+  claim if json.encode(one) == json.encode(other) {
+    json.try_decode<Catalog>(json.encode(one)) == one and one == other
+  }
+}
+
 pub fn encode(contents: Catalog) -> Text {
   json.pretty(json.encode(Protected { checksum: checksum_of(contents), catalog: contents })) + "\n"
 }
 
 pub fn decode(saved: [u8]) -> Catalog {
+  // **Never unchecked.** A catalog comes with its own checksum, or is all that the file holds.
+  claim if succeeds {
+    json.decode_saved<Catalog>(saved) returned result
+      or any json.decode_saved<Protected>(source) returned found {
+        source == saved and found.catalog == result and found.checksum == checksum_of(result)
+      }
+  }
+
   {
     // If this name is damaged, the bare reader still refuses the names that it doesn't know.
     if not saved.contains(`"checksum"`) { return json.decode_saved<Catalog>(saved) }
