@@ -12,7 +12,8 @@ None.
 5. Nobody is handed a wrong table. If a night is damaged, they're told so.
 6. Commands that run at the same time act as if one ran after the other.
 7. No one damaged byte in a protected catalog costs a night or an official mark, or lets it pass for
-   an earlier version's. If what it says has changed, every command exits with 3 and changes no file.
+   an earlier version's. If what it says has changed, every command exits with 3 and changes no
+   file.
 8. Retrievals that begin while a change is waiting never keep it from its turn.
 
 ## Other rules
@@ -30,7 +31,8 @@ None.
 - An official mark can't be taken back. A date up to the newest night can only be marked if it's
   retained or already marked. If one of several dates is refused, none is marked.
 - An official date with no table keeps the last night before it, which is retrieved by its own date.
-- Whoever thins gives the days, weeks and months. Saving never thins. Weeks run from Monday to Sunday.
+- Whoever thins gives the days, weeks and months. Saving never thins. Weeks run from Monday to
+  Sunday.
 - Thinning is refused if it would have to rewrite a lost night, since the nights around it may be
   needed to bring it back.
 - A night's file counts as damaged if the disk reports an error for it, but not if access is denied.

@@ -26,10 +26,10 @@ moved or dropped since.
 - After an interruption, every night can be retrieved at once. Run the command again to finish it.
 - Commands take turns in the order that they came, and readers run side by side. So a change waits
   for the readers that had already begun, and later readers wait for it.
-- Nothing gives up after a time, so **a suspended command can hold up the others** until it's resumed
-  or killed. After 10 s, a command says on standard error that it's waiting.
-- The lock is an flock on the folder. Other programs that take it, such as earlier versions, are kept
-  apart from changes too, but don't wait their turn.
+- Nothing gives up after a time, so **a suspended command can hold up the others** until it's
+  resumed or killed. After 10 s, a command says on standard error that it's waiting.
+- The lock is an flock on the folder. Other programs that take it, such as earlier versions, are
+  kept apart from changes too, but don't wait their turn.
 - Analysts only need permission to read. Files follow the umask, so restrict the folder to those who
   may see student records.
 - If `verify` finds damage, restore the file that it names, or `save` that night's original again.
@@ -68,7 +68,8 @@ Copy the whole folder first. If you can see the slip, undo it: the right bytes c
 4. Run `verify`. Where a `sha256` is wrong, `get` of that night says which one its table has, so put
    that in, working from the newest night back. This would also pass a damaged night, so if more
    than a digit or two differed, look over the table.
-5. Once `verify` passes and `list` is right, run `limit` with your limit, to protect the catalog again.
+5. Once `verify` passes and `list` is right, run `limit` with your limit, to protect the catalog
+again.
 
 A save that was interrupted before there were .pending notes also makes the catalog seem older than
 the files. Move that night's file out of nights/, and save it again.
@@ -132,8 +133,8 @@ only skips that comparison for a file that reads as an earlier version's.
   mending a night or first giving the catalog a checksum. Kills and power cuts are also tried in a
   change that follows a killed one.
 - Commands that run at the same time, the order of their turns, and that readers needn't write.
-- That no one changed byte lets a protected catalog pass for an earlier version's, that every command
-  reports a damaged one, and the ways to recover it.
+- That no one changed byte lets a protected catalog pass for an earlier version's, that every
+  command reports a damaged one, and the ways to recover it.
 - That catalog.json reads back as it was written, and that an earlier version's archive rebuilds.
 - Finding damage, which nights `verify` calls lost, and noticing a catalog from an old backup.
 - That valid commands succeed, what they print, and that `get` writes out the table it checked.

@@ -5,17 +5,18 @@ import os
 import signal
 import subprocess
 from pathlib import Path
+from subprocess import PIPE
 
 COMMAND = [os.environ["PROGRAM"], "archive"]
 WAITING = b"yesterday: waiting for another command on this archive\n"
 
 
 def run(*arguments):
-    return subprocess.run([*COMMAND, *arguments], check=True, capture_output=True, timeout=60).stdout
+    return subprocess.run([*COMMAND, *arguments], check=True, stdout=PIPE, timeout=60).stdout
 
 
 def start_and_see_it_wait(*arguments):
-    process = subprocess.Popen([*COMMAND, *arguments], stdout=subprocess.PIPE, stderr=subprocess.PIPE)
+    process = subprocess.Popen([*COMMAND, *arguments], stdout=PIPE, stderr=PIPE)
     started.append(process)
     assert process.stderr.readline() == WAITING
     return process
