@@ -68,8 +68,7 @@ Copy the whole folder first. If you can see the slip, undo it: the right bytes c
 4. Run `verify`. Where a `sha256` is wrong, `get` of that night says which one its table has, so put
    that in, working from the newest night back. This would also pass a damaged night, so if more
    than a digit or two differed, look over the table.
-5. Once `verify` passes and `list` is right, run `limit` with your limit, to protect the catalog
-again.
+5. Once `verify` passes and `list` is right, run `limit` with your limit. That protects it again.
 
 A save that was interrupted before there were .pending notes also makes the catalog seem older than
 the files. Move that night's file out of nights/, and save it again.
@@ -115,8 +114,8 @@ takes 0.6 MB, and a save about 1 s and 400 MB of memory. Going back 30 differenc
 - No file that the catalog in force names is removed, and nothing is removed until what a killed
   run left has been synced.
 - A change that succeeds has written the newest night to current.csv.
-- The text that the catalog's checksum is taken from leaves nothing out: catalogs that differ in
-  their limit, an official date or anything about a night have different texts.
+- Catalogs that differ in their limit, an official date or anything about a night have different
+  checksums, unless two different texts have the same SHA-256.
 
 These proofs are about the calls that the program makes. They take it that a save is atomic, that a
 sync lasts, that nobody else edits the folder, and that tables with the same SHA-256 are the same.

@@ -14,9 +14,12 @@ pub data Unreadable { reason: Text }
 fn checksum_of(contents: Catalog) -> Text { checksum(json.encode(contents)) }
 
 pub proof fn checksum_covers_everything(one: Catalog, other: Catalog) {
-  // **Nothing is left out.** Catalogs that differ in any way give different texts to be hashed.
-  claim if json.encode(one) == json.encode(other) {
-    json.try_decode<Catalog>(json.encode(one)) == one and one == other
+  // **Nothing is left out.** Two catalogs only share a checksum if SHA-256 has a collision. Their
+  // texts differ because each reads back.
+  claim if one != other and checksum_of(one) == checksum_of(other) {
+    json.try_decode<Catalog>(json.encode(one)) == one
+      and json.encode(one) != json.encode(other)
+      and checksum(json.encode(one)) == checksum(json.encode(other))
   }
 }
 
