@@ -4,10 +4,11 @@
 None.
 
 ## Rules that must always hold
-1. Every retained night comes back byte for byte as it was received.
+1. Every revision of a retained night comes back under its number, byte for byte as it was received.
 2. A kill, a power cut or a full disk leaves the history as it was before the command, or as it
    would be after it. That includes the change that first gives an old catalog its checksum.
-3. An official count date is never thinned away, and nor is the newest night.
+3. An official count date is never thinned away, and nor is the newest night, or one that has ever
+   been kept for an official date.
 4. No retrieval reads more difference files than the configured limit.
 5. Nobody is handed a wrong table. If a night is damaged, they're told so.
 6. Commands that run at the same time act as if one ran after the other.
@@ -15,6 +16,8 @@ None.
    an earlier version's. If what it says has changed, every command exits with 3 and changes no
    file.
 8. Retrievals that begin while a change is waiting never keep it from its turn.
+9. No correction or late night changes what plain `get` gives for a night that's official or kept
+   for an official date. Only `use` does.
 
 ## Other rules
 - Any bytes are kept, in any encoding, even with ragged rows. Only a blank file is refused. Columns
@@ -23,26 +26,38 @@ None.
   standard input, a network disk, or another user's file unless root is saving. A table that was cut
   short and closed can't be told from a complete one.
 - A night can't be dated after tomorrow in UTC.
-- Saving the same table for the same date again succeeds. A different one is refused, since someone
-  may have counted from the first. So is a new night that's older than the newest, even on an
-  official date.
+- Saving the table of any of a night's revisions again succeeds, and doesn't put it into use. Any
+  other table needs `correct`, since someone may have counted from the first. A new night that's
+  older than the newest needs `--late`, even on an official date.
+- A reason can't hold any of Unicode's line breaks, or only its spaces. It's kept as it was given.
 - The limit is 30 unless it's given. With 0, every night is whole. Until a night is saved or marked,
   `init` can be run again, and sets the limit anew.
 - An official mark can't be taken back. A date up to the newest night can only be marked if it's
   retained or already marked. If one of several dates is refused, none is marked.
 - An official date with no table keeps the last night before it, which is retrieved by its own date.
+  That begins once a later night is saved. While the date is awaited, a correction of the newest
+  night still goes into use.
+- Each revision is a link in the chain of differences, so a correction or a late night can lengthen
+  the retrieval of older nights. If its chain is already at the limit, it takes a whole copy. The
+  newest night's revision in use is always whole.
 - Whoever thins gives the days, weeks and months. Saving never thins. Weeks run from Monday to
   Sunday.
 - Thinning is refused if it would have to rewrite a lost night, since the nights around it may be
   needed to bring it back.
 - A night's file counts as damaged if the disk reports an error for it, but not if access is denied.
 - If the previous night is damaged, a save mends it from current.csv. If it can't, it still saves
-  the new night, and exits with 3. Any other change is refused if the newest night is damaged, or
-  if it would have to rewrite a damaged one.
+  the new night, and exits with 3. A correction, a late night and `use` also begin by mending the
+  newest night from current.csv.
+- Giving a revision's table again mends it even while the newest night is lost, and then leaves
+  current.csv alone. Any other change is refused if the night that it leaves newest is damaged, or
+  if it would have to rewrite a damaged revision. A correction, a late night and `use` may have to
+  rewrite those next to theirs.
+- `verify` counts a night as lost if any of its revisions is.
 - The catalog's checksum covers what it says, and not its spacing or line endings. A command that's
   refused before it opens the archive, such as the save of a blank table, doesn't look at it.
 - Changes are refused, and `verify` fails, if nights/ has a later night than catalog.json, unless a
-  note shows that its save never finished. An old catalog that has the newest night isn't noticed,
-  though it may lack an official mark.
+  note shows that its save never finished. The same goes for a catalog from before a finished
+  correction, late night or `use`. Any other old catalog isn't noticed, though it may lack an
+  official mark.
 - A save joins the queue once it has read its table, and `get` leaves it before writing one out.
 - Files in nights/ with other names are left alone. Links inside the archive aren't followed.
