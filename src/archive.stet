@@ -54,7 +54,7 @@ pub fn create(path: Path, limit: Limit) {
     io.Folder.lock(shared: false) returned _
       and (io.Folder.exists(path: catalog_file) returned false
         or any read_catalog(_) returned found {
-          found.nights.size == 0 and found.official.size == 0
+          found.revisions.size == 0 and found.official.size == 0
         })
   }
 
@@ -110,10 +110,10 @@ proof fn same_path_same_name(one: Str, other: Str) {
 
 // Returns the table of the night at this position in the catalog.
 pub fn Archive.rebuild(self, at: Size) -> List<u8> {
-  require at < @catalog.nights.size
+  require at < @catalog.revisions.size
 
   // **Never the wrong table.** What's returned has the checksum that was taken when it was saved.
-  claim if succeeds { checksum(result) == @catalog.nights[at].sha256 }
+  claim if succeeds { checksum(result) == @catalog.revisions[at].sha256 }
 
   // **Short retrievals.** It reads one whole copy, and no more differences than the limit.
   claim io.Folder.read.calls.size <= 1 + @catalog.limit
@@ -126,7 +126,11 @@ pub fn Archive.rebuild(self, at: Size) -> List<u8> {
 // Turns the table of the night at one position into that of an earlier one.
 fn Archive.walk_back(self, take contents: List<u8>, from: Size, to: Size) -> List<u8> {
   claim if succeeds {
-    if to < from { checksum(result) == @catalog.nights[to].sha256 } else { result == old contents }
+    if to < from {
+      checksum(result) == @catalog.revisions[to].sha256
+    } else {
+      result == old contents
+    }
   }
 
   for at in reverse to..from { contents = @step_back(at, contents) }
@@ -135,7 +139,7 @@ fn Archive.walk_back(self, take contents: List<u8>, from: Size, to: Size) -> Lis
 
 // Applies a night's difference file to the table of the night after it.
 fn Archive.step_back(self, at: Size, newer: [u8]) -> List<u8> {
-  claim if succeeds { checksum(result) == @catalog.nights[at].sha256 }
+  claim if succeeds { checksum(result) == @catalog.revisions[at].sha256 }
 
   older = apply_saved(@read_night_file(at), newer) else fail @damage(at, "it can't be applied")
   @checked(at, older)
@@ -157,7 +161,7 @@ fn Archive.read_night_file(self, at: Size) -> List<u8> {
 
 fn Archive.checked(self, at: Size, take contents: List<u8>) -> List<u8> {
   found_sha256 = checksum(contents)
-  if found_sha256 != @catalog.nights[at].sha256 {
+  if found_sha256 != @catalog.revisions[at].sha256 {
     fail Damaged { ..@damage(at, "it doesn't give the table that was saved"), found_sha256 }
   }
 
@@ -179,17 +183,17 @@ pub data Loss { date: Date, cause: Damaged }
 // Rebuilds every night, reading each file once, and returns those that can't be retrieved.
 pub fn Archive.find_losses(self) -> List<Loss> {
   var losses = List<Loss>(), contents = List<u8>(), break_in_chain: Damaged? = none
-  for at, night in reverse @catalog.nights {
-    if night.is_whole { break_in_chain = none }
+  for at, revision in reverse @catalog.revisions {
+    if revision.is_whole { break_in_chain = none }
     if break_in_chain is none {
       {
-        contents = if night.is_whole { @rebuild(at) } else { @step_back(at, contents) }
+        contents = if revision.is_whole { @rebuild(at) } else { @step_back(at, contents) }
       } catch Damaged(cause) {
         break_in_chain = cause
       }
     }
 
-    if break_in_chain is some(cause) { losses.push(Loss { date: night.date, cause }) }
+    if break_in_chain is some(cause) { losses.push(Loss { date: revision.date, cause }) }
   }
 
   losses.reversed()
@@ -198,7 +202,7 @@ pub fn Archive.find_losses(self) -> List<Loss> {
 // Returns the newest night from current.csv, or none if that's missing, behind or edited.
 // A read error isn't taken for those, since it may pass, and a save would overwrite the last spare.
 pub fn Archive.read_current(self) -> Table? {
-  newest = try @catalog.nights.last()
+  newest = try @catalog.revisions.last()
   contents = @folder.read(current_file) catch io.Error { reason: :missing, .. } { return none }
   if checksum(contents) == newest.sha256 { Table { date: newest.date, contents } } else { none }
 }
@@ -230,24 +234,25 @@ pub fn Archive.commit(edit self, take next: Catalog, arriving: Table? = none) {
   // **Nothing is missing.** Each file that the new catalog names was in force or has been saved.
   claim before io.Folder.save(_, path, contents, _, _) {
     if path == catalog_file {
-      contents == catalog_format.encode(old next).bytes and every at in 0..(old next).nights.size {
-        (old @catalog).file_names().has((old next).file_name(at)) or is_saved(old next, at)
-      }
+      contents == catalog_format.encode(old next).bytes
+        and every at in 0..(old next).revisions.size {
+          (old @catalog).file_names().has((old next).file_name(at)) or is_saved(old next, at)
+        }
     }
   }
 
   // **Nothing is overwritten.** A file in force is only ever replaced by its own whole table.
   claim before io.Folder.save(_, path, contents, _, _) {
-    every at, night in (old @catalog).nights {
+    every at, revision in (old @catalog).revisions {
       if path == night_path((old @catalog).file_name(at)) {
-        night.is_whole and checksum(contents) == night.sha256
+        revision.is_whole and checksum(contents) == revision.sha256
       }
     }
   }
 
   // **The right files.** What's saved under a night's name gives that night's table.
   claim before io.Folder.save(_, path, contents, _, _) {
-    every at in 0..(old next).nights.size {
+    every at in 0..(old next).revisions.size {
       if path == night_path((old next).file_name(at)) { gives_night(old next, at, contents) }
     }
   }
@@ -271,7 +276,7 @@ pub fn Archive.commit(edit self, take next: Catalog, arriving: Table? = none) {
     io.Folder.save(path: catalog_file) returned _ and @catalog == old next
   }
 
-  claim if succeeds and @catalog.nights.last() is some(newest) {
+  claim if succeeds and @catalog.revisions.last() is some(newest) {
     any io.Folder.save(_, path, contents, _, _) returned _ {
       path == current_file and checksum(contents) == newest.sha256
     }
@@ -283,7 +288,7 @@ pub fn Archive.commit(edit self, take next: Catalog, arriving: Table? = none) {
   // What an interrupted run left behind may be taking the room that this one needs.
   @remove_leftovers()
 
-  newest = next.nights.last().map(night => @table_of(night.date, arriving))
+  newest = next.revisions.last().map(revision => @table_of(revision.date, arriving))
   @note_pending_night(next)
   @write_new_files(next, arriving)
   write_catalog(@folder, next)
@@ -302,13 +307,13 @@ spec fn is_saved(next: Catalog, at: Size) -> Bool {
 }
 
 spec fn gives_night(next: Catalog, at: Size, contents: [u8]) -> Bool {
-  if next.nights[at].is_whole {
-    checksum(contents) == next.nights[at].sha256
+  if next.revisions[at].is_whole {
+    checksum(contents) == next.revisions[at].sha256
   } else {
     any difference_file(newer, older) returned saved {
       saved == contents
-        and checksum(newer) == next.nights[at + 1].sha256
-        and checksum(older) == next.nights[at].sha256
+        and checksum(newer) == next.revisions[at + 1].sha256
+        and checksum(older) == next.revisions[at].sha256
     }
   }
 }
@@ -316,7 +321,7 @@ spec fn gives_night(next: Catalog, at: Size, contents: [u8]) -> Bool {
 // Without this note, a save that's then interrupted would look like a catalog from an old backup.
 // It's removed as a leftover, whether or not the night comes into force.
 fn Archive.note_pending_night(self, next: Catalog) {
-  newest = next.nights.last() else return
+  newest = next.revisions.last() else return
   if not @catalog.is_awaited(newest.date) { return }
   @folder.save(night_path(pending_note_name(newest.date)), "")
 }
@@ -329,23 +334,23 @@ fn Archive.write_new_files(self, next: Catalog, arriving: Table?) {
 
   // Going from the newest night back, each table can be rebuilt from the one just written.
   var at_hand = copy arriving
-  for at, night in reverse next.nights {
+  for at, revision in reverse next.revisions {
     invariant if at_hand is some(known) { next.has_table(known.date, known.contents) }
-    invariant every done in at..next.nights.size {
+    invariant every done in at..next.revisions.size {
       in_force.has(next.file_name(done)) or is_saved(next, done)
     }
 
     name = next.file_name(at)
-    may_need_mending = night.is_whole and arriving?.date == night.date
+    may_need_mending = revision.is_whole and arriving?.date == revision.date
     if in_force.has(name) and not may_need_mending { continue }
 
-    if night.is_whole {
-      own = @table_of(night.date, at_hand)
+    if revision.is_whole {
+      own = @table_of(revision.date, at_hand)
       @folder.save(night_path(name), own.contents)
       at_hand = own
     } else {
-      newer = @table_of(next.nights[at + 1].date, at_hand)
-      own = @table_of(night.date, newer)
+      newer = @table_of(next.revisions[at + 1].date, at_hand)
+      own = @table_of(revision.date, newer)
       @folder.save(night_path(name), difference_file(newer.contents, own.contents))
       at_hand = own
     }

@@ -6,23 +6,23 @@ import sha256
 import time { Date }
 import ./chains { Limit }
 
-// A night that isn't whole is kept as a difference from the next retained night.
-pub data Night { date: Date, sha256: Text, is_whole: Bool }
+// One of a night's tables. If it isn't whole, it's kept as a difference from the next one.
+pub data Revision { date: Date, sha256: Text, is_whole: Bool }
 
 pub type Catalog {
   pub readonly limit: Limit,
   pub readonly official: List<Date>,
-  pub readonly nights: List<Night>,
+  pub readonly revisions: List<Revision>,
 }
   // The nights are in order, oldest first.
   // allow(slow-guard): ten years have under 4,000 nights
-  claim every later in 0..@nights.size {
-    every at in 0..later { @nights[at].date < @nights[later].date }
+  claim every later in 0..@revisions.size {
+    every at in 0..later { @revisions[at].date < @revisions[later].date }
   }
   // **Short chains.** Every night is within the limit of a whole copy.
   // allow(slow-guard): the inner search stops at the next whole copy
-  claim every at in 0..@nights.size {
-    any whole in at..@nights.size { @nights[whole].is_whole and whole - at <= @limit }
+  claim every at in 0..@revisions.size {
+    any whole in at..@revisions.size { @revisions[whole].is_whole and whole - at <= @limit }
   }
   // **Official dates stay.** No change loses a mark, the night that it relies on, or the newest
   // night.
@@ -31,82 +31,100 @@ pub type Catalog {
   claim every method { adds_only_later(old self, self) }
   // **Only thinning drops a night.**
   claim every method except [thin] {
-    every night in old @nights { @retains(night) }
+    every revision in old @revisions { @retains(revision) }
   }
   // **The limit is the configured one.** No other change gets room for a chain by raising it.
   claim every method except [set_limit] { @limit == old @limit }
 
-pub Catalog is Json { is_saved = true }
+pub Catalog is Json {
+  is_saved = true
+  revisions as "nights"
+}
 
 pub spec fn keeps_essentials(was: Catalog, now: Catalog) -> Bool {
   keeps_marks = every count in was.official { now.official.has(count) }
-  keeps_nights = every night in was.nights { not was.must_keep(night) or now.retains(night) }
+  keeps_nights = every revision in was.revisions {
+    not was.must_keep(revision) or now.retains(revision)
+  }
+
   keeps_marks and keeps_nights
 }
 
 pub spec fn adds_only_later(was: Catalog, now: Catalog) -> Bool {
-  every night in now.nights {
-    was.retains(night) or every earlier in was.nights { earlier.date < night.date }
+  every revision in now.revisions {
+    was.retains(revision) or every earlier in was.revisions { earlier.date < revision.date }
   }
 }
 
-pub spec fn Catalog.must_keep(self, night: Night) -> Bool {
-  @nights.last() == night or any count in @official { @is_in_force(night, count) }
+pub spec fn Catalog.must_keep(self, revision: Revision) -> Bool {
+  @revisions.last() == revision or any count in @official { @is_in_force(revision, count) }
 }
 
 // Whether this is the latest night on or before the date.
-spec fn Catalog.is_in_force(self, night: Night, date: Date) -> Bool {
-  night.date <= date and every other in @nights { not (night.date < other.date <= date) }
+spec fn Catalog.is_in_force(self, revision: Revision, date: Date) -> Bool {
+  revision.date <= date and every other in @revisions { not (revision.date < other.date <= date) }
 }
 
-pub spec fn Catalog.retains(self, night: Night) -> Bool {
-  any kept in @nights { kept.date == night.date and kept.sha256 == night.sha256 }
+pub spec fn Catalog.retains(self, revision: Revision) -> Bool {
+  any kept in @revisions {
+    kept.date == revision.date and kept.sha256 == revision.sha256
+  }
 }
 
 pub spec fn Catalog.has_table(self, date: Date, contents: [u8]) -> Bool {
-  any night in @nights { night.date == date and night.sha256 == checksum(contents) }
+  any revision in @revisions {
+    revision.date == date and revision.sha256 == checksum(contents)
+  }
 }
 
 pub fn checksum(contents: [u8]) -> Text { codec.hex(sha256.sha256(contents)) }
 
-pub fn Catalog.new(limit: Limit) -> Catalog { Catalog { limit, official: [], nights: [] } }
+pub fn Catalog.new(limit: Limit) -> Catalog { Catalog { limit, official: [], revisions: [] } }
 
-pub fn Catalog.is_empty(self) -> Bool { @nights.is_empty() and @official.is_empty() }
+pub fn Catalog.is_empty(self) -> Bool { @revisions.is_empty() and @official.is_empty() }
 
-pub fn Catalog.dates(self) -> List<Date> { @nights.map(night => night.date) }
+pub fn Catalog.dates(self) -> List<Date> { @revisions.map(revision => revision.date) }
 
-pub fn Catalog.find(self, date: Date) -> Size? { @nights.find_where(night => night.date == date) }
+pub fn Catalog.find(self, date: Date) -> Size? {
+  @revisions.find_where(revision => revision.date == date)
+}
 
 // Returns how many difference files it takes to retrieve a night.
 pub fn Catalog.chain_length(self, at: Size) -> Size {
-  require at < @nights.size
-  claim result <= @limit and at + result < @nights.size and @nights[at + result].is_whole
+  require at < @revisions.size
+  claim result <= @limit and at + result < @revisions.size and @revisions[at + result].is_whole
 
-  @nights[at..].find_where(night => night.is_whole) else panic("the newest night is whole")
+  @revisions[at..].find_where(night => night.is_whole) else panic("the newest night is whole")
 }
 
 // A date's table never changes, so a name stands for the same thing in every catalog. That's why
 // a new catalog's files can be written while the old one is still in force.
 pub fn Catalog.file_name(self, at: Size) -> Text {
-  require at < @nights.size
+  require at < @revisions.size
 
-  night = @nights[at]
-  if night.is_whole { "{night.date}.csv" } else { "{night.date}.from-{@nights[at + 1].date}.diff" }
+  revision = @revisions[at]
+  if revision.is_whole {
+    "{revision.date}.csv"
+  } else {
+    "{revision.date}.from-{@revisions[at + 1].date}.diff"
+  }
 }
 
 pub proof fn same_name_same_tables(was: Catalog, was_at: Size, now: Catalog, now_at: Size) {
-  require adds_only_later(was, now), was_at < was.nights.size, now_at < now.nights.size
+  require adds_only_later(was, now), was_at < was.revisions.size, now_at < now.revisions.size
 
   // **Names keep their meaning.** If two catalogs share a file, they agree on the table that it
   // gives, and on the table that it's a difference from.
   claim if was.file_name(was_at) == now.file_name(now_at) {
-    was.nights[was_at] == now.nights[now_at]
-      and (was.nights[was_at].is_whole
-        or was.nights[was_at + 1].sha256 == now.nights[now_at + 1].sha256)
+    was.revisions[was_at] == now.revisions[now_at]
+      and (was.revisions[was_at].is_whole
+        or was.revisions[was_at + 1].sha256 == now.revisions[now_at + 1].sha256)
   }
 }
 
-pub fn Catalog.file_names(self) -> List<Text> { List.filled_by(@nights.size, at => @file_name(at)) }
+pub fn Catalog.file_names(self) -> List<Text> {
+  List.filled_by(@revisions.size, at => @file_name(at))
+}
 
 // Returns the files among `present` that have been replaced, or were never put in force.
 pub fn Catalog.leftovers(self, present: [Text]) -> List<Text> {
@@ -148,28 +166,28 @@ pub data TooLate { date: Date, newest: Date }
 
 // Adds the newest night, as a whole copy.
 pub fn Catalog.add(edit self, date: Date, contents: [u8]) {
-  if @nights.last() is some(newest) and date <= newest.date {
+  if @revisions.last() is some(newest) and date <= newest.date {
     fail TooLate { date, newest: newest.date }
   }
 
-  @nights.push(Night { date, sha256: checksum(contents), is_whole: true })
+  @revisions.push(Revision { date, sha256: checksum(contents), is_whole: true })
 }
 
 // Turns the night before the newest into a difference, unless a chain would then be too long.
 pub fn Catalog.fold_predecessor(edit self) {
-  if @nights.size < 2 { return }
-  at = @nights.size - 2
-  start = if @nights[..at].find_last_where(night => night.is_whole) is some(whole) {
+  if @revisions.size < 2 { return }
+  at = @revisions.size - 2
+  start = if @revisions[..at].find_last_where(revision => revision.is_whole) is some(whole) {
     whole + 1
   } else {
     0
   }
 
-  if at - start < @limit { @nights[at].is_whole = false }
+  if at - start < @limit { @revisions[at].is_whole = false }
 }
 
 // Makes a night independent of the ones after it.
-pub fn Catalog.make_whole(edit self, at: Size) { @nights[at].is_whole = true }
+pub fn Catalog.make_whole(edit self, at: Size) { @revisions[at].is_whole = true }
 
 pub data NotRetained { date: Date }
 
@@ -183,16 +201,18 @@ pub fn Catalog.mark_official(edit self, date: Date) {
 }
 
 // Whether a table for this date can still arrive.
-pub fn Catalog.is_awaited(self, date: Date) -> Bool { @nights.all(night => night.date < date) }
+pub fn Catalog.is_awaited(self, date: Date) -> Bool {
+  @revisions.all(revision => revision.date < date)
+}
 
 // Returns the official dates that rely on a night: its own, and any that passed without a table
 // before the next night.
 pub fn Catalog.counts_using(self, at: Size) -> List<Date> {
-  require at < @nights.size
+  require at < @revisions.size
 
-  date = @nights[at].date
+  date = @revisions[at].date
   @official.filter(
-    count => count == date or (@nights.get(at + 1) is some(next) and date < count < next.date)
+    count => count == date or (@revisions.get(at + 1) is some(next) and date < count < next.date)
   )
 }
 
@@ -200,51 +220,51 @@ pub fn Catalog.set_limit(edit self, limit: Limit) {
   claim @limit == limit
 
   @limit = limit
-  place_whole_copies(edit @nights, limit)
+  place_whole_copies(edit @revisions, limit)
 }
 
 // Drops each night that's neither wanted, nor needed for an official date, nor the newest.
 pub fn Catalog.thin(edit self, wanted: [Date]) {
-  claim every night in old @nights {
-    @retains(night) == (wanted.has(night.date) or (old self).must_keep(night))
+  claim every revision in old @revisions {
+    @retains(revision) == (wanted.has(revision.date) or (old self).must_keep(revision))
   }
 
   claim @limit == old @limit
 
-  var kept = List<Night>()
-  for at, night in @nights {
-    invariant every done in @nights[..at] {
+  var kept = List<Revision>()
+  for at, revision in @revisions {
+    invariant every done in @revisions[..at] {
       if @must_keep(done) or wanted.has(done.date) { kept.has(done) }
     }
 
     invariant every stays in kept {
-      @nights[..at].has(stays) and (@must_keep(stays) or wanted.has(stays.date))
+      @revisions[..at].has(stays) and (@must_keep(stays) or wanted.has(stays.date))
     }
 
-    if @is_essential(at) or wanted.has(night.date) { kept.push(night) }
+    if @is_essential(at) or wanted.has(revision.date) { kept.push(revision) }
   }
 
   place_whole_copies(edit kept, @limit)
-  @nights = kept
+  @revisions = kept
 }
 
 fn Catalog.is_essential(self, at: Size) -> Bool {
-  require at < @nights.size
-  claim result == @must_keep(@nights[at])
+  require at < @revisions.size
+  claim result == @must_keep(@revisions[at])
 
-  at == @nights.size - 1 or not @counts_using(at).is_empty()
+  at == @revisions.size - 1 or not @counts_using(at).is_empty()
 }
 
-fn place_whole_copies(edit nights: List<Night>, limit: Limit) {
-  claim nights.size == old nights.size
-  claim every at, night in old nights {
-    nights[at].date == night.date and nights[at].sha256 == night.sha256
+fn place_whole_copies(edit revisions: List<Revision>, limit: Limit) {
+  claim revisions.size == old revisions.size
+  claim every at, revision in old revisions {
+    revisions[at].date == revision.date and revisions[at].sha256 == revision.sha256
   }
 
-  claim every at in 0..nights.size {
-    any whole in at..nights.size { nights[whole].is_whole and whole - at <= limit }
+  claim every at in 0..revisions.size {
+    any whole in at..revisions.size { revisions[whole].is_whole and whole - at <= limit }
   }
 
-  is_whole = chains.plan(nights.map(night => night.is_whole), limit)
-  for at in 0..nights.size { nights[at].is_whole = is_whole[at] }
+  is_whole = chains.plan(revisions.map(revision => revision.is_whole), limit)
+  for at in 0..revisions.size { revisions[at].is_whole = is_whole[at] }
 }

@@ -11,7 +11,7 @@ fn saved_on(days: [Int], limit: Limit) -> Catalog {
 }
 
 fn Catalog.chain_lengths(self) -> List<Int> {
-  List.filled_by(@nights.size, at => Int(@chain_length(at)))
+  List.filled_by(@revisions.size, at => Int(@chain_length(at)))
 }
 
 test "each predecessor becomes a difference until the chain is full" {

@@ -52,11 +52,11 @@ spec fn is_committed(date: Date, contents: [u8]) -> Bool {
 
 // If the night is damaged, this mends it.
 fn save_again(edit opened: Archive, at: Size, arriving: Table) {
-  require opened.catalog.nights.get(at)?.date == arriving.date
+  require opened.catalog.revisions.get(at)?.date == arriving.date
   claim if succeeds { is_committed(arriving.date, arriving.contents) }
 
   var next = copy opened.catalog
-  if next.nights[at].sha256 != checksum(arriving.contents) {
+  if next.revisions[at].sha256 != checksum(arriving.contents) {
     fail Refusal.already_saved(arriving.date)
   }
 
@@ -84,7 +84,7 @@ fn save_newest(edit opened: Archive, arriving: Table) {
 fn mend_predecessor(edit opened: Archive) -> Damaged? {
   claim if succeeds { Archive.commit never failed }
 
-  at = try Size.of(opened.catalog.nights.size - 1)
+  at = try Size.of(opened.catalog.revisions.size - 1)
   damage = try opened.find_damage(at)
   spare = opened.read_current() else return damage
   save_again(edit opened, at, spare)
@@ -136,7 +136,7 @@ fn retrieve(path: Path, date: Date) -> List<u8> {
 
 pub fn list(path: Path) {
   retained = archive.open_to_read(path).into_catalog()
-  var lines = List.filled_by(retained.nights.size, at => describe_night(retained, at))
+  var lines = List.filled_by(retained.revisions.size, at => describe_night(retained, at))
   for date in retained.official {
     if retained.find(date) is not none { continue }
     lines.push("{date}  {if retained.is_awaited(date) { "awaited" } else { "no table" }}  official")
@@ -146,7 +146,7 @@ pub fn list(path: Path) {
 }
 
 fn describe_night(retained: Catalog, at: Size) -> Text {
-  (date, length) = (retained.nights[at].date, retained.chain_length(at))
+  (date, length) = (retained.revisions[at].date, retained.chain_length(at))
   form = if length == 0 { "whole" } else { length.with_noun("difference", "differences") }
   var line = "{date}  {form}"
   for count in retained.counts_using(at).sorted() {
@@ -162,7 +162,7 @@ pub fn verify(path: Path) {
   opened = archive.open_to_read(path)
   opened.check_catalog()
   (losses, has_current) = (opened.find_losses(), opened.read_current() is not none)
-  count = opened.into_catalog().nights.size
+  count = opened.into_catalog().revisions.size
   if count > 0 and not has_current {
     Log.line("yesterday: current.csv isn't the newest night, until the next change installs it")
   }
@@ -217,9 +217,9 @@ pub fn thin(path: Path, policy: Policy, is_dry_run: Bool) {
 // Returns the dates that it dropped.
 fn drop_unneeded(edit next: Catalog, policy: Policy) -> List<Date> {
   // **Thinning follows the policy.** A night stays just if the policy keeps it or it's essential.
-  claim every night in old next.nights {
-    next.retains(night)
-      == (policy.keeps(night.date, (old next).dates()) or (old next).must_keep(night))
+  claim every revision in old next.revisions {
+    next.retains(revision)
+      == (policy.keeps(revision.date, (old next).dates()) or (old next).must_keep(revision))
   }
 
   dates = next.dates()
