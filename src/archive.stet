@@ -7,8 +7,9 @@ import bytes
 import file_trees
 import io
 import system { Disk }
-import time { Date }
-import ./catalog { Catalog, adds_only_later, checksum, keeps_essentials, pending_note_name }
+import ./catalog {
+  Catalog, RevisionId, checksum, keeps_essentials, keeps_tables, pending_note_name,
+}
 import ./catalog_format
 import ./chains { Limit }
 import ./difference { Difference }
@@ -23,7 +24,7 @@ const current_file: Str = "current.csv"
 // An open archive, which is locked until it's dropped.
 pub type Archive { folder: io.Folder, lock: io.Lock, pub readonly catalog: Catalog }
 
-pub data Table { date: Date, contents: List<u8> }
+pub data Table { id: RevisionId, contents: List<u8> }
 
 pub table WrongFolder | message: Str {
   not_an_archive      | "isn't an archive, since it has no catalog.json"
@@ -108,7 +109,7 @@ proof fn same_path_same_name(one: Str, other: Str) {
   claim if night_path(one) == night_path(other) { one == other }
 }
 
-// Returns the table of the night at this position in the catalog.
+// Returns the table of the revision at this position in the catalog.
 pub fn Archive.rebuild(self, at: Size) -> List<u8> {
   require at < @catalog.revisions.size
 
@@ -123,7 +124,7 @@ pub fn Archive.rebuild(self, at: Size) -> List<u8> {
   @walk_back(@checked(whole, @read_night_file(whole)), from: whole, to: at)
 }
 
-// Turns the table of the night at one position into that of an earlier one.
+// Turns the table of the revision at one position into that of an earlier one.
 fn Archive.walk_back(self, take contents: List<u8>, from: Size, to: Size) -> List<u8> {
   claim if succeeds {
     if to < from {
@@ -137,7 +138,7 @@ fn Archive.walk_back(self, take contents: List<u8>, from: Size, to: Size) -> Lis
   contents
 }
 
-// Applies a night's difference file to the table of the night after it.
+// Applies a revision's difference file to the table of the one after it.
 fn Archive.step_back(self, at: Size, newer: [u8]) -> List<u8> {
   claim if succeeds { checksum(result) == @catalog.revisions[at].sha256 }
 
@@ -172,15 +173,15 @@ fn Archive.damage(self, at: Size, reason: Str) -> Damaged {
   Damaged { file: night_path(@catalog.file_name(at)), reason }
 }
 
-// Returns what stops a night from being retrieved, if anything does.
+// Returns what stops a revision from being retrieved, if anything does.
 pub fn Archive.find_damage(self, at: Size) -> Damaged? {
   _ = @rebuild(at) catch Damaged(cause) { return cause }
   none
 }
 
-pub data Loss { date: Date, cause: Damaged }
+pub data Loss { id: RevisionId, cause: Damaged }
 
-// Rebuilds every night, reading each file once, and returns those that can't be retrieved.
+// Rebuilds every revision, reading each file once, and returns those that can't be retrieved.
 pub fn Archive.find_losses(self) -> List<Loss> {
   var losses = List<Loss>(), contents = List<u8>(), break_in_chain: Damaged? = none
   for at, revision in reverse @catalog.revisions {
@@ -193,10 +194,10 @@ pub fn Archive.find_losses(self) -> List<Loss> {
       }
     }
 
-    if break_in_chain is some(cause) { losses.push(Loss { date: revision.date, cause }) }
+    if break_in_chain is some(cause) { losses.push(Loss { id: revision.id(), cause }) }
   }
 
-  losses.reversed()
+  losses.sorted_by(loss => (loss.id.date, loss.id.number))
 }
 
 // Returns the newest night from current.csv, or none if that's missing, behind or edited.
@@ -204,14 +205,14 @@ pub fn Archive.find_losses(self) -> List<Loss> {
 pub fn Archive.read_current(self) -> Table? {
   newest = try @catalog.revisions.last()
   contents = @folder.read(current_file) catch io.Error { reason: :missing, .. } { return none }
-  if checksum(contents) == newest.sha256 { Table { date: newest.date, contents } } else { none }
+  if checksum(contents) == newest.sha256 { Table { id: newest.id(), contents } } else { none }
 }
 
-// Puts `next` in force. `arriving` is the table of a night that's being added or mended. If this
-// fails with Damaged, the history hasn't changed.
+// Puts `next` in force. `arriving` is the table of a revision that's being added or mended. If
+// this fails with Damaged, the history hasn't changed.
 pub fn Archive.commit(edit self, take next: Catalog, arriving: Table? = none) {
-  proved require keeps_essentials(@catalog, next) and adds_only_later(@catalog, next)
-  proved require if arriving is some(given) { next.has_table(given.date, given.contents) }
+  proved require keeps_essentials(@catalog, next) and keeps_tables(@catalog, next)
+  proved require if arriving is some(given) { next.has_table(given.id, given.contents) }
 
   // The claims below see every change that it makes, and each is synced before the next.
   claim never uses files except [
@@ -250,7 +251,7 @@ pub fn Archive.commit(edit self, take next: Catalog, arriving: Table? = none) {
     }
   }
 
-  // **The right files.** What's saved under a night's name gives that night's table.
+  // **The right files.** What's saved under a revision's name gives that revision's table.
   claim before io.Folder.save(_, path, contents, _, _) {
     every at in 0..(old next).revisions.size {
       if path == night_path((old next).file_name(at)) { gives_night(old next, at, contents) }
@@ -288,7 +289,7 @@ pub fn Archive.commit(edit self, take next: Catalog, arriving: Table? = none) {
   // What an interrupted run left behind may be taking the room that this one needs.
   @remove_leftovers()
 
-  newest = next.revisions.last().map(revision => @table_of(revision.date, arriving))
+  newest = next.revisions.last().map(revision => @table_of(revision.id(), arriving))
   @note_pending_night(next)
   @write_new_files(next, arriving)
   write_catalog(@folder, next)
@@ -327,52 +328,55 @@ fn Archive.note_pending_night(self, next: Catalog) {
 }
 
 fn Archive.write_new_files(self, next: Catalog, arriving: Table?) {
-  proved require adds_only_later(@catalog, next)
-  proved require if arriving is some(given) { next.has_table(given.date, given.contents) }
+  proved require keeps_tables(@catalog, next)
+  proved require if arriving is some(given) { next.has_table(given.id, given.contents) }
 
   in_force = Set.of(@catalog.file_names())
 
   // Going from the newest night back, each table can be rebuilt from the one just written.
-  var at_hand = copy arriving
+  var at_hand: Table? = none
   for at, revision in reverse next.revisions {
-    invariant if at_hand is some(known) { next.has_table(known.date, known.contents) }
+    invariant if at_hand is some(known) { next.has_table(known.id, known.contents) }
     invariant every done in at..next.revisions.size {
       in_force.has(next.file_name(done)) or is_saved(next, done)
     }
 
     name = next.file_name(at)
-    may_need_mending = revision.is_whole and arriving?.date == revision.date
+    may_need_mending = revision.is_whole and arriving?.id == revision.id()
     if in_force.has(name) and not may_need_mending { continue }
 
     if revision.is_whole {
-      own = @table_of(revision.date, at_hand)
+      own = @table_of(revision.id(), arriving, at_hand)
       @folder.save(night_path(name), own.contents)
       at_hand = own
     } else {
-      newer = @table_of(next.revisions[at + 1].date, at_hand)
-      own = @table_of(revision.date, newer)
+      newer = @table_of(next.revisions[at + 1].id(), arriving, at_hand)
+      own = @table_of(revision.id(), arriving, newer)
       @folder.save(night_path(name), difference_file(newer.contents, own.contents))
       at_hand = own
     }
   }
 }
 
-// Starts from the table at hand if that's in this night's chain, and otherwise from a whole copy.
-fn Archive.table_of(self, date: Date, at_hand: Table?) -> Table {
+// Starts from the table at hand if that's in this revision's chain, and otherwise from a whole
+// copy.
+fn Archive.table_of(self, id: RevisionId, arriving: Table?, at_hand: Table? = none) -> Table {
   claim if succeeds {
-    result.date == date and (at_hand == result or @catalog.has_table(date, result.contents))
+    result.id == id
+      and (arriving == result or at_hand == result or @catalog.has_table(id, result.contents))
   }
 
-  if at_hand is some(known) and known.date == date { return known }
+  if arriving is some(given) and given.id == id { return given }
+  if at_hand is some(known) and known.id == id { return known }
 
-  at = @catalog.find(date) else panic("a night is either at hand or retained")
+  at = @catalog.find_revision(id) else panic("a revision is either arriving or retained")
   if at_hand is some(known)
-      and @catalog.find(known.date) is some(from)
+      and @catalog.find_revision(known.id) is some(from)
       and at < from <= at + @catalog.chain_length(at) {
-    return Table { date, contents: @walk_back(known.contents, from, to: at) }
+    return Table { id, contents: @walk_back(known.contents, from, to: at) }
   }
 
-  Table { date, contents: @rebuild(at) }
+  Table { id, contents: @rebuild(at) }
 }
 
 // This will soon be all that's left of `older`, so it's tried out just as a reader would use it.

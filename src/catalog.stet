@@ -1,4 +1,4 @@
-// The list of retained nights, and which file holds each.
+// The list of retained nights' revisions, and which file holds each.
 import codec
 import file_trees
 import json { Json }
@@ -7,19 +7,38 @@ import time { Date }
 import ./chains { Limit }
 
 // One of a night's tables. If it isn't whole, it's kept as a difference from the next one.
-pub data Revision { date: Date, sha256: Text, is_whole: Bool }
+pub data Revision {
+  date: Date,
+  sha256: Text,
+  is_whole: Bool,
+  number: Int = 1,
+  reason: Text? = none,
+}
 
+// The checksum of an earlier version's catalog is of a text that has none of the later fields.
+pub Revision is Json { omits_defaults = true }
+
+pub data RevisionId { date: Date, number: Int }
+
+pub fn Revision.id(self) -> RevisionId { RevisionId { date: @date, number: @number } }
+
+// A night's revisions are side by side, and **the last of them is the one in use.** So the newest
+// table in use ends the list, and is whole.
 pub type Catalog {
   pub readonly limit: Limit,
   pub readonly official: List<Date>,
   pub readonly revisions: List<Revision>,
 }
-  // The nights are in order, oldest first.
+  // The nights are in order, oldest first, and no two revisions of one share a number.
   // allow(slow-guard): ten years have under 4,000 nights
   claim every later in 0..@revisions.size {
-    every at in 0..later { @revisions[at].date < @revisions[later].date }
+    every at in 0..later {
+      @revisions[at].date < @revisions[later].date
+        or (@revisions[at].date == @revisions[later].date
+          and @revisions[at].number != @revisions[later].number)
+    }
   }
-  // **Short chains.** Every night is within the limit of a whole copy.
+  // **Short chains.** Every revision is within the limit of a whole copy.
   // allow(slow-guard): the inner search stops at the next whole copy
   claim every at in 0..@revisions.size {
     any whole in at..@revisions.size { @revisions[whole].is_whole and whole - at <= @limit }
@@ -27,9 +46,13 @@ pub type Catalog {
   // **Official dates stay.** No change loses a mark, the night that it relies on, or the newest
   // night.
   claim every method { keeps_essentials(old self, self) }
-  // **The past is fixed.** No change gives a night another table, or adds one before the newest.
-  claim every method { adds_only_later(old self, self) }
-  // **Only thinning drops a night.**
+  // **The past is fixed.** No change gives a revision another table or reason.
+  claim every method { keeps_tables(old self, self) }
+  // Only a correction adds a table that isn't after the newest night.
+  claim every method except [correct] { adds_only_later(old self, self) }
+  // **What was counted from stays in use.**
+  claim every method { keeps_counted_tables(old self, self) }
+  // **Only thinning drops a revision.**
   claim every method except [thin] {
     every revision in old @revisions { @retains(revision) }
   }
@@ -50,6 +73,20 @@ pub spec fn keeps_essentials(was: Catalog, now: Catalog) -> Bool {
   keeps_marks and keeps_nights
 }
 
+pub spec fn keeps_tables(was: Catalog, now: Catalog) -> Bool {
+  every before in was.revisions {
+    every after in now.revisions {
+      if before.id() == after.id() { before.is_same(after) }
+    }
+  }
+}
+
+pub spec fn keeps_counted_tables(was: Catalog, now: Catalog) -> Bool {
+  every revision in was.revisions {
+    if was.has_in_use(revision) and was.is_counted(revision.date) { now.has_in_use(revision) }
+  }
+}
+
 pub spec fn adds_only_later(was: Catalog, now: Catalog) -> Bool {
   every revision in now.revisions {
     was.retains(revision) or every earlier in was.revisions { earlier.date < revision.date }
@@ -57,23 +94,35 @@ pub spec fn adds_only_later(was: Catalog, now: Catalog) -> Bool {
 }
 
 pub spec fn Catalog.must_keep(self, revision: Revision) -> Bool {
-  @revisions.last() == revision or any count in @official { @is_in_force(revision, count) }
+  @revisions.last()?.date == revision.date or @is_counted(revision.date)
 }
 
-// Whether this is the latest night on or before the date.
-spec fn Catalog.is_in_force(self, revision: Revision, date: Date) -> Bool {
-  revision.date <= date and every other in @revisions { not (revision.date < other.date <= date) }
+// Whether a night is official, or kept for an official date.
+spec fn Catalog.is_counted(self, night: Date) -> Bool {
+  any count in @official { count == night or @stands_in(night, count) }
+}
+
+// Whether the date passed without a table, and this is the latest night before it.
+spec fn Catalog.stands_in(self, night: Date, date: Date) -> Bool {
+  has_passed = any later in @revisions { date < later.date }
+  night < date and has_passed and every other in @revisions { not (night < other.date <= date) }
+}
+
+spec fn Revision.is_same(self, other: Revision) -> Bool {
+  @id() == other.id() and @sha256 == other.sha256 and @reason == other.reason
 }
 
 pub spec fn Catalog.retains(self, revision: Revision) -> Bool {
-  any kept in @revisions {
-    kept.date == revision.date and kept.sha256 == revision.sha256
-  }
+  any kept in @revisions { kept.is_same(revision) }
 }
 
-pub spec fn Catalog.has_table(self, date: Date, contents: [u8]) -> Bool {
+spec fn Catalog.has_in_use(self, revision: Revision) -> Bool {
+  any at in 0..@revisions.size { @revisions[at].is_same(revision) and @is_in_use(at) }
+}
+
+pub spec fn Catalog.has_table(self, id: RevisionId, contents: [u8]) -> Bool {
   any revision in @revisions {
-    revision.date == date and revision.sha256 == checksum(contents)
+    revision.id() == id and revision.sha256 == checksum(contents)
   }
 }
 
@@ -83,35 +132,67 @@ pub fn Catalog.new(limit: Limit) -> Catalog { Catalog { limit, official: [], rev
 
 pub fn Catalog.is_empty(self) -> Bool { @revisions.is_empty() and @official.is_empty() }
 
-pub fn Catalog.dates(self) -> List<Date> { @revisions.map(revision => revision.date) }
+pub fn Catalog.is_in_use(self, at: Size) -> Bool {
+  require at < @revisions.size
 
-pub fn Catalog.find(self, date: Date) -> Size? {
-  @revisions.find_where(revision => revision.date == date)
+  @revisions.get(at + 1)?.date != @revisions[at].date
 }
 
-// Returns how many difference files it takes to retrieve a night.
+// Returns the retained nights, oldest first.
+pub fn Catalog.dates(self) -> List<Date> {
+  var dates = List<Date>()
+  for at, revision in @revisions {
+    if @is_in_use(at) { dates.push(revision.date) }
+  }
+
+  dates
+}
+
+// Returns the position of a night's revision in use.
+pub fn Catalog.find(self, date: Date) -> Size? {
+  @revisions.find_last_where(revision => revision.date == date)
+}
+
+pub fn Catalog.find_revision(self, id: RevisionId) -> Size? {
+  @revisions.find_where(revision => revision.id() == id)
+}
+
+pub fn Catalog.find_table(self, date: Date, contents: [u8]) -> Size? {
+  sha256 = checksum(contents)
+  @revisions.find_where(revision => revision.date == date and revision.sha256 == sha256)
+}
+
+pub fn Catalog.revision_count(self, date: Date) -> Size {
+  @revisions.count(revision => revision.date == date)
+}
+
+// Returns how many difference files it takes to retrieve a revision.
 pub fn Catalog.chain_length(self, at: Size) -> Size {
   require at < @revisions.size
   claim result <= @limit and at + result < @revisions.size and @revisions[at + result].is_whole
 
-  @revisions[at..].find_where(night => night.is_whole) else panic("the newest night is whole")
+  @revisions[at..].find_where(revision => revision.is_whole) else panic("the last one is whole")
 }
 
-// A date's table never changes, so a name stands for the same thing in every catalog. That's why
-// a new catalog's files can be written while the old one is still in force.
+// A revision's table never changes, so a name stands for the same thing in a catalog and the next.
+// That's why a new catalog's files can be written while the old one is still in force.
 pub fn Catalog.file_name(self, at: Size) -> Text {
   require at < @revisions.size
 
-  revision = @revisions[at]
-  if revision.is_whole {
-    "{revision.date}.csv"
+  own = @revisions[at].id().stem()
+  if @revisions[at].is_whole {
+    "{own}.csv"
   } else {
-    "{revision.date}.from-{@revisions[at + 1].date}.diff"
+    "{own}.from-{@revisions[at + 1].id().stem()}.diff"
   }
 }
 
+fn RevisionId.stem(self) -> Text {
+  if @number == 1 { "{@date}" } else { "{@date}.revision-{@number}" }
+}
+
 pub proof fn same_name_same_tables(was: Catalog, was_at: Size, now: Catalog, now_at: Size) {
-  require adds_only_later(was, now), was_at < was.revisions.size, now_at < now.revisions.size
+  require keeps_tables(was, now), was_at < was.revisions.size, now_at < now.revisions.size
 
   // **Names keep their meaning.** If two catalogs share a file, they agree on the table that it
   // gives, and on the table that it's a difference from.
@@ -156,10 +237,22 @@ fn Catalog.missing_dates(self, present: [Text]) -> List<Date> {
 
 // Returns none for a name that this program never gave a file. Only earlier versions wrote .lost.
 fn date_of_file(name: Str) -> Date? {
-  (date, some(rest)) = name.cut('.') else return none
-  base = rest.strip_prefix("from-")?.strip_suffix(".diff")
-  is_difference = base is some(text) and Date.parse(text) is not none
-  if rest is ("csv" | "pending" | "lost") or is_difference { Date.parse(date) } else { none }
+  (stem, some(ending)) = name.cut_last('.') else return none
+  match ending {
+    "pending" | "lost" => Date.parse(stem)
+    "csv" => date_of_stem(stem)
+    "diff" => {
+      (own, some(base)) = stem.cut_text(".from-") else return none
+      if date_of_stem(base) is none { none } else { date_of_stem(own) }
+    }
+    else => none
+  }
+}
+
+fn date_of_stem(stem: Str) -> Date? {
+  (date, digits) = stem.cut_text(".revision-")
+  id = RevisionId { date: try Date.parse(date), number: try (digits else "1").to_int() }
+  if id.number >= 1 and id.stem() == stem { id.date } else { none }
 }
 
 pub data TooLate { date: Date, newest: Date }
@@ -173,20 +266,46 @@ pub fn Catalog.add(edit self, date: Date, contents: [u8]) {
   @revisions.push(Revision { date, sha256: checksum(contents), is_whole: true })
 }
 
-// Turns the night before the newest into a difference, unless a chain would then be too long.
+// Adds a night's next revision, as a whole copy, and returns its position. It goes into use unless
+// someone may have counted from the night.
+pub fn Catalog.correct(edit self, date: Date, contents: [u8], reason: Str) -> Size {
+  in_use = @find(date) else fail NotRetained { date }
+  var number = 1
+  for earlier in @revisions {
+    if earlier.date == date { number = max(number, earlier.number + 1) }
+  }
+
+  at = if @counts_using(in_use).is_empty() { in_use + 1 } else { in_use }
+  @revisions.insert(at, Revision {
+    date,
+    sha256: checksum(contents),
+    is_whole: true,
+    number,
+    reason,
+  })
+
+  at
+}
+
+// Turns the revision before the newest into a difference, unless a chain would then be too long.
 pub fn Catalog.fold_predecessor(edit self) {
-  if @revisions.size < 2 { return }
-  at = @revisions.size - 2
+  if @revisions.size >= 2 { @fold(@revisions.size - 2) }
+}
+
+// Turns a revision into a difference from the next, unless a chain would then be too long.
+pub fn Catalog.fold(edit self, at: Size) {
+  require at + 1 < @revisions.size
+
   start = if @revisions[..at].find_last_where(revision => revision.is_whole) is some(whole) {
     whole + 1
   } else {
     0
   }
 
-  if at - start < @limit { @revisions[at].is_whole = false }
+  if at - start + @chain_length(at + 1) < @limit { @revisions[at].is_whole = false }
 }
 
-// Makes a night independent of the ones after it.
+// Makes a revision independent of the ones after it.
 pub fn Catalog.make_whole(edit self, at: Size) { @revisions[at].is_whole = true }
 
 pub data NotRetained { date: Date }
@@ -206,9 +325,9 @@ pub fn Catalog.is_awaited(self, date: Date) -> Bool {
 }
 
 // Returns the official dates that rely on a night: its own, and any that passed without a table
-// before the next night.
+// before the next night. `at` is its revision in use.
 pub fn Catalog.counts_using(self, at: Size) -> List<Date> {
-  require at < @revisions.size
+  require at < @revisions.size and @is_in_use(at)
 
   date = @revisions[at].date
   @official.filter(
@@ -252,14 +371,13 @@ fn Catalog.is_essential(self, at: Size) -> Bool {
   require at < @revisions.size
   claim result == @must_keep(@revisions[at])
 
-  at == @revisions.size - 1 or not @counts_using(at).is_empty()
+  in_use = @find(@revisions[at].date) else panic("each night has a revision in use")
+  in_use == @revisions.size - 1 or not @counts_using(in_use).is_empty()
 }
 
 fn place_whole_copies(edit revisions: List<Revision>, limit: Limit) {
   claim revisions.size == old revisions.size
-  claim every at, revision in old revisions {
-    revisions[at].date == revision.date and revisions[at].sha256 == revision.sha256
-  }
+  claim every at, revision in old revisions { revisions[at].is_same(revision) }
 
   claim every at in 0..revisions.size {
     any whole in at..revisions.size { revisions[whole].is_whole and whole - at <= limit }

@@ -38,7 +38,10 @@ test "a difference is named after both of its nights" {
 
 test "leftovers are neither other people's files nor a night's last trace" {
   catalog = saved_on([1, 4], 2)
-  others: List<Text> = ["notes.csv", "2026-03-01.csv.bak", "2026-03-01.from-me.diff"]
+  others: List<Text> = [
+    "notes.csv", "2026-03-01.csv.bak", "2026-03-01.from-me.diff", "2026-03-01.revision-02.csv",
+    "2026-03-01.revision-1.csv", "2026-03-01.revision-b.csv",
+  ]
   expect catalog.leftovers(catalog.file_names() + others + ["2026-03-01.csv"]) == ["2026-03-01.csv"]
   expect catalog.leftovers(["2026-03-01.csv", "2026-03-04.csv"]).is_empty()
 }

@@ -38,7 +38,7 @@ pub fn decode(saved: [u8]) -> Catalog {
 
   {
     // If this name is damaged, the bare reader still refuses the names that it doesn't know.
-    if not saved.contains(`"checksum"`) { return json.decode_saved<Catalog>(saved) }
+    if json.parse(saved).root().get("checksum") is none { return json.decode_saved<Catalog>(saved) }
 
     found = json.decode_saved<Protected>(saved)
     if found.checksum != checksum_of(found.catalog) {

@@ -10,6 +10,7 @@ fn sample() -> Catalog {
   }
 
   contents.mark_official(march(2))
+  _ = contents.correct(march(1), "another table", reason: "checksum")
   contents
 }
 
@@ -32,8 +33,12 @@ test "no one changed byte gives another catalog, or one of an earlier version" {
 }
 
 test "a catalog that has lost its checksum isn't taken for an earlier version's" {
-  lines = encode(sample()).lines().filter(line => not line.contains("checksum"))
+  lines = encode(sample()).lines().filter(line => not line.contains(`"checksum":`))
   expect decode(lines.join("\n")) fails Unreadable { .. }
+}
+
+test "a catalog that's cut down for recovery reads, whatever its reasons say" {
+  expect decode(json.encode(sample())) == sample()
 }
 
 test "spacing and line endings don't matter" {

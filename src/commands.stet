@@ -4,13 +4,14 @@ import io
 import system
 import time { Date }
 import ./archive { Archive, Damaged, Table }
-import ./catalog { Catalog, NotRetained, checksum }
+import ./catalog { Catalog, NotRetained, RevisionId, keeps_counted_tables }
 import ./chains { Limit }
 import ./retention { Policy }
 
 pub type Refusal =
   | already_saved(Date)
   | in_the_future(Date)
+  | no_such_revision(RevisionId)
   | empty_table
   | still_arriving
   | output_in_archive
@@ -19,6 +20,7 @@ pub fn Refusal.message(self) -> Text {
   match self {
     :already_saved(date) => "a different table is already saved for {date}"
     :in_the_future(date) => "{date} is in the future"
+    :no_such_revision(id) => "{id.date} has no revision {id.number}"
     :empty_table => "the table is empty, without even a header"
     :still_arriving => "another program is still writing the table"
     :output_in_archive => "--out can't be inside the archive"
@@ -37,59 +39,109 @@ pub fn save(path: Path, date: Date, file: Path) {
   // ahead of UTC.
   if date > time.date(Clock.now() + 24h) { fail Refusal.in_the_future(date) }
 
-  arriving = Table { date, contents: read_delivery(file) }
+  arriving = Table { id: RevisionId { date, number: 1 }, contents: read_delivery(file) }
   var opened = archive.open_to_change(path)
-  if opened.catalog.find(date) is some(at) {
-    save_again(edit opened, at, arriving)
-  } else {
-    save_newest(edit opened, arriving)
-  }
+  if opened.catalog.find(date) is none { return save_newest(edit opened, arriving) }
+
+  at = opened.catalog.find_table(date, arriving.contents) else fail Refusal.already_saved(date)
+  save_again(edit opened, at, arriving.contents)
 }
 
 spec fn is_committed(date: Date, contents: [u8]) -> Bool {
-  any Archive.commit(_, next, _) returned _ { next.has_table(date, contents) }
+  any Archive.commit(_, next, _) returned _ {
+    any revision in next.revisions {
+      revision.date == date and next.has_table(revision.id(), contents)
+    }
+  }
 }
 
-// If the night is damaged, this mends it.
-fn save_again(edit opened: Archive, at: Size, arriving: Table) {
-  require opened.catalog.revisions.get(at)?.date == arriving.date
-  claim if succeeds { is_committed(arriving.date, arriving.contents) }
-
-  var next = copy opened.catalog
-  if next.revisions[at].sha256 != checksum(arriving.contents) {
-    fail Refusal.already_saved(arriving.date)
+// If the revision is damaged, this mends it.
+fn save_again(edit opened: Archive, at: Size, take contents: List<u8>) {
+  proved require at < opened.catalog.revisions.size
+  proved require opened.catalog.revisions[at].sha256 == catalog.checksum(contents)
+  claim if succeeds {
+    is_committed((old opened.catalog).revisions[at].date, old contents)
   }
 
+  var next = copy opened.catalog
   if opened.find_damage(at) is not none { next.make_whole(at) }
-  opened.commit(next, arriving)
+  opened.commit(next, Table { id: next.revisions[at].id(), contents })
 }
 
 // Damage to yesterday mustn't cost today's table too, so it's only reported afterward.
 fn save_newest(edit opened: Archive, arriving: Table) {
-  claim if succeeds { is_committed(arriving.date, arriving.contents) }
+  claim if succeeds { is_committed(arriving.id.date, arriving.contents) }
 
-  damage = mend_predecessor(edit opened)
+  damage = mend_newest(edit opened)
   var next = copy opened.catalog
-  next.add(arriving.date, arriving.contents)
+  next.add(arriving.id.date, arriving.contents)
   if damage is none { next.fold_predecessor() }
   opened.commit(next, arriving)
 
   if damage is some(cause) {
-    Log.line("yesterday: {arriving.date} was saved, but the night before it can't be retrieved")
+    Log.line("yesterday: {arriving.id.date} was saved, but the night before it can't be retrieved")
     fail cause
   }
 }
 
 // This is the last chance to use current.csv as a spare. Returns the damage that remains.
-fn mend_predecessor(edit opened: Archive) -> Damaged? {
+fn mend_newest(edit opened: Archive) -> Damaged? {
   claim if succeeds { Archive.commit never failed }
 
   at = try Size.of(opened.catalog.revisions.size - 1)
   damage = try opened.find_damage(at)
   spare = opened.read_current() else return damage
-  save_again(edit opened, at, spare)
-  Log.line("yesterday: {spare.date} was damaged, and has been mended from current.csv")
+  save_again(edit opened, at, spare.contents)
+  Log.line("yesterday: {spare.id.date} was damaged, and has been mended from current.csv")
   none
+}
+
+// Giving the same table again adds nothing, so an interrupted correction can simply be repeated.
+pub fn correct(path: Path, date: Date, file: Path, reason: Str) {
+  claim if succeeds {
+    any io.read(_, _) returned contents { is_committed(date, contents) }
+  }
+
+  // **What was counted from stays in use.**
+  claim before Archive.commit(opened, next, _) { keeps_counted_tables(opened.catalog, next) }
+
+  contents = read_delivery(file)
+  var opened = archive.open_to_change(path)
+  at = if opened.catalog.find_table(date, contents) is some(known) {
+    save_again(edit opened, known, contents)
+    known
+  } else {
+    add_revision(edit opened, date, contents, reason)
+  }
+
+  now = opened.into_catalog()
+  Console.print(
+    "revision {now.revisions[at].number}{if now.is_in_use(at) { "" } else { ", not in use" }}"
+  )
+}
+
+// Returns its position.
+fn add_revision(edit opened: Archive, date: Date, take contents: List<u8>, reason: Str) -> Size {
+  if opened.catalog.find(date) is none { fail NotRetained { date } }
+
+  _ = mend_newest(edit opened)
+  var next = copy opened.catalog
+  at = next.correct(date, contents, reason)
+  link_neighbors(opened, edit next, at)
+  opened.commit(next, Table { id: next.revisions[at].id(), contents })
+  at
+}
+
+// `next` is the archive's catalog with one more whole table, at `at`. This joins that to the chains
+// on either side, as far as the limit allows, unless it would take a table that's damaged.
+fn link_neighbors(opened: Archive, edit next: Catalog, at: Size) {
+  require at < next.revisions.size == opened.catalog.revisions.size + 1
+
+  if at > 0 and next.revisions[at - 1].is_whole and opened.find_damage(at - 1) is none {
+    next.fold(at - 1)
+  }
+
+  if at + 1 < next.revisions.size and opened.find_damage(at) is none { next.fold(at) }
 }
 
 fn read_delivery(file: Path) -> List<u8> {
@@ -107,7 +159,8 @@ fn is_being_written(file: Path) -> Bool {
   io.is_open_for_writing(system.any_path(real)) == true
 }
 
-pub fn get(path: Path, date: Date, out: Path?) {
+// With no number, this gives the revision in use.
+pub fn get(path: Path, date: Date, number: Int?, out: Path?) {
   claim before io.save_or_print(target, _) { target is none or io.is_within returned false }
 
   // A save follows a link that leads to nothing yet, and `is_within` doesn't.
@@ -115,15 +168,26 @@ pub fn get(path: Path, date: Date, out: Path?) {
     fail Refusal.output_in_archive
   }
 
-  contents = retrieve(path, date)
+  contents = retrieve(path, date, number)
   io.save_or_print(out, add => add(contents))
 }
 
 // The lock ends with this call, so a slow reader of the output can't hold up the nightly save.
-fn retrieve(path: Path, date: Date) -> List<u8> {
-  // **The right night.** What's returned has the checksum that was saved for this date.
+fn retrieve(path: Path, date: Date, number: Int?) -> List<u8> {
+  // **The right table.** What's returned has the checksum that was saved for this date, as the
+  // revision that was asked for or else the one in use.
   claim if succeeds {
-    any archive.open_to_read(_) returned opened { opened.catalog.has_table(date, result) }
+    any archive.open_to_read(_) returned opened {
+      any at, revision in opened.catalog.revisions {
+        revision.date == date
+          and revision.sha256 == catalog.checksum(result)
+          and if number is some(asked) {
+            revision.number == asked
+          } else {
+            opened.catalog.is_in_use(at)
+          }
+      }
+    }
   }
 
   // It reads no night's file except in one rebuild, so that function's limit covers all of it.
@@ -131,12 +195,22 @@ fn retrieve(path: Path, date: Date) -> List<u8> {
   claim Archive.rebuild.calls.size <= 1
 
   opened = archive.open_to_read(path)
-  opened.rebuild(opened.catalog.find(date) else fail NotRetained { date })
+  opened.rebuild(locate(opened.catalog, date, number))
+}
+
+fn locate(retained: Catalog, date: Date, number: Int?) -> Size {
+  in_use = retained.find(date) else fail NotRetained { date }
+  id = RevisionId { date, number: number else return in_use }
+  retained.find_revision(id) else fail Refusal.no_such_revision(id)
 }
 
 pub fn list(path: Path) {
   retained = archive.open_to_read(path).into_catalog()
-  var lines = List.filled_by(retained.revisions.size, at => describe_night(retained, at))
+  var lines = List<Text>()
+  for at in 0..retained.revisions.size {
+    if retained.is_in_use(at) { lines.push(describe_night(retained, at)) }
+  }
+
   for date in retained.official {
     if retained.find(date) is not none { continue }
     lines.push("{date}  {if retained.is_awaited(date) { "awaited" } else { "no table" }}  official")
@@ -153,6 +227,11 @@ fn describe_night(retained: Catalog, at: Size) -> Text {
     line.add(if count == date { "  official" } else { "  kept for {count}" })
   }
 
+  total = retained.revision_count(date)
+  if total > 1 {
+    line.add("  revision {retained.revisions[at].number} of {total}")
+  }
+
   line
 }
 
@@ -162,13 +241,22 @@ pub fn verify(path: Path) {
   opened = archive.open_to_read(path)
   opened.check_catalog()
   (losses, has_current) = (opened.find_losses(), opened.read_current() is not none)
-  count = opened.into_catalog().revisions.size
+  retained = opened.into_catalog()
+  count = retained.dates().size
   if count > 0 and not has_current {
     Log.line("yesterday: current.csv isn't the newest night, until the next change installs it")
   }
 
-  for loss in losses { Console.print("{loss.date}  {loss.cause.message()}") }
-  if not losses.is_empty() { fail NightsLost { count: losses.size } }
+  for loss in losses {
+    (date, number) = (loss.id.date, loss.id.number)
+    name = if retained.revision_count(date) > 1 { "{date} revision {number}" } else { "{date}" }
+    Console.print("{name}  {loss.cause.message()}")
+  }
+
+  if not losses.is_empty() {
+    fail NightsLost { count: Set.of(losses.map(loss => loss.id.date)).size }
+  }
+
   Console.print("{count.with_noun("night", "nights")} rebuilt exactly")
 }
 

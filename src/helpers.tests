@@ -37,6 +37,24 @@ pub fn save_days(last_day: Int, limit: Int) {
   for day in 1..=last_day { _ = succeed(deliver(day)) }
 }
 
+// Revision 1 is the table first saved, and each later one has another row.
+pub fn revision_of(day: Int, number: Int) -> Text {
+  if number == 1 { table_of(day) } else { "{table_of(day)}\n{number},reissued\n" }
+}
+
+// Delivers a revision's table, and returns the command that corrects its night.
+pub fn reissue(day: Int, number: Int) -> Text {
+  write_file("in{day}.{number}", revision_of(day, number))
+  "correct {date(day)} in{day}.{number} --reason reason{number}"
+}
+
+pub fn expect_revisions(day: Int, count: Int, in_use: Int) {
+  expect succeed("get {date(day)}") == revision_of(day, in_use)
+  for number in 1..=count {
+    expect succeed("get {date(day)} --revision {number}") == revision_of(day, number)
+  }
+}
+
 pub fn expect_days(days: [Int]) {
   for day in days { expect succeed("get {date(day)}") == table_of(day) }
 }

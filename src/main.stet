@@ -16,14 +16,15 @@ import ./turns
 data Options { archive: cli.File, command: Command }
 
 type Command =
-  | init(Init)                        // start an archive in a new or empty folder
+  | init(Init)  // start an archive in a new or empty folder
   | save(date: Date, file: cli.File)  // install a night's CSV table
-  | get(date: Date, Get)              // print a retained night's table
-  | list                              // show the retained nights
-  | official(dates: Dates)            // mark count dates, past or future, to be kept for good
-  | thin(Thin)                        // drop unneeded nights, and combine their differences
-  | limit(n: Limit)                   // change the most difference files that a retrieval may need
-  | verify                            // rebuild every night, and compare it with its checksum
+  | correct(date: Date, file: cli.File, Correct)  // add a revision of a retained night
+  | get(date: Date, Get)  // print a retained night's table
+  | list  // show the retained nights
+  | official(dates: Dates)  // mark count dates, past or future, to be kept for good
+  | thin(Thin)  // drop unneeded nights, and combine their differences
+  | limit(n: Limit)  // change the most difference files that a retrieval may need
+  | verify  // rebuild every table, and check its checksum
 
 type Dates = List<Date> where it.size > 0
 
@@ -31,7 +32,18 @@ data Init {
   limit: Limit = 30,  // the most difference files that a retrieval may need
 }
 
+data Correct {
+  reason: Reason,  // why the table was reissued
+}
+
+type Reason = Text where is_one_line(it) and not it.is_blank(), "must be one line, and not blank"
+
+fn is_one_line(text: Str) -> Bool {
+  not text.chars.any(c => c is '\n'..='\r' | '\u{85}' | '\u{2028}' | '\u{2029}')
+}
+
 data Get {
+  revision: Int?,  // give this revision, and not the one in use
   out: cli.File?,  // write the table to this file instead
 }
 
@@ -44,7 +56,8 @@ data Thin {
 
 Options is cli.Cli { archive as "ARCHIVE", command as "COMMAND" }
 Init is cli.Cli { limit as "--limit N" }
-Get is cli.Cli { out as "-o --out FILE" }
+Correct is cli.Cli { reason as "--reason TEXT" }
+Get is cli.Cli { revision as "--revision N", out as "-o --out FILE" }
 
 Thin is cli.Cli {
   days as "--days N", weeks as "--weeks N", months as "--months N"
@@ -89,7 +102,8 @@ fn run(path: Path, command: Command) {
   match command {
     :init(init) => archive.create(path, init.limit)
     :save(date, file) => commands.save(path, date, file.path())
-    :get(date, get) => commands.get(path, date, get.out?.path())
+    :correct(date, file, correct) => commands.correct(path, date, file.path(), correct.reason)
+    :get(date, get) => commands.get(path, date, get.revision, get.out?.path())
     :list => commands.list(path)
     :official(dates) => commands.mark_official(path, dates)
     :thin(Thin { days, weeks, months, dry_run }) =>
