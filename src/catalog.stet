@@ -51,7 +51,7 @@ pub type Catalog {
   // Only a correction adds a table that isn't after the newest night.
   claim every method except [correct] { adds_only_later(old self, self) }
   // **What was counted from stays in use.**
-  claim every method { keeps_counted_tables(old self, self) }
+  claim every method except [put_in_use] { keeps_counted_tables(old self, self) }
   // **Only thinning drops a revision.**
   claim every method except [thin] {
     every revision in old @revisions { @retains(revision) }
@@ -116,7 +116,7 @@ pub spec fn Catalog.retains(self, revision: Revision) -> Bool {
   any kept in @revisions { kept.is_same(revision) }
 }
 
-spec fn Catalog.has_in_use(self, revision: Revision) -> Bool {
+pub spec fn Catalog.has_in_use(self, revision: Revision) -> Bool {
   any at in 0..@revisions.size { @revisions[at].is_same(revision) and @is_in_use(at) }
 }
 
@@ -285,6 +285,17 @@ pub fn Catalog.correct(edit self, date: Date, contents: [u8], reason: Str) -> Si
   })
 
   at
+}
+
+// Swaps a revision with the one in use. The whole copies stay at their places in the chain.
+pub fn Catalog.put_in_use(edit self, at: Size) {
+  require at < @revisions.size
+  claim @has_in_use((old @revisions)[at])
+
+  in_use = @find(@revisions[at].date) else panic("each night has a revision in use")
+  (chosen, replaced) = (@revisions[at], @revisions[in_use])
+  @revisions[at] = Revision { ..replaced, is_whole: chosen.is_whole }
+  @revisions[in_use] = Revision { ..chosen, is_whole: replaced.is_whole }
 }
 
 // Turns the revision before the newest into a difference, unless a chain would then be too long.

@@ -144,6 +144,22 @@ fn link_neighbors(opened: Archive, edit next: Catalog, at: Size) {
   if at + 1 < next.revisions.size and opened.find_damage(at) is none { next.fold(at) }
 }
 
+pub fn use_revision(path: Path, id: RevisionId) {
+  // It only succeeds once a catalog is in force that has this revision in use.
+  claim if succeeds {
+    any Archive.commit(_, next, _) returned _ {
+      any revision in next.revisions { revision.id() == id and next.has_in_use(revision) }
+    }
+  }
+
+  var opened = archive.open_to_change(path)
+  at = locate(opened.catalog, id.date, id.number)
+  _ = mend_newest(edit opened)
+  var next = copy opened.catalog
+  next.put_in_use(at)
+  opened.commit(next)
+}
+
 fn read_delivery(file: Path) -> List<u8> {
   if is_being_written(file) { fail Refusal.still_arriving }
   contents = io.read(file)
@@ -233,6 +249,17 @@ fn describe_night(retained: Catalog, at: Size) -> Text {
   }
 
   line
+}
+
+pub fn list_revisions(path: Path, date: Date) {
+  retained = archive.open_to_read(path).into_catalog()
+  in_use = retained.revisions[retained.find(date) else fail NotRetained { date }].number
+  revisions = retained.revisions.filter(revision => revision.date == date)
+  for revision in revisions.sorted_by(each => each.number) {
+    status = if revision.number == in_use { "in use" } else { "not in use" }
+    reason = revision.reason.map(text => "  {text}") else ""
+    Console.print("{revision.number}  {revision.sha256.first_bytes(12)}  {status}{reason}")
+  }
 }
 
 pub data NightsLost { count: Size }

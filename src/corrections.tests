@@ -1,5 +1,6 @@
 // Runs the real main on nights that have several revisions.
 import server/scenarios { CommandResult, read_file, remove_file, run_command, write_file }
+import ./catalog { checksum }
 import ./main
 import ./helpers {
   archive_files, date, deliver, expect_days, expect_failure, expect_revisions, night_files, reissue,
@@ -91,6 +92,52 @@ test "a correction needs a retained night and a table, and get needs the revisio
     expect_failure("get {date(3)} --revision 1", 1, "no table is retained for 2020-03-03")
     for number in [-1, 0, 2] {
       expect_failure("get {date(2)} --revision={number}", 1, "2020-03-02 has no revision {number}")
+    }
+
+    expect archive_files() == files
+  })
+}
+
+test "use puts any revision into use, even on an official night" with scenarios {
+  (day, limit) = (each(2, 3), each(0, 1, 9))
+  with_days(3, limit, () => {
+    for command in ["official {date(day)}", reissue(day, 2), reissue(day, 3)] {
+      _ = succeed(command)
+    }
+
+    for number in [3, 3, 2, 1, 3] {
+      expect succeed("use {date(day)} {number}") == ""
+      expect_revisions(day, count: 3, in_use: number)
+      expect read_file("a/current.csv") == succeed("get {date(3)}")
+      expect succeed("verify") == "3 nights rebuilt exactly\n"
+    }
+
+    expect succeed(reissue(day, 4)) == "revision 4, not in use\n"
+    expect_revisions(day, count: 4, in_use: 3)
+  })
+}
+
+test "revisions lists them by number, with their reasons" with scenarios {
+  with_days(2, limit: 9, () => {
+    for command in [reissue(1, 2), reissue(1, 3), "use {date(1)} 2"] { _ = succeed(command) }
+    sums = [1, 2, 3].map(number => copy checksum(revision_of(1, number))[..12])
+    expect succeed("revisions {date(1)}").lines() == [
+      "1  {sums[0]}  not in use",
+      "2  {sums[1]}  in use  reason2",
+      "3  {sums[2]}  not in use  reason3",
+    ]
+  })
+}
+
+test "use and revisions need the night and the revision" with scenarios {
+  with_days(2, limit: 9, () => {
+    files = archive_files()
+    for command in ["use {date(3)} 1", "revisions {date(3)}"] {
+      expect_failure(command, 1, "no table is retained for 2020-03-03")
+    }
+
+    for number in [-1, 0, 2] {
+      expect_failure("use {date(2)} {number}", 1, "2020-03-02 has no revision {number}")
     }
 
     expect archive_files() == files

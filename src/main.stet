@@ -19,8 +19,10 @@ type Command =
   | init(Init)  // start an archive in a new or empty folder
   | save(date: Date, file: cli.File)  // install a night's CSV table
   | correct(date: Date, file: cli.File, Correct)  // add a revision of a retained night
+  | use(date: Date, n: Int)  // put one of a night's revisions into use
   | get(date: Date, Get)  // print a retained night's table
   | list  // show the retained nights
+  | revisions(date: Date)  // show a night's revisions
   | official(dates: Dates)  // mark count dates, past or future, to be kept for good
   | thin(Thin)  // drop unneeded nights, and combine their differences
   | limit(n: Limit)  // change the most difference files that a retrieval may need
@@ -87,6 +89,9 @@ claim never uses io.Folder.lock except [turns.wait_for_lock]
 // No other command drops a night, since no other method of the catalog can.
 claim never uses catalog.Catalog.thin except [commands.thin]
 
+// No other command changes the table in use on a night that may have been counted from.
+claim never uses catalog.Catalog.put_in_use except [commands.use_revision]
+
 // Nothing removes a file except the step that `Archive.commit`'s claims are about.
 claim never uses io.Folder.remove except [archive.Archive.remove_night_file]
 
@@ -103,8 +108,10 @@ fn run(path: Path, command: Command) {
     :init(init) => archive.create(path, init.limit)
     :save(date, file) => commands.save(path, date, file.path())
     :correct(date, file, correct) => commands.correct(path, date, file.path(), correct.reason)
+    :use(date, number) => commands.use_revision(path, catalog.RevisionId { date, number })
     :get(date, get) => commands.get(path, date, get.revision, get.out?.path())
     :list => commands.list(path)
+    :revisions(date) => commands.list_revisions(path, date)
     :official(dates) => commands.mark_official(path, dates)
     :thin(Thin { days, weeks, months, dry_run }) =>
       commands.thin(path, retention.Policy { days, weeks, months }, dry_run)
