@@ -22,12 +22,16 @@ pub data RevisionId { date: Date, number: Int }
 
 pub fn Revision.id(self) -> RevisionId { RevisionId { date: @date, number: @number } }
 
+// A night that was kept for an official date until a late night came between them.
+pub data Kept { night: Date, count: Date }
+
 // A night's revisions are side by side, and **the last of them is the one in use.** So the newest
 // table in use ends the list, and is whole.
 pub type Catalog {
   pub readonly limit: Limit,
   pub readonly official: List<Date>,
   pub readonly revisions: List<Revision>,
+  kept: List<Kept> = [],
 }
   // The nights are in order, oldest first, and no two revisions of one share a number.
   // allow(slow-guard): ten years have under 4,000 nights
@@ -43,13 +47,13 @@ pub type Catalog {
   claim every at in 0..@revisions.size {
     any whole in at..@revisions.size { @revisions[whole].is_whole and whole - at <= @limit }
   }
-  // **Official dates stay.** No change loses a mark, the night that it relies on, or the newest
+  // **Official dates stay.** No change loses a mark, a night that it has relied on, or the newest
   // night.
   claim every method { keeps_essentials(old self, self) }
   // **The past is fixed.** No change gives a revision another table or reason.
   claim every method { keeps_tables(old self, self) }
-  // Only a correction adds a table that isn't after the newest night.
-  claim every method except [correct] { adds_only_later(old self, self) }
+  // Only a correction or a late night adds a table that isn't after the newest night.
+  claim every method except [correct, add_late] { adds_only_later(old self, self) }
   // **What was counted from stays in use.**
   claim every method except [put_in_use] { keeps_counted_tables(old self, self) }
   // **Only thinning drops a revision.**
@@ -61,6 +65,7 @@ pub type Catalog {
 
 pub Catalog is Json {
   is_saved = true
+  omits_defaults = true
   revisions as "nights"
 }
 
@@ -70,7 +75,13 @@ pub spec fn keeps_essentials(was: Catalog, now: Catalog) -> Bool {
     not was.must_keep(revision) or now.retains(revision)
   }
 
-  keeps_marks and keeps_nights
+  keeps_for_good = every revision in was.revisions {
+    every count in was.official {
+      if was.is_kept_for(revision.date, count) { now.is_kept_for(revision.date, count) }
+    }
+  }
+
+  keeps_marks and keeps_nights and keeps_for_good
 }
 
 pub spec fn keeps_tables(was: Catalog, now: Catalog) -> Bool {
@@ -99,7 +110,11 @@ pub spec fn Catalog.must_keep(self, revision: Revision) -> Bool {
 
 // Whether a night is official, or kept for an official date.
 spec fn Catalog.is_counted(self, night: Date) -> Bool {
-  any count in @official { count == night or @stands_in(night, count) }
+  any count in @official { count == night or @is_kept_for(night, count) }
+}
+
+spec fn Catalog.is_kept_for(self, night: Date, count: Date) -> Bool {
+  @stands_in(night, count) or any past in @kept { past.night == night and past.count == count }
 }
 
 // Whether the date passed without a table, and this is the latest night before it.
@@ -266,6 +281,22 @@ pub fn Catalog.add(edit self, date: Date, contents: [u8]) {
   @revisions.push(Revision { date, sha256: checksum(contents), is_whole: true })
 }
 
+// Adds a night before the newest, as a whole copy, and returns its position.
+pub fn Catalog.add_late(edit self, date: Date, contents: [u8]) -> Size {
+  require @find(date) is none and not @is_awaited(date)
+
+  at = @revisions.find_where(revision => date < revision.date) else panic("it isn't awaited")
+  if at > 0 {
+    night = @revisions[at - 1].date
+    for count in @counts_using(at - 1) {
+      if date <= count { @kept.push_unique(Kept { night, count }) }
+    }
+  }
+
+  @revisions.insert(at, Revision { date, sha256: checksum(contents), is_whole: true })
+  at
+}
+
 // Adds a night's next revision, as a whole copy, and returns its position. It goes into use unless
 // someone may have counted from the night.
 pub fn Catalog.correct(edit self, date: Date, contents: [u8], reason: Str) -> Size {
@@ -276,14 +307,8 @@ pub fn Catalog.correct(edit self, date: Date, contents: [u8], reason: Str) -> Si
   }
 
   at = if @counts_using(in_use).is_empty() { in_use + 1 } else { in_use }
-  @revisions.insert(at, Revision {
-    date,
-    sha256: checksum(contents),
-    is_whole: true,
-    number,
-    reason,
-  })
-
+  sha256 = checksum(contents)
+  @revisions.insert(at, Revision { date, sha256, is_whole: true, number, reason })
   at
 }
 
@@ -330,20 +355,21 @@ pub fn Catalog.mark_official(edit self, date: Date) {
   @official.push(date)
 }
 
-// Whether a table for this date can still arrive.
+// Whether this date is after the newest night.
 pub fn Catalog.is_awaited(self, date: Date) -> Bool {
   @revisions.all(revision => revision.date < date)
 }
 
-// Returns the official dates that rely on a night: its own, and any that passed without a table
-// before the next night. `at` is its revision in use.
+// Returns the official dates that rely on the night whose revision in use is at `at`: its own, any
+// that passed without a table before the next night, and any that did until a late night came.
 pub fn Catalog.counts_using(self, at: Size) -> List<Date> {
   require at < @revisions.size and @is_in_use(at)
 
   date = @revisions[at].date
-  @official.filter(
-    count => count == date or (@revisions.get(at + 1) is some(next) and date < count < next.date)
-  )
+  @official.filter(count => {
+    stands_in = @revisions.get(at + 1) is some(next) and date < count < next.date
+    count == date or stands_in or @kept.has(Kept { night: date, count })
+  })
 }
 
 pub fn Catalog.set_limit(edit self, limit: Limit) {
@@ -361,21 +387,21 @@ pub fn Catalog.thin(edit self, wanted: [Date]) {
 
   claim @limit == old @limit
 
-  var kept = List<Revision>()
+  var staying = List<Revision>()
   for at, revision in @revisions {
     invariant every done in @revisions[..at] {
-      if @must_keep(done) or wanted.has(done.date) { kept.has(done) }
+      if @must_keep(done) or wanted.has(done.date) { staying.has(done) }
     }
 
-    invariant every stays in kept {
+    invariant every stays in staying {
       @revisions[..at].has(stays) and (@must_keep(stays) or wanted.has(stays.date))
     }
 
-    if @is_essential(at) or wanted.has(revision.date) { kept.push(revision) }
+    if @is_essential(at) or wanted.has(revision.date) { staying.push(revision) }
   }
 
-  place_whole_copies(edit kept, @limit)
-  @revisions = kept
+  place_whole_copies(edit staying, @limit)
+  @revisions = staying
 }
 
 fn Catalog.is_essential(self, at: Size) -> Bool {

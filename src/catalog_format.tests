@@ -4,12 +4,13 @@ fn march(day: Int) -> Date { Date.of(2020, 3, day) else panic("not a day in Marc
 
 fn sample() -> Catalog {
   var contents = Catalog(12)
-  for day in [1, 2] {
+  contents.mark_official(march(3))
+  for day in [1, 4] {
     contents.add(march(day), "table {day}")
     contents.fold_predecessor()
   }
 
-  contents.mark_official(march(2))
+  _ = contents.add_late(march(3), "a late table")
   _ = contents.correct(march(1), "another table", reason: "checksum")
   contents
 }

@@ -28,23 +28,30 @@ pub fn Refusal.message(self) -> Text {
 }
 
 // Saving the same table again is harmless, so an interrupted save can simply be repeated.
-pub fn save(path: Path, date: Date, file: Path) {
+pub fn save(path: Path, date: Date, file: Path, may_be_late: Bool) {
   // **Saved as received.** It only succeeds once a catalog is in force that has, for this date, the
   // checksum of the bytes that it read.
   claim if succeeds {
     any io.read(_, _) returned contents { is_committed(date, contents) }
   }
 
+  // **What was counted from stays in use.**
+  claim before Archive.commit(opened, next, _) { keeps_counted_tables(opened.catalog, next) }
+
   // A mistyped year would otherwise shut out every night until then. No time zone is a whole day
   // ahead of UTC.
   if date > time.date(Clock.now() + 24h) { fail Refusal.in_the_future(date) }
 
-  arriving = Table { id: RevisionId { date, number: 1 }, contents: read_delivery(file) }
+  contents = read_delivery(file)
   var opened = archive.open_to_change(path)
-  if opened.catalog.find(date) is none { return save_newest(edit opened, arriving) }
-
-  at = opened.catalog.find_table(date, arriving.contents) else fail Refusal.already_saved(date)
-  save_again(edit opened, at, arriving.contents)
+  if opened.catalog.find(date) is not none {
+    at = opened.catalog.find_table(date, contents) else fail Refusal.already_saved(date)
+    save_again(edit opened, at, contents)
+  } else if may_be_late and not opened.catalog.is_awaited(date) {
+    _ = insert_table(edit opened, contents, (edit next, given) => next.add_late(date, given))
+  } else {
+    save_newest(edit opened, Table { id: RevisionId { date, number: 1 }, contents })
+  }
 }
 
 spec fn is_committed(date: Date, contents: [u8]) -> Bool {
@@ -111,7 +118,8 @@ pub fn correct(path: Path, date: Date, file: Path, reason: Str) {
     save_again(edit opened, known, contents)
     known
   } else {
-    add_revision(edit opened, date, contents, reason)
+    if opened.catalog.find(date) is none { fail NotRetained { date } }
+    insert_table(edit opened, contents, (edit next, given) => next.correct(date, given, reason))
   }
 
   now = opened.into_catalog()
@@ -120,13 +128,15 @@ pub fn correct(path: Path, date: Date, file: Path, reason: Str) {
   )
 }
 
-// Returns its position.
-fn add_revision(edit opened: Archive, date: Date, take contents: List<u8>, reason: Str) -> Size {
-  if opened.catalog.find(date) is none { fail NotRetained { date } }
-
+// Commits a correction or a late night, which `insert` adds to the catalog. Returns its position.
+fn insert_table<E>(
+  edit opened: Archive,
+  take contents: List<u8>,
+  insert: fn(edit Catalog, [u8]) -> Size fails E,
+) -> Size {
   _ = mend_newest(edit opened)
   var next = copy opened.catalog
-  at = next.correct(date, contents, reason)
+  at = insert(edit next, contents)
   link_neighbors(opened, edit next, at)
   opened.commit(next, Table { id: next.revisions[at].id(), contents })
   at

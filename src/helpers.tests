@@ -32,6 +32,8 @@ pub fn deliver(day: Int) -> Text {
   "save {date(day)} in{day}"
 }
 
+pub fn deliver_late(day: Int) -> Text { "{deliver(day)} --late" }
+
 pub fn save_days(last_day: Int, limit: Int) {
   _ = succeed("init --limit {limit}")
   for day in 1..=last_day { _ = succeed(deliver(day)) }

@@ -17,7 +17,7 @@ data Options { archive: cli.File, command: Command }
 
 type Command =
   | init(Init)  // start an archive in a new or empty folder
-  | save(date: Date, file: cli.File)  // install a night's CSV table
+  | save(date: Date, file: cli.File, Save)  // install a night's CSV table
   | correct(date: Date, file: cli.File, Correct)  // add a revision of a retained night
   | use(date: Date, n: Int)  // put one of a night's revisions into use
   | get(date: Date, Get)  // print a retained night's table
@@ -32,6 +32,10 @@ type Dates = List<Date> where it.size > 0
 
 data Init {
   limit: Limit = 30,  // the most difference files that a retrieval may need
+}
+
+data Save {
+  late: Bool,  // also accept a date before the newest night
 }
 
 data Correct {
@@ -58,6 +62,7 @@ data Thin {
 
 Options is cli.Cli { archive as "ARCHIVE", command as "COMMAND" }
 Init is cli.Cli { limit as "--limit N" }
+Save is cli.Cli { late as "--late" }
 Correct is cli.Cli { reason as "--reason TEXT" }
 Get is cli.Cli { revision as "--revision N", out as "-o --out FILE" }
 
@@ -106,7 +111,7 @@ claim before archive.Archive.commit {
 fn run(path: Path, command: Command) {
   match command {
     :init(init) => archive.create(path, init.limit)
-    :save(date, file) => commands.save(path, date, file.path())
+    :save(date, file, save) => commands.save(path, date, file.path(), save.late)
     :correct(date, file, correct) => commands.correct(path, date, file.path(), correct.reason)
     :use(date, number) => commands.use_revision(path, catalog.RevisionId { date, number })
     :get(date, get) => commands.get(path, date, get.revision, get.out?.path())
