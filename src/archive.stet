@@ -8,7 +8,7 @@ import file_trees
 import io
 import system { Disk }
 import ./catalog {
-  Catalog, RevisionId, checksum, keeps_essentials, keeps_tables, pending_note_name,
+  Catalog, RevisionId, checksum, keeps_essentials, keeps_tables, pending_note_name, tally_name,
 }
 import ./catalog_format
 import ./chains { Limit }
@@ -295,6 +295,7 @@ pub fn Archive.commit(edit self, take next: Catalog, arriving: Table? = none) {
   write_catalog(@folder, next)
   @catalog = next
 
+  @record_amendments()
   @remove_leftovers()
   if newest is some(current) { @folder.save(current_file, current.contents) }
 }
@@ -325,6 +326,12 @@ fn Archive.note_pending_night(self, next: Catalog) {
   newest = next.revisions.last() else return
   if not @catalog.is_awaited(newest.date) { return }
   @folder.save(night_path(pending_note_name(newest.date)), "")
+}
+
+// This comes after the catalog, so that no interruption leaves a tally that's ahead of it.
+fn Archive.record_amendments(self) {
+  path = night_path(tally_name(@catalog.amendments))
+  if @catalog.amendments > 0 and not @folder.exists(path) { @folder.save(path, "") }
 }
 
 fn Archive.write_new_files(self, next: Catalog, arriving: Table?) {
@@ -388,7 +395,7 @@ fn difference_file(newer: [u8], older: [u8]) -> List<u8> {
   saved
 }
 
-// Fails if a night was saved after this catalog was written.
+// Fails if a night was saved, or the history amended, after this catalog was written.
 pub fn Archive.check_catalog(self) {
   if @catalog.is_behind(@night_files()) {
     fail Damaged { file: catalog_file, reason: "it's older than the files in {nights_folder}/" }

@@ -32,6 +32,8 @@ pub type Catalog {
   pub readonly official: List<Date>,
   pub readonly revisions: List<Revision>,
   kept: List<Kept> = [],
+  // How many corrections, late nights and changes of the revision in use there have been.
+  pub readonly amendments: Size = 0,
 }
   // The nights are in order, oldest first, and no two revisions of one share a number.
   // allow(slow-guard): ten years have under 4,000 nights
@@ -228,18 +230,27 @@ pub fn Catalog.leftovers(self, present: [Text]) -> List<Text> {
 
   // If a night's own file is missing, another of that date may be all that's left of it.
   missing = @missing_dates(present)
+  has_tally = present.has(tally_name(@amendments))
   present.filter(name => {
-    is_spent = date_of_file(name) is some(date) and not missing.has(date)
+    is_spent = (date_of_file(name) is some(date) and not missing.has(date))
+      or (has_tally and count_of_tally(name) is some(count) and count < @amendments)
     not needed.has(name) and (is_spent or file_trees.is_unfinished(name))
   })
 }
 
-// Whether the files show that a later night was saved, as when this catalog came from a backup. An
+// Whether the files show a later night or amendment, as when this catalog came from a backup. An
 // interrupted save may leave a later night's file too, but then its note is there.
 pub fn Catalog.is_behind(self, present: [Text]) -> Bool {
   dates = present.filter_map(name => date_of_file(name))
   dates.any(date => @is_awaited(date) and not present.has(pending_note_name(date)))
+    or present.any(name => count_of_tally(name) is some(count) and count > @amendments)
 }
+
+// An empty file's name keeps a tally of the amendments. The tables' own files can't show them,
+// since a late night's looks just like one that an interrupted thinning left.
+pub fn tally_name(count: Int) -> Text { "{count}.amendments" }
+
+fn count_of_tally(name: Str) -> Int? { name.strip_suffix(".amendments")?.to_int() }
 
 // The note has to outlast the night's own file, so its name sorts later. Leftovers are removed in
 // that order.
@@ -294,6 +305,7 @@ pub fn Catalog.add_late(edit self, date: Date, contents: [u8]) -> Size {
   }
 
   @revisions.insert(at, Revision { date, sha256: checksum(contents), is_whole: true })
+  @amendments += 1
   at
 }
 
@@ -309,6 +321,7 @@ pub fn Catalog.correct(edit self, date: Date, contents: [u8], reason: Str) -> Si
   at = if @counts_using(in_use).is_empty() { in_use + 1 } else { in_use }
   sha256 = checksum(contents)
   @revisions.insert(at, Revision { date, sha256, is_whole: true, number, reason })
+  @amendments += 1
   at
 }
 
@@ -318,9 +331,12 @@ pub fn Catalog.put_in_use(edit self, at: Size) {
   claim @has_in_use((old @revisions)[at])
 
   in_use = @find(@revisions[at].date) else panic("each night has a revision in use")
+  if at == in_use { return }
+
   (chosen, replaced) = (@revisions[at], @revisions[in_use])
   @revisions[at] = Revision { ..replaced, is_whole: chosen.is_whole }
   @revisions[in_use] = Revision { ..chosen, is_whole: replaced.is_whole }
+  @amendments += 1
 }
 
 // Turns the revision before the newest into a difference, unless a chain would then be too long.

@@ -3,8 +3,8 @@ import server/scenarios { CommandResult, read_file, remove_file, run_command, wr
 import ./catalog { checksum }
 import ./main
 import ./helpers {
-  archive_files, date, deliver, expect_days, expect_failure, expect_revisions, night_files, reissue,
-  revision_of, save_days, succeed, table_of,
+  archive_files, date, deliver, expect_days, expect_failure, expect_revisions, reissue, revision_of,
+  save_days, succeed, table_files, table_of,
 }
 
 fn with_days(last_day: Int, limit: Int, scene: fn()) {
@@ -55,7 +55,7 @@ test "a night that may have been counted from keeps its table in use" with scena
 test "a correction only takes a whole copy if its chain is full" with scenarios {
   with_days(5, limit: 2, () => {
     for day in [1, 5] { _ = succeed(reissue(day, 2)) }
-    expect night_files() == [
+    expect table_files() == [
       "2020-03-01.from-2020-03-01.revision-2.diff",
       "2020-03-01.revision-2.csv",
       "2020-03-02.from-2020-03-03.diff",
@@ -162,7 +162,7 @@ test "thinning keeps or drops a night with all its revisions" with scenarios {
     _ = succeed("official {date(1)}")
     expect succeed("thin --days 1") == "dropped 2020-03-02\ndropped 2020-03-03\n"
     for day in [1, 4] { expect_revisions(day, count: 2, in_use: 2) }
-    expect night_files().map(name => copy name[..10]) == [1, 1, 4, 4].map(day => date(day))
+    expect table_files().map(name => copy name[..10]) == [1, 1, 4, 4].map(day => date(day))
   })
 }
 

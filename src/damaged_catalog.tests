@@ -1,8 +1,10 @@
 // Damages catalog.json, and runs the real main on it.
+import json
 import server/scenarios { read_file, run_command, write_file }
 import ./main
 import ./helpers {
-  archive_files, date, deliver, expect_days, night_files, save_days, saved_catalog, succeed,
+  archive_files, date, deliver, deliver_late, expect_days, night_files, reissue, remove_checksum,
+  save_days, saved_catalog, succeed,
 }
 
 fn with_days(last_day: Int, limit: Int, scene: fn()) {
@@ -78,6 +80,10 @@ fn expect_every_command_to_report_damage() {
     "init",
     deliver(3),
     deliver(4),
+    "save 2020-02-01 in1 --late",
+    reissue(2, 3),
+    "use {date(2)} 1",
+    "revisions {date(2)}",
     "get {date(3)}",
     "get {date(1)} --out copy",
     "list",
@@ -98,7 +104,7 @@ fn expect_every_command_to_report_damage() {
 test "no command acts on a catalog that says something else" (limit: Digit, slip: Slip, at: u16)
     with scenarios {
   with_days(3, limit, () => {
-    _ = succeed("official {date(2)} {date(9)}")
+    for command in ["official {date(2)} {date(9)}", reissue(2, 2)] { _ = succeed(command) }
     (sound, files) = (saved_catalog(), archive_files())
     write_file("a/catalog.json", slip.apply(sound, at))
 
@@ -113,7 +119,52 @@ test "no command acts on a catalog that says something else" (limit: Digit, slip
   })
 }
 
-// The next two follow README.md.
+// Night 2 is thinned away first, and night 4 has two revisions.
+table Amendment | command: Str {
+  correction    | "correct 2020-03-03 other --reason why"
+  late_oldest   | "save 2020-02-01 other --late"
+  late_between  | "save 2020-03-02 other --late"
+  use           | "use 2020-03-04 1"
+}
+
+test "a catalog from before an amendment is noticed, even once that's thinned" with scenarios {
+  (amendment, limit, is_thinned) = (each(Amendment.all), each(0, 9), each(false, true))
+  with_days(4, limit, () => {
+    write_file("other", "another table")
+    for command in ["official {date(1)}", "thin --days 2", reissue(4, 2)] { _ = succeed(command) }
+    backup = saved_catalog()
+    _ = succeed(amendment.command)
+    if is_thinned { _ = succeed("thin --days 1") }
+
+    write_file("a/catalog.json", backup)
+    expect_catalog_to_be_behind()
+  })
+}
+
+test "so is one that had another table for a late night, or had no checksum" with scenarios {
+  is_bare = each(false, true)
+  with_days(3, limit: 0, () => {
+    if is_bare { remove_checksum() }
+    backup = saved_catalog()
+    for command in ["thin --days 2", "save {date(1)} in3 --late"] { _ = succeed(command) }
+
+    write_file("a/catalog.json", backup)
+    expect_catalog_to_be_behind()
+  })
+}
+
+fn expect_catalog_to_be_behind() {
+  files = archive_files()
+  for command in ["verify", deliver(3), deliver(5), reissue(3, 3), "use {date(3)} 1", "limit 1"] {
+    outcome = run_command("a {command}")
+    expect outcome.exit_code == 3 and archive_files() == files
+    expect outcome.stderr.ends_with(
+      "catalog.json is damaged: it's older than the files in nights/\n"
+    )
+  }
+}
+
+// The rest follow README.md.
 test "a damaged catalog is recovered from a backup, and its later marks are made again"
     with scenarios {
   with_days(4, limit: 2, () => {
@@ -151,6 +202,60 @@ test "with no backup, a catalog is written again from the files in nights/" with
 
     expect succeed("verify") == "5 nights rebuilt exactly\n"
     _ = succeed("limit 2")
+    expect archive_files() == files
+  })
+}
+
+// Night 2 is kept for the 3rd, whose table came late. Night 4 is back on its first revision.
+fn with_amendments(scene: fn()) {
+  with_days(2, limit: 9, () => {
+    for command in [
+      "official {date(3)}",
+      deliver(4),
+      deliver_late(3),
+      reissue(4, 2),
+      "use {date(4)} 1",
+    ] {
+      _ = succeed(command)
+    }
+
+    scene()
+  })
+}
+
+test "a catalog with amendments is cut down, and protected again" with scenarios {
+  with_amendments(() => {
+    files = archive_files()
+    write_file("a/catalog.json", json.parse(saved_catalog()).at("catalog").json())
+    expect succeed("verify") == "4 nights rebuilt exactly\n"
+    _ = succeed("limit 9")
+    expect archive_files() == files
+  })
+}
+
+test "a catalog with amendments is written anew" with scenarios {
+  with_amendments(() => {
+    files = archive_files()
+    expect night_files().last() == "3.amendments"
+    written = `{"limit": 9, "official": ["2020-03-03"], "amendments": 3,`
+      + `"kept": [{"night": "2020-03-02", "count": "2020-03-03"}], "nights": [`
+      + `{"date": "2020-03-01", "sha256": "?", "is_whole": false},`
+      + `{"date": "2020-03-02", "sha256": "?", "is_whole": false},`
+      + `{"date": "2020-03-03", "sha256": "?", "is_whole": false},`
+      + `{"date": "2020-03-04", "sha256": "?", "is_whole": false, "number": 2,`
+      + `"reason": "reason2"},`
+      + `{"date": "2020-03-04", "sha256": "?", "is_whole": true}]}`
+    write_file("a/catalog.json", written)
+
+    for (day, number) in [(4, 1), (4, 2), (3, 1), (2, 1), (1, 1)] {
+      outcome = run_command("a get {date(day)} --revision {number}")
+      (_, some(found)) = outcome.stderr.cut_text("SHA-256 ") else panic("it names a checksum")
+      saved = saved_catalog()
+      (before, some(after)) = saved.cut_last('?') else panic("one is still unknown")
+      write_file("a/catalog.json", "{before}{found.trim()}{after}")
+    }
+
+    _ = succeed("limit 9")
     expect archive_files() == files
   })
 }

@@ -86,6 +86,10 @@ pub fn night_files() -> List<Text> {
   archive_files().filter_map((path, _) => copy try path.strip_prefix("a/nights/")).sorted()
 }
 
+pub fn table_files() -> List<Text> {
+  night_files().filter(name => not name.ends_with(".amendments"))
+}
+
 // Leaves the disk as if the command had been killed after this many writes, syncs, renames and
 // removals. Returns false if it ended before that.
 pub fn kill_during(command: Str, after: Int) -> Bool {
