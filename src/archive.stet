@@ -273,6 +273,7 @@ pub fn Archive.commit(edit self, take next: Catalog, arriving: Table? = none) {
   }
 
   // It only succeeds once the new catalog is in force, and current.csv is its newest night.
+  // But a revision can be mended while the newest night is lost.
   claim if succeeds {
     io.Folder.save(path: catalog_file) returned _ and @catalog == old next
   }
@@ -280,7 +281,7 @@ pub fn Archive.commit(edit self, take next: Catalog, arriving: Table? = none) {
   claim if succeeds and @catalog.revisions.last() is some(newest) {
     any io.Folder.save(_, path, contents, _, _) returned _ {
       path == current_file and checksum(contents) == newest.sha256
-    }
+    } or (is_mending(old @catalog, arriving) and Archive.rebuild failed)
   }
 
   @check_catalog()
@@ -289,7 +290,7 @@ pub fn Archive.commit(edit self, take next: Catalog, arriving: Table? = none) {
   // What an interrupted run left behind may be taking the room that this one needs.
   @remove_leftovers()
 
-  newest = next.revisions.last().map(revision => @table_of(revision.id(), arriving))
+  newest = @newest_table(next, arriving)
   @note_pending_night(next)
   @write_new_files(next, arriving)
   write_catalog(@folder, next)
@@ -318,6 +319,20 @@ spec fn gives_night(next: Catalog, at: Size, contents: [u8]) -> Bool {
         and checksum(older) == next.revisions[at].sha256
     }
   }
+}
+
+// Originals may be given back in any order, so a mend doesn't depend on the newest night.
+fn Archive.newest_table(self, next: Catalog, arriving: Table?) -> Table? {
+  newest = try next.revisions.last()
+  @table_of(newest.id(), arriving) catch Damaged(cause) {
+    if not is_mending(@catalog, arriving) { fail cause }
+    Log.line("yesterday: {newest.date} can't be retrieved, so current.csv is left as it is")
+    return none
+  }
+}
+
+fn is_mending(in_force: Catalog, arriving: Table?) -> Bool {
+  arriving is some(given) and in_force.find_revision(given.id) is not none
 }
 
 // Without this note, a save that's then interrupted would look like a catalog from an old backup.

@@ -180,6 +180,37 @@ test "verify names lost revisions, and counts nights" with scenarios {
   })
 }
 
+test "each revision is mended by its own table, in any order" with scenarios {
+  (is_by_save, is_newest_first) = (each(false, true), each(false, true))
+  with_days(2, limit: 9, () => {
+    for day in [1, 2] { _ = succeed(reissue(day, 2)) }
+    listed = [1, 2].map(day => succeed("revisions {date(day)}"))
+    for name in table_files() { write_file("a/nights/{name}", "scribbled on") }
+
+    originals: List<(Int, Int)> = [(1, 1), (1, 2), (2, 1), (2, 2)]
+    for (day, number) in if is_newest_first { originals.reversed() } else { originals } {
+      correct = reissue(day, number)
+      command = if is_by_save { "save {date(day)} in{day}.{number}" } else { correct }
+      expect run_command("a {command}").exit_code == 0
+      expect succeed("get {date(day)} --revision {number}") == revision_of(day, number)
+      expect read_file("a/current.csv") == revision_of(2, 2)
+    }
+
+    expect succeed("verify") == "2 nights rebuilt exactly\n"
+    expect [1, 2].map(day => succeed("revisions {date(day)}")) == listed
+  })
+}
+
+test "any other change is refused while the newest night is lost" with scenarios {
+  with_days(2, limit: 0, () => {
+    _ = succeed(reissue(1, 2))
+    for path in ["a/nights/2020-03-02.csv", "a/current.csv"] { remove_file(path) }
+    for command in [reissue(1, 3), "use {date(1)} 1", "save 2020-02-01 in1 --late", "limit 0"] {
+      expect_failure(command, 3, "nights/2020-03-02.csv is damaged: it's missing")
+    }
+  })
+}
+
 test "a correction mends the newest night before it replaces current.csv" with scenarios {
   with_days(2, limit: each(0, 9), () => {
     write_file("a/nights/2020-03-02.csv", "scribbled on")
