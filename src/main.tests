@@ -5,8 +5,8 @@ import server/scenarios {
 }
 import ./catalog_format
 import ./helpers {
-  archive_files, date, deliver, expect_days, expect_failure, kill_during, night_files, save_days,
-  succeed, table_of,
+  archive_files, date, deliver, deliver_late, expect_days, expect_failure, expect_revisions,
+  kill_during, night_files, reissue, revision_of, save_days, succeed, table_files, table_of,
 }
 
 fn with_days(last_day: Int, limit: Int, scene: fn()) {
@@ -242,13 +242,20 @@ table Concurrent | arguments: Str {
   limit          | "a limit 1"
   thin           | "a thin --days 1"
   get            | "a get 2020-03-01"
+  late           | "a save 2020-02-01 in1 --late"
+  correct        | "a correct 2020-03-02 in1 --reason one"
+  correct_again  | "a correct 2020-03-02 in3 --reason another"
+  use            | "a use 2020-03-02 1"
 }
 
 test "two commands at once act as if one ran after the other" (
   first: Concurrent,
   second: Concurrent,
 ) with scenarios {
-  with_days(3, limit: 9, () => check_concurrent(first.arguments, second.arguments, reads: reads(4)))
+  with_days(3, limit: 9, () => {
+    _ = succeed(reissue(2, 2))
+    check_concurrent(first.arguments, second.arguments, reads: reads(4) + ["a revisions {date(2)}"])
+  })
 }
 
 test "a damaged file never gives a wrong table" (file: u8, position: u16, new_byte: u8?)
@@ -391,15 +398,41 @@ test "verify doesn't pass a catalog from an old backup" with scenarios {
 }
 
 type Few = Int where 0 <= it <= 3
-type Action = save(skipped: Few) | mark(offset: Few) | thin(extra_days: Few) | limit(Few)
 
-// The spec in its plainest form, with nights as days of one month.
-type Model { limit: Int, days: List<Int>, official: List<Int> = [] }
+// A Pick chooses among the retained nights, or for a late night, the days up to the newest.
+type Action =
+  | save(skipped: Few)
+  | mark(offset: Few)
+  | thin(extra_days: Few)
+  | limit(Few)
+  | late(Pick)
+  | correct(Pick, is_repeat: Bool)
+  | use(Pick, earlier: Few)
+
+type Pick = Int where 0 <= it <= 30
+
+data Revised { count: Int = 1, in_use: Int = 1 }
+
+// The spec in its plainest form, with nights as days of one month. `kept` has each night that has
+// ever been kept for an official date, with that date.
+type Model {
+  limit: Int,
+  days: List<Int>,
+  official: List<Int> = [],
+  revised: Map<Int, Revised> = Map(),
+  kept: Set<(Int, Int)> = Set(),
+}
+
+fn Model.revisions(self, day: Int) -> Revised { @revised.get(day) else Revised {} }
+
+fn Model.is_counted(self, day: Int) -> Bool {
+  @official.any(count => count == day or @kept.has((day, count)))
+}
 
 // Takes the action in the model. Returns its command, and the exit code that it should have.
 fn Model.act(edit self, action: Action) -> (Text, Int) {
   newest = @days.last() else panic("the newest night stays")
-  match action {
+  expected = match action {
     :save(skipped) => {
       @days.push(newest + 1 + skipped)
       (deliver(newest + 1 + skipped), 0)
@@ -411,15 +444,47 @@ fn Model.act(edit self, action: Action) -> (Text, Int) {
       ("official {date(day)}", if is_allowed { 0 } else { 1 })
     }
     :thin(extra_days) => {
-      counted = @official.filter_map(count => @days.filter(day => day <= count).max())
-      @days.retain(day => day >= newest - extra_days or counted.has(day))
+      @days = @days.filter(day => day >= newest - extra_days or @is_counted(day))
+      days = copy @days
+      @revised.retain((day, _) => days.has(day))
       ("thin --days {extra_days + 1}", 0)
     }
     :limit(limit) => {
       @limit = limit
       ("limit {limit}", 0)
     }
+    :late(pick) => {
+      day = 1 + pick % newest
+      @days.push_unique(day)
+      @days.sort()
+      (deliver_late(day), 0)
+    }
+    :correct(pick, is_repeat) => {
+      day = @days[pick % @days.size]
+      Revised { count, in_use } = @revisions(day)
+      if is_repeat { return (reissue(day, count), 0) }
+      @revised[day] = Revised {
+        count: count + 1,
+        in_use: if @is_counted(day) { in_use } else { count + 1 },
+      }
+
+      (reissue(day, count + 1), 0)
+    }
+    :use(pick, earlier) => {
+      day = @days[pick % @days.size]
+      count = @revisions(day).count
+      number = count - earlier
+      if number >= 1 and count > 1 { @revised[day] = Revised { count, in_use: number } }
+      ("use {date(day)} {number}", if number >= 1 { 0 } else { 1 })
+    }
   }
+
+  for count in @official {
+    if @days.has(count) or @days.all(day => day < count) { continue }
+    if @days.filter(day => day < count).max() is some(nearest) { @kept.add((nearest, count)) }
+  }
+
+  expected
 }
 
 // Takes the action in both the model and the real archive.
@@ -430,14 +495,70 @@ fn Model.run_to_end(edit self, action: Action) {
     return
   }
 
-  _ = succeed(command)
-  expect read_file("a/current.csv") == @days.last().map(day => table_of(day))
+  output = succeed(command)
+  if action is :correct(pick, _) {
+    Revised { count, in_use } = @revisions(@days[pick % @days.size])
+    expect output == "revision {count}{if in_use == count { "" } else { ", not in use" }}\n"
+  }
+
+  expect read_file("a/current.csv")
+    == @days.last().map(day => revision_of(day, @revisions(day).in_use))
+}
+
+fn Model.expect_tables(self) {
+  for day in @days {
+    expect_revisions(day, @revisions(day).count, @revisions(day).in_use)
+  }
+}
+
+// Follows the files' names from a table to a whole copy.
+fn differences_to(stem: Str, files: [Text]) -> Int {
+  if files.has("{stem}.csv") { return 0 }
+  name = files.first_where(file => file.starts_with("{stem}.from-")) else panic("it has a file")
+  1 + differences_to(name.trim_prefix("{stem}.from-").trim_suffix(".diff"), files)
+}
+
+fn stem(day: Int, number: Int) -> Text {
+  if number == 1 { date(day) } else { "{date(day)}.revision-{number}" }
 }
 
 fn Model.expect_tidy_files(self) {
-  files = night_files()
-  expect files.map(name => copy name[..10]) == @days.map(day => date(day))
-  expect files.split_where(name => name.ends_with(".csv")).all(chain => chain.size <= @limit)
+  files = table_files()
+  expect night_files().size <= files.size + 1
+  expect files.size == @days.sum(day => @revisions(day).count)
+  for day in @days {
+    for number in 1..=@revisions(day).count {
+      expect differences_to(stem(day, number), files) <= @limit
+    }
+  }
+}
+
+fn Model.expect_list(self) {
+  lines = @days.map(day => {
+    Revised { count, in_use } = @revisions(day)
+    length = differences_to(stem(day, in_use), table_files())
+    form = if length == 0 { "whole" } else { length.with_noun("difference", "differences") }
+    var parts: List<Text> = [date(day), form]
+    if @official.has(day) { parts.push("official") }
+    for other in @official.sorted() {
+      if @kept.has((day, other)) { parts.push("kept for {date(other)}") }
+    }
+
+    if count > 1 { parts.push("revision {in_use} of {count}") }
+    parts.join("  ")
+  })
+
+  listed = succeed("list").lines().map(line => copy line)
+  expect listed.filter(line => @days.any(day => line.starts_with(date(day)))) == lines
+}
+
+fn Model.run_and_compare(edit self, actions: [Action]) {
+  for action in actions {
+    @run_to_end(action)
+    @expect_tables()
+    @expect_tidy_files()
+    @expect_list()
+  }
 }
 
 // Seven saves can't run past the end of the month.
@@ -446,11 +567,17 @@ type Actions = List<Action> where it.size <= 7
 test "the archive matches a simple model" (limit: Few, actions: Actions) with scenarios {
   with_days(3, limit, () => {
     var model = Model { limit, days: [1, 2, 3] }
-    for action in actions {
-      model.run_to_end(action)
-      expect_days(model.days)
-      model.expect_tidy_files()
-    }
+    model.run_and_compare(actions)
+  })
+}
+
+// The 4th is official, and has passed without a table. Drawn actions would seldom get that far.
+test "it also matches once a night is kept for an official date" (limit: Few, actions: Actions)
+    with scenarios {
+  with_days(1, limit, () => {
+    _ = succeed("official {date(4)}")
+    var model = Model { limit, days: [1], official: [4] }
+    model.run_and_compare([Action.save(3), :correct(1, false)] + actions.first_items(6))
   })
 }
 
@@ -463,9 +590,10 @@ table Restored | prefix: Str {
   everything   | "a/"
 }
 
-test "a backup that lacks a saved night is reported, and no change acts on it" (
+test "a backup that lacks a saved night or a correction is reported, and no change acts on it" (
   limit: Few,
   before_backup: FewActions,
+  corrected: Pick?,
   after_save: FewActions,
   restored: Restored,
 ) with scenarios {
@@ -473,7 +601,8 @@ test "a backup that lacks a saved night is reported, and no change acts on it" (
     var model = Model { limit, days: [1] }
     for action in [Action.save(1)] + before_backup { model.run_to_end(action) }
     backup = archive_files()
-    for action in [Action.save(0)] + after_save { model.run_to_end(action) }
+    lacked: Action = if corrected is some(pick) { :correct(pick, false) } else { :save(0) }
+    for action in [lacked] + after_save { model.run_to_end(action) }
     for path, contents in backup {
       if path.starts_with(restored.prefix) { write_file(path, contents) }
     }
@@ -490,11 +619,25 @@ test "a backup that lacks a saved night is reported, and no change acts on it" (
 // What the archive's catalog says now.
 fn saved_model() -> Model {
   saved = catalog_format.decode(read_file("a/catalog.json") else panic("there's a catalog"))
-  Model {
+  var model = Model {
     limit: saved.limit,
     days: saved.dates().map(night => Int(night.day)),
     official: saved.official.map(count => Int(count.day)),
   }
+
+  for at, revision in saved.revisions {
+    if not saved.is_in_use(at) { continue }
+    (day, count) = (Int(revision.date.day), saved.revision_count(revision.date))
+    if count > 1 {
+      model.revised[day] = Revised { count, in_use: revision.number }
+    }
+
+    for other in saved.counts_using(at) {
+      if other != revision.date { model.kept.add((day, Int(other.day))) }
+    }
+  }
+
+  model
 }
 
 type Fate = finishes | killed | loses_power
@@ -521,11 +664,11 @@ test "the archive matches that model when commands are interrupted" (limit: Few,
       }
 
       expect saved_model() == model
-      expect_days(model.days)
+      model.expect_tables()
     }
 
     model.run_to_end(:limit(model.limit))
-    expect_days(model.days)
+    model.expect_tables()
     model.expect_tidy_files()
   })
 }
