@@ -54,3 +54,14 @@ test "a catalog that's already protected still reads" {
   sum = "7c27f3eaf128eb67493a3ac5392237e4752b62bf030bbb26441bb4fd655d143f"
   expect decode(concat(["\{\"checksum\": \"{sum}\", \"catalog\": ", bare, "}"])) == decode(bare)
 }
+
+// This checksum was also worked out by another program.
+test "a catalog with amendments still reads" {
+  amended = `{"limit":1,"official":["2020-03-02"],"nights":[`
+    + `{"date":"2020-03-01","sha256":"a","is_whole":true},`
+    + `{"date":"2020-03-02","sha256":"b","is_whole":false,"number":2,"reason":"why"},`
+    + `{"date":"2020-03-02","sha256":"c","is_whole":true}],`
+    + `"kept":[{"night":"2020-03-01","count":"2020-03-02"}],"amendments":2}`
+  sum = "e1b5d0b8a62a1a0f705cae1394bb57ce4b3cbb502b3e1cd655f519ace3bca9bf"
+  expect decode("\{\"checksum\": \"{sum}\", \"catalog\": {amended}}") == decode(amended)
+}

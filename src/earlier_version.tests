@@ -1,4 +1,4 @@
-// Begins from archives whose catalog has no checksum.
+// Begins from archives that earlier versions wrote. Most have a catalog with no checksum.
 import json
 import server/scenarios { write_file }
 import ./catalog
@@ -12,13 +12,17 @@ const fourth: Str = "id,credits,aid\n101,12,Y\n102,15,N\n103,6,N\n"
 
 // The second night is official.
 fn write_catalog(nights: [(Int, Str, Bool)]) {
-  entries = nights.map(((day, contents, is_whole)) => {
+  bare = "\{\"limit\":3,\"official\":[\"2025-03-02\"],\"nights\":[{entries(nights)}]}"
+  write_file("a/catalog.json", json.pretty(bare) + "\n")
+}
+
+fn entries(nights: [(Int, Str, Bool)]) -> Text {
+  each_night = nights.map(((day, contents, is_whole)) => {
     sha256 = catalog.checksum(contents)
     "\{\"date\":\"2025-03-0{day}\",\"sha256\":\"{sha256}\",\"is_whole\":{is_whole}}"
   })
 
-  bare = "\{\"limit\":3,\"official\":[\"2025-03-02\"],\"nights\":[{entries.join(",")}]}"
-  write_file("a/catalog.json", json.pretty(bare) + "\n")
+  each_night.join(",")
 }
 
 fn with_three_nights(scene: fn()) {
@@ -80,5 +84,50 @@ test "any change protects it, even one that has nothing else to do" with scenari
     _ = succeed(command)
     write_file("a/catalog.json", saved_catalog().replace(`"limit": 3`, `"limit": 4`))
     expect_failure("list", 3, "catalog.json is damaged: it doesn't match its checksum")
+  })
+}
+
+// The 2nd is official, and so is the 4th, which has no table. The 6th was cut short.
+fn write_protected_archive() {
+  nights: List<(Int, Str, Bool)> = [
+    (1, "id,credits\n101,12\n", true),
+    (2, first, true),
+    (3, "id,credits\n101,15\n102,9\n", true),
+    (5, "id,credits\n101,15\n102,6\n104,3\n", true),
+    (6, "id,credits\n101,1", true),
+  ]
+  for (day, contents, _) in nights { write_file("a/nights/2025-03-0{day}.csv", contents) }
+  write_file("a/current.csv", "id,credits\n101,1")
+
+  saved = `{"checksum":"b3c83c843822c76714dc8dcd6b4c504fa302eee252804c391277efd127cdf41e",`
+    + `"catalog":{"limit":0,"official":["2025-03-02","2025-03-04"],"nights":[`
+    + entries(nights)
+    + "]}}"
+  write_file("a/catalog.json", json.pretty(saved) + "\n")
+}
+
+test "an archive from before revisions takes corrections and a late night" with scenarios {
+  scenarios.run(main.main, autostart: false, () => {
+    write_protected_archive()
+    write_file("reissued.csv", "id,credits\n101,12\n102,9\n103,6\n")
+    write_file("full.csv", "id,credits\n101,15\n102,6\n104,6\n")
+    write_file("census.csv", "id,credits\n101,15\n102,6\n")
+
+    expect succeed("correct 2025-03-02 reissued.csv --reason 'Registrar added a student'")
+      == "revision 2, not in use\n"
+    expect succeed("correct 2025-03-06 full.csv --reason 'Export was cut short'") == "revision 2\n"
+    expect succeed("save 2025-03-04 census.csv --late") == ""
+    expect succeed("thin --days 1") == "dropped 2025-03-01\ndropped 2025-03-05\n"
+    expect succeed("list").lines() == [
+      "2025-03-02  whole  official  revision 1 of 2",
+      "2025-03-03  whole  kept for 2025-03-04",
+      "2025-03-04  whole  official",
+      "2025-03-06  whole  revision 2 of 2",
+    ]
+
+    expect succeed("use 2025-03-02 2") == ""
+    expect succeed("revisions 2025-03-02")
+      == "1  b1cbc59081f7  not in use\n2  87291f55bc56  in use  Registrar added a student\n"
+    expect succeed("get 2025-03-02 --revision 1") == first
   })
 }

@@ -5,8 +5,8 @@ import server/scenarios {
 }
 import ./main
 import ./helpers {
-  date, deliver, expect_days, kill_during, night_files, remove_checksum, save_days, succeed,
-  table_of,
+  date, deliver, expect_days, kill_during, night_files, reissue, remove_checksum, save_days,
+  succeed, table_of,
 }
 
 // Nights 3 and 4 are whole, and night 1 is official. Tables 5 and 6 have been delivered.
@@ -59,12 +59,19 @@ fn finished_files() -> Files {
   files.sorted()
 }
 
-// The catalog, and the table that an analyst gets for each night in it.
+// The catalog, and the table that an analyst gets for each revision in it.
 data History { catalog: Text?, tables: List<Text> }
 
 fn read_history() -> History {
   expect run_command("a verify").exit_code == 0
-  tables = succeed("list").lines().map(line => succeed("get {line[..10]}"))
+  var tables = List<Text>()
+  for line in succeed("list").lines() {
+    if line.contains("no table") { continue }
+    tables.push(succeed("get {line[..10]}"))
+    count = line.cut_text(" of ").1?.to_int() else continue
+    for number in 1..=count { tables.push(succeed("get {line[..10]} --revision {number}")) }
+  }
+
   History { catalog: read_file("a/catalog.json"), tables }
 }
 
@@ -106,40 +113,87 @@ fn recover(command: Str, endings: Map<History, Ending>, edit seen: Map<Files, Hi
 test "a change is made or it isn't, whatever a killed one left" with scenarios {
   set_time_limit(120s)
   (first, second) = (each(Change.all).command, each(Change.all).command)
-  with_four_nights(() => {
-    (start, untouched) = (copy_disk(), read_history())
-    second_alone = finish(second)
-    restore(start)
-    (after_first, after_both) = (finish(first).history, finish(second))
+  with_four_nights(() => interrupt_in_turn(first, second))
+}
 
-    // How the second command ends on each history that it may meet.
-    endings = Map.of_pairs([
-      (untouched, second_alone),
-      (second_alone.history, second_alone),
-      (after_first, after_both),
-      (after_both.history, after_both),
-    ])
+fn interrupt_in_turn(first: Str, second: Str) {
+  (start, untouched) = (copy_disk(), read_history())
+  second_alone = finish(second)
+  restore(start)
+  (after_first, after_both) = (finish(first).history, finish(second))
 
-    restore(start)
-    var seen = Map<Files, History>()
-    after_each_kill(first, _ => {
-      before = recover(second, endings, edit seen)
-      expect before == untouched or before == after_first
-      ending = endings.get(before) else panic("it's one of those two")
+  // How the second command ends on each history that it may meet.
+  endings = Map.of_pairs([
+    (untouched, second_alone),
+    (second_alone.history, second_alone),
+    (after_first, after_both),
+    (after_both.history, after_both),
+  ])
 
-      after_each_kill(second, was_killed => {
-        now = recover(second, endings, edit seen)
-        expect now == ending.history or (was_killed and now == before)
+  restore(start)
+  var seen = Map<Files, History>()
+  after_each_kill(first, _ => {
+    before = recover(second, endings, edit seen)
+    expect before == untouched or before == after_first
+    ending = endings.get(before) else panic("it's one of those two")
 
-        // Until a change has succeeded, a power cut may also undo the one that was killed.
-        has_succeeded = not was_killed and ending.exit_code == 0
-        after_each_power_cut(() => {
-          left = recover(second, endings, edit seen)
-          expect left == now or (not has_succeeded and (left == before or left == untouched))
-        })
+    after_each_kill(second, was_killed => {
+      now = recover(second, endings, edit seen)
+      expect now == ending.history or (was_killed and now == before)
+
+      // Until a change has succeeded, a power cut may also undo the one that was killed.
+      has_succeeded = not was_killed and ending.exit_code == 0
+      after_each_power_cut(() => {
+        left = recover(second, endings, edit seen)
+        expect left == now or (not has_succeeded and (left == before or left == untouched))
       })
     })
   })
+}
+
+// The 4th is kept for the 5th, which had no table. Nights 2 and 6 have two revisions.
+fn with_revisions(scene: fn()) {
+  with_four_nights(() => {
+    for command in ["official {date(5)}", deliver(6), reissue(2, 2), reissue(6, 2)] {
+      _ = succeed(command)
+    }
+
+    scene()
+  })
+}
+
+table Amendment  | command: Str {
+  correct        | "correct 2020-03-02 in5 --reason why"
+  correct_kept   | "correct 2020-03-04 in5 --reason why"
+  correct_newest | "correct 2020-03-06 in5 --reason why"
+  late           | "save 2020-03-05 in5 --late"
+  late_oldest    | "save 2020-02-01 in5 --late"
+  use            | "use 2020-03-02 1"
+  use_newest     | "use 2020-03-06 1"
+}
+
+test "whatever fails, an amendment is made or it isn't" with scenarios {
+  set_time_limit(120s)
+  command = each(Amendment.all).command
+  with_revisions(() => {
+    reads = [1, 2, 3, 4, 5, 6].map(day => "a get {date(day)}") + ["a list"]
+    check_all_or_nothing("a {command}", reads: reads)
+  })
+}
+
+// In most of these, what the first leaves has a name that the second gives to another table.
+test "an amendment is made or it isn't, whatever a killed change left" with scenarios {
+  set_time_limit(120s)
+  (first, second) = each(
+    (Amendment.correct.command, "correct 2020-03-02 in4 --reason other"),
+    (Amendment.correct_kept.command, Amendment.correct_kept.command),
+    (Amendment.correct_newest.command, Amendment.use_newest.command),
+    (Amendment.late.command, "save 2020-03-05 in6 --late"),
+    (Amendment.late_oldest.command, "thin --days 1"),
+    (Amendment.use.command, "save 2020-03-07 in5"),
+    ("thin --days 1", "save 2020-03-02 in5 --late"),
+  )
+  with_revisions(() => interrupt_in_turn(first, second))
 }
 
 test "the change that first protects a catalog is made or it isn't" with scenarios {
