@@ -367,13 +367,32 @@ fn Archive.write_new_files(self, next: Catalog, arriving: Table?) {
     may_need_mending = revision.is_whole and arriving?.id == revision.id()
     if in_force.has(name) and not may_need_mending { continue }
 
+    prove every other in 0..next.revisions.size {
+      if night_path(name) == night_path(next.file_name(other)) { other == at }
+    } by {
+      same_path_same_name(name, next.file_name(other))
+      next.names_differ(at, other)
+    }
+
+    prove every was_at, was in @catalog.revisions {
+      if night_path(name) == night_path(@catalog.file_name(was_at)) {
+        revision.is_whole and was == revision
+      }
+    } by {
+      same_path_same_name(name, @catalog.file_name(was_at))
+      catalog.same_name_same_tables(@catalog, was_at, next, at)
+    }
+
     if revision.is_whole {
       own = @table_of(revision.id(), arriving, at_hand)
+      proof catalog.same_id_same_table(@catalog, next, at, own.contents)
       @folder.save(night_path(name), own.contents)
       at_hand = own
     } else {
       newer = @table_of(next.revisions[at + 1].id(), arriving, at_hand)
       own = @table_of(revision.id(), arriving, newer)
+      proof catalog.same_id_same_table(@catalog, next, at + 1, newer.contents)
+      proof catalog.same_id_same_table(@catalog, next, at, own.contents)
       @folder.save(night_path(name), difference_file(newer.contents, own.contents))
       at_hand = own
     }

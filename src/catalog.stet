@@ -22,7 +22,7 @@ pub data RevisionId { date: Date, number: Int }
 
 pub fn Revision.id(self) -> RevisionId { RevisionId { date: @date, number: @number } }
 
-// A night that was kept for an official date until a late night came between them.
+// A night that was being kept for an official date when a late night was put just after it.
 pub data Kept { night: Date, count: Date }
 
 // A night's revisions are side by side, and **the last of them is the one in use.** So the newest
@@ -72,6 +72,8 @@ pub Catalog is Json {
 }
 
 pub spec fn keeps_essentials(was: Catalog, now: Catalog) -> Bool {
+  opaque
+
   keeps_marks = every count in was.official { now.official.has(count) }
   keeps_nights = every revision in was.revisions {
     not was.must_keep(revision) or now.retains(revision)
@@ -87,6 +89,8 @@ pub spec fn keeps_essentials(was: Catalog, now: Catalog) -> Bool {
 }
 
 pub spec fn keeps_tables(was: Catalog, now: Catalog) -> Bool {
+  opaque
+
   every before in was.revisions {
     every after in now.revisions {
       if before.id() == after.id() { before.is_same(after) }
@@ -95,9 +99,32 @@ pub spec fn keeps_tables(was: Catalog, now: Catalog) -> Bool {
 }
 
 pub spec fn keeps_counted_tables(was: Catalog, now: Catalog) -> Bool {
-  every revision in was.revisions {
-    if was.has_in_use(revision) and was.is_counted(revision.date) { now.has_in_use(revision) }
+  opaque
+
+  every was_at, before in was.revisions {
+    every now_at, after in now.revisions {
+      if before.date == after.date and was.is_in_use(was_at) and now.is_in_use(now_at) {
+        before.is_same(after) or not was.is_counted(before.date)
+      }
+    }
   }
+}
+
+// Whether they only differ in which revisions are whole.
+pub spec fn is_same_history(was: Catalog, now: Catalog) -> Bool {
+  was.official == now.official
+    and was.kept == now.kept
+    and was.revisions.size == now.revisions.size
+    and every at in 0..was.revisions.size { was.revisions[at].is_same(now.revisions[at]) }
+}
+
+pub spec fn is_sound_change(was: Catalog, now: Catalog) -> Bool {
+  keeps_essentials(was, now) and keeps_tables(was, now) and keeps_counted_tables(was, now)
+}
+
+pub proof fn whole_copies_are_ignored(was: Catalog, now: Catalog, refolded: Catalog) {
+  require is_sound_change(was, now), is_same_history(now, refolded)
+  claim is_sound_change(was, refolded)
 }
 
 pub spec fn adds_only_later(was: Catalog, now: Catalog) -> Bool {
@@ -116,8 +143,10 @@ spec fn Catalog.is_counted(self, night: Date) -> Bool {
 }
 
 spec fn Catalog.is_kept_for(self, night: Date, count: Date) -> Bool {
-  @stands_in(night, count) or any past in @kept { past.night == night and past.count == count }
+  @stands_in(night, count) or @was_kept_for(night, count)
 }
+
+fn Catalog.was_kept_for(self, night: Date, count: Date) -> Bool { @kept.has(Kept { night, count }) }
 
 // Whether the date passed without a table, and this is the latest night before it.
 spec fn Catalog.stands_in(self, night: Date, date: Date) -> Bool {
@@ -131,10 +160,6 @@ spec fn Revision.is_same(self, other: Revision) -> Bool {
 
 pub spec fn Catalog.retains(self, revision: Revision) -> Bool {
   any kept in @revisions { kept.is_same(revision) }
-}
-
-pub spec fn Catalog.has_in_use(self, revision: Revision) -> Bool {
-  any at in 0..@revisions.size { @revisions[at].is_same(revision) and @is_in_use(at) }
 }
 
 pub spec fn Catalog.has_table(self, id: RevisionId, contents: [u8]) -> Bool {
@@ -157,8 +182,17 @@ pub fn Catalog.is_in_use(self, at: Size) -> Bool {
 
 // Returns the retained nights, oldest first.
 pub fn Catalog.dates(self) -> List<Date> {
+  claim every revision in @revisions { result.has(revision.date) }
+  claim every date in result {
+    any revision in @revisions { revision.date == date }
+  }
+
   var dates = List<Date>()
   for at, revision in @revisions {
+    invariant every done in @revisions[..at] {
+      dates.has(done.date) or @revisions.get(at)?.date == done.date
+    }
+
     if @is_in_use(at) { dates.push(revision.date) }
   }
 
@@ -167,6 +201,10 @@ pub fn Catalog.dates(self) -> List<Date> {
 
 // Returns the position of a night's revision in use.
 pub fn Catalog.find(self, date: Date) -> Size? {
+  claim every at, revision in @revisions {
+    (result == at) == (revision.date == date and @is_in_use(at))
+  }
+
   @revisions.find_last_where(revision => revision.date == date)
 }
 
@@ -218,6 +256,22 @@ pub proof fn same_name_same_tables(was: Catalog, was_at: Size, now: Catalog, now
       and (was.revisions[was_at].is_whole
         or was.revisions[was_at + 1].sha256 == now.revisions[now_at + 1].sha256)
   }
+}
+
+pub proof fn same_id_same_table(was: Catalog, now: Catalog, at: Size, contents: [u8]) {
+  require keeps_tables(was, now), at < now.revisions.size
+
+  spec id = now.revisions[at].id()
+  claim if was.has_table(id, contents) or now.has_table(id, contents) {
+    checksum(contents) == now.revisions[at].sha256
+  }
+}
+
+pub proof fn Catalog.names_differ(self, one: Size, other: Size) {
+  require one < @revisions.size, other < @revisions.size
+  claim if @file_name(one) == @file_name(other) { one == other }
+
+  same_name_same_tables(self, one, self, other)
 }
 
 pub fn Catalog.file_names(self) -> List<Text> {
@@ -294,13 +348,17 @@ pub fn Catalog.add(edit self, date: Date, contents: [u8]) {
 
 // Adds a night before the newest, as a whole copy, and returns its position.
 pub fn Catalog.add_late(edit self, date: Date, contents: [u8]) -> Size {
-  require @find(date) is none and not @is_awaited(date)
+  proved require @find(date) is none and not @is_awaited(date)
 
   at = @revisions.find_where(revision => date < revision.date) else panic("it isn't awaited")
-  if at > 0 {
-    night = @revisions[at - 1].date
-    for count in @counts_using(at - 1) {
-      if date <= count { @kept.push_unique(Kept { night, count }) }
+  if at > 0 { @keep_for_good(at - 1) }
+
+  // Only the night just before this one stops standing in for a date.
+  prove every revision in @revisions {
+    every count in @official {
+      if @stands_in(revision.date, count) and revision.date < date <= count {
+        at > 0 and revision.date == @revisions[at - 1].date and @was_kept_for(revision.date, count)
+      }
     }
   }
 
@@ -309,12 +367,35 @@ pub fn Catalog.add_late(edit self, date: Date, contents: [u8]) -> Size {
   at
 }
 
+// Records the official dates that the night whose revision in use is at `at` is kept for.
+fn Catalog.keep_for_good(edit self, at: Size) {
+  require at < @revisions.size and @is_in_use(at)
+  claim identical(self, Catalog { ..old self, kept: @kept })
+  claim every past in old @kept { @kept.has(past) }
+  claim every count in @official {
+    if @stands_in(@revisions[at].date, count) { @was_kept_for(@revisions[at].date, count) }
+  }
+
+  night = @revisions[at].date
+  counts = @counts_using(at)
+  for done, count in counts {
+    invariant every past in old @kept { @kept.has(past) }
+    invariant every other in counts[..done] { other == night or @was_kept_for(night, other) }
+
+    if count != night { @kept.push_unique(Kept { night, count }) }
+  }
+}
+
 // Adds a night's next revision, as a whole copy, and returns its position. It goes into use unless
 // someone may have counted from the night.
 pub fn Catalog.correct(edit self, date: Date, contents: [u8], reason: Str) -> Size {
+  claim if succeeds { @is_in_use(result) == not (old self).is_counted(date) }
+
   in_use = @find(date) else fail NotRetained { date }
   var number = 1
-  for earlier in @revisions {
+  for seen, earlier in @revisions {
+    invariant every done in @revisions[..seen] { done.date != date or done.number < number }
+
     if earlier.date == date { number = max(number, earlier.number + 1) }
   }
 
@@ -328,7 +409,9 @@ pub fn Catalog.correct(edit self, date: Date, contents: [u8], reason: Str) -> Si
 // Swaps a revision with the one in use. The whole copies stay at their places in the chain.
 pub fn Catalog.put_in_use(edit self, at: Size) {
   require at < @revisions.size
-  claim @has_in_use((old @revisions)[at])
+  claim any last, revision in @revisions {
+    revision.id() == (old @revisions)[at].id() and @is_in_use(last)
+  }
 
   in_use = @find(@revisions[at].date) else panic("each night has a revision in use")
   if at == in_use { return }
@@ -341,12 +424,15 @@ pub fn Catalog.put_in_use(edit self, at: Size) {
 
 // Turns the revision before the newest into a difference, unless a chain would then be too long.
 pub fn Catalog.fold_predecessor(edit self) {
+  claim is_same_history(old self, self)
+
   if @revisions.size >= 2 { @fold(@revisions.size - 2) }
 }
 
 // Turns a revision into a difference from the next, unless a chain would then be too long.
 pub fn Catalog.fold(edit self, at: Size) {
   require at + 1 < @revisions.size
+  claim is_same_history(old self, self)
 
   start = if @revisions[..at].find_last_where(revision => revision.is_whole) is some(whole) {
     whole + 1
@@ -377,14 +463,19 @@ pub fn Catalog.is_awaited(self, date: Date) -> Bool {
 }
 
 // Returns the official dates that rely on the night whose revision in use is at `at`: its own, any
-// that passed without a table before the next night, and any that did until a late night came.
+// that passed without a table before the next night, and any that did before a late night came.
 pub fn Catalog.counts_using(self, at: Size) -> List<Date> {
   require at < @revisions.size and @is_in_use(at)
+  claim every count in @official {
+    result.has(count) == (count == @revisions[at].date or @is_kept_for(@revisions[at].date, count))
+  }
+
+  claim every count in result { @official.has(count) }
 
   date = @revisions[at].date
   @official.filter(count => {
     stands_in = @revisions.get(at + 1) is some(next) and date < count < next.date
-    count == date or stands_in or @kept.has(Kept { night: date, count })
+    count == date or stands_in or @was_kept_for(date, count)
   })
 }
 
@@ -411,6 +502,16 @@ pub fn Catalog.thin(edit self, wanted: [Date]) {
 
     invariant every stays in staying {
       @revisions[..at].has(stays) and (@must_keep(stays) or wanted.has(stays.date))
+    }
+
+    // Each night that's done ends with its revision in use.
+    invariant every place, stays in staying {
+      any was_at in 0..at {
+        @revisions[was_at] == stays
+          and (@is_in_use(was_at)
+            or staying.get(place + 1)?.date == stays.date
+            or (place + 1 == staying.size and was_at + 1 == at))
+      }
     }
 
     if @is_essential(at) or wanted.has(revision.date) { staying.push(revision) }

@@ -4,7 +4,7 @@ import io
 import system
 import time { Date }
 import ./archive { Archive, Damaged, Table }
-import ./catalog { Catalog, NotRetained, RevisionId, keeps_counted_tables }
+import ./catalog { Catalog, NotRetained, RevisionId, is_same_history, keeps_counted_tables }
 import ./chains { Limit }
 import ./retention { Policy }
 
@@ -48,16 +48,16 @@ pub fn save(path: Path, date: Date, file: Path, may_be_late: Bool) {
     at = opened.catalog.find_table(date, contents) else fail Refusal.already_saved(date)
     save_again(edit opened, at, contents)
   } else if may_be_late and not opened.catalog.is_awaited(date) {
-    _ = insert_table(edit opened, contents, (edit next, given) => next.add_late(date, given))
+    save_late(edit opened, date, contents)
   } else {
-    save_newest(edit opened, Table { id: RevisionId { date, number: 1 }, contents })
+    save_newest(edit opened, date, contents)
   }
 }
 
 spec fn is_committed(date: Date, contents: [u8]) -> Bool {
   any Archive.commit(_, next, _) returned _ {
     any revision in next.revisions {
-      revision.date == date and next.has_table(revision.id(), contents)
+      revision.date == date and revision.sha256 == catalog.checksum(contents)
     }
   }
 }
@@ -70,34 +70,56 @@ fn save_again(edit opened: Archive, at: Size, take contents: List<u8>) {
     is_committed((old opened.catalog).revisions[at].date, old contents)
   }
 
+  claim if succeeds { is_same_history(old opened.catalog, opened.catalog) }
+
   var next = copy opened.catalog
   if opened.find_damage(at) is not none { next.make_whole(at) }
+  prove next.has_table(next.revisions[at].id(), contents)
   opened.commit(next, Table { id: next.revisions[at].id(), contents })
 }
 
 // Damage to yesterday mustn't cost today's table too, so it's only reported afterward.
-fn save_newest(edit opened: Archive, arriving: Table) {
-  claim if succeeds { is_committed(arriving.id.date, arriving.contents) }
+fn save_newest(edit opened: Archive, date: Date, take contents: List<u8>) {
+  claim if succeeds { is_committed(date, old contents) }
+  claim before Archive.commit { Archive.commit never failed }
+  claim before Archive.commit(target, next, _) { keeps_counted_tables(target.catalog, next) }
 
   damage = mend_newest(edit opened)
   var next = copy opened.catalog
-  next.add(arriving.id.date, arriving.contents)
+  next.add(date, contents)
+  spec added = next
   if damage is none { next.fold_predecessor() }
-  opened.commit(next, arriving)
+  proof catalog.whole_copies_are_ignored(opened.catalog, added, next)
+  prove next.has_table(RevisionId { date, number: 1 }, contents)
+  opened.commit(next, Table { id: RevisionId { date, number: 1 }, contents })
 
   if damage is some(cause) {
-    Log.line("yesterday: {arriving.id.date} was saved, but the night before it can't be retrieved")
+    Log.line("yesterday: {date} was saved, but the night before it can't be retrieved")
     fail cause
   }
+}
+
+fn save_late(edit opened: Archive, date: Date, take contents: List<u8>) {
+  proved require opened.catalog.find(date) is none and not opened.catalog.is_awaited(date)
+  claim if succeeds { is_committed(date, old contents) }
+  claim before Archive.commit { Archive.commit never failed }
+  claim before Archive.commit(target, next, _) { keeps_counted_tables(target.catalog, next) }
+
+  _ = mend_newest(edit opened)
+  var next = copy opened.catalog
+  at = next.add_late(date, contents)
+  commit_insertion(edit opened, next, at, contents)
 }
 
 // This is the last chance to use current.csv as a spare. Returns the damage that remains.
 fn mend_newest(edit opened: Archive) -> Damaged? {
   claim if succeeds { Archive.commit never failed }
+  claim if succeeds { is_same_history(old opened.catalog, opened.catalog) }
 
   at = try Size.of(opened.catalog.revisions.size - 1)
   damage = try opened.find_damage(at)
   spare = opened.read_current() else return damage
+  prove opened.catalog.revisions[at].sha256 == catalog.checksum(spare.contents)
   save_again(edit opened, at, spare.contents)
   Log.line("yesterday: {spare.id.date} was damaged, and has been mended from current.csv")
   none
@@ -118,8 +140,7 @@ pub fn correct(path: Path, date: Date, file: Path, reason: Str) {
     save_again(edit opened, known, contents)
     known
   } else {
-    if opened.catalog.find(date) is none { fail NotRetained { date } }
-    insert_table(edit opened, contents, (edit next, given) => next.correct(date, given, reason))
+    add_revision(edit opened, date, contents, reason)
   }
 
   now = opened.into_catalog()
@@ -128,45 +149,53 @@ pub fn correct(path: Path, date: Date, file: Path, reason: Str) {
   )
 }
 
-// Commits a correction or a late night, which `insert` adds to the catalog. Returns its position.
-fn insert_table<E>(
-  edit opened: Archive,
-  take contents: List<u8>,
-  insert: fn(edit Catalog, [u8]) -> Size fails E,
-) -> Size {
+// Returns its position.
+fn add_revision(edit opened: Archive, date: Date, take contents: List<u8>, reason: Str) -> Size {
+  claim if succeeds { is_committed(date, old contents) }
+  claim before Archive.commit { Archive.commit never failed }
+  claim before Archive.commit(target, next, _) { keeps_counted_tables(target.catalog, next) }
+
+  if opened.catalog.find(date) is none { fail NotRetained { date } }
+
   _ = mend_newest(edit opened)
   var next = copy opened.catalog
-  at = insert(edit next, contents)
-  link_neighbors(opened, edit next, at)
-  opened.commit(next, Table { id: next.revisions[at].id(), contents })
+  at = next.correct(date, contents, reason)
+  commit_insertion(edit opened, next, at, contents)
   at
 }
 
 // `next` is the archive's catalog with one more whole table, at `at`. This joins that to the chains
 // on either side, as far as the limit allows, unless it would take a table that's damaged.
-fn link_neighbors(opened: Archive, edit next: Catalog, at: Size) {
+fn commit_insertion(edit opened: Archive, take next: Catalog, at: Size, take contents: List<u8>) {
   require at < next.revisions.size == opened.catalog.revisions.size + 1
+  proved require next.revisions[at].sha256 == catalog.checksum(contents)
+  proved require catalog.is_sound_change(opened.catalog, next)
+  claim if succeeds { is_committed((old next).revisions[at].date, old contents) }
 
+  spec inserted = next
   if at > 0 and next.revisions[at - 1].is_whole and opened.find_damage(at - 1) is none {
     next.fold(at - 1)
   }
 
   if at + 1 < next.revisions.size and opened.find_damage(at) is none { next.fold(at) }
+  proof catalog.whole_copies_are_ignored(opened.catalog, inserted, next)
+  prove next.has_table(next.revisions[at].id(), contents)
+  opened.commit(next, Table { id: next.revisions[at].id(), contents })
 }
 
 pub fn use_revision(path: Path, id: RevisionId) {
   // It only succeeds once a catalog is in force that has this revision in use.
   claim if succeeds {
     any Archive.commit(_, next, _) returned _ {
-      any revision in next.revisions { revision.id() == id and next.has_in_use(revision) }
+      any at, revision in next.revisions { revision.id() == id and next.is_in_use(at) }
     }
   }
 
   var opened = archive.open_to_change(path)
-  at = locate(opened.catalog, id.date, id.number)
+  chosen = locate(opened.catalog, id.date, id.number)
   _ = mend_newest(edit opened)
   var next = copy opened.catalog
-  next.put_in_use(at)
+  next.put_in_use(chosen)
   opened.commit(next)
 }
 
@@ -346,6 +375,8 @@ fn drop_unneeded(edit next: Catalog, policy: Policy) -> List<Date> {
     next.retains(revision)
       == (policy.keeps(revision.date, (old next).dates()) or (old next).must_keep(revision))
   }
+
+  claim catalog.is_sound_change(old next, next)
 
   dates = next.dates()
   next.thin(policy.wanted(dates))
