@@ -234,16 +234,37 @@ pub fn Catalog.chain_length(self, at: Size) -> Size {
 pub fn Catalog.file_name(self, at: Size) -> Text {
   require at < @revisions.size
 
-  own = @revisions[at].id().stem()
-  if @revisions[at].is_whole {
-    "{own}.csv"
-  } else {
-    "{own}.from-{@revisions[at + 1].id().stem()}.diff"
-  }
+  revision = @revisions[at]
+  revision.id().file_name(if revision.is_whole { none } else { @revisions[at + 1].id() })
+}
+
+// `base` is the revision that it's a difference from, unless it's whole.
+fn RevisionId.file_name(self, base: RevisionId?) -> Text {
+  if base is some(next) { "{@stem()}.from-{next.stem()}.diff" } else { "{@stem()}.csv" }
 }
 
 fn RevisionId.stem(self) -> Text {
   if @number == 1 { "{@date}" } else { "{@date}.revision-{@number}" }
+}
+
+proof fn same_name_same_ids(
+  one: RevisionId,
+  base: RevisionId?,
+  other: RevisionId,
+  other_base: RevisionId?,
+) {
+  claim if one.file_name(base) == other.file_name(other_base) {
+    one == other and base == other_base
+  } by {
+    cases one.number == 1
+    cases other.number == 1
+    cases base is none
+    cases other_base is none
+  }
+}
+
+spec fn Catalog.base(self, at: Int) -> RevisionId? {
+  if @revisions.get(at)?.is_whole == false { @revisions.get(at + 1)?.id() } else { none }
 }
 
 pub proof fn same_name_same_tables(was: Catalog, was_at: Size, now: Catalog, now_at: Size) {
@@ -256,6 +277,13 @@ pub proof fn same_name_same_tables(was: Catalog, was_at: Size, now: Catalog, now
       and (was.revisions[was_at].is_whole
         or was.revisions[was_at + 1].sha256 == now.revisions[now_at + 1].sha256)
   }
+
+  same_name_same_ids(
+    was.revisions[was_at].id(),
+    was.base(was_at),
+    now.revisions[now_at].id(),
+    now.base(now_at),
+  )
 }
 
 pub proof fn same_id_same_table(was: Catalog, now: Catalog, at: Size, contents: [u8]) {
