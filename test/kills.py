@@ -1,5 +1,6 @@
 #!/usr/bin/env python3
-# Kills the built program, $PROGRAM, while it saves and thins tables of a large university's size.
+# Kills the built program, $PROGRAM, while it saves, thins and amends tables of a large
+# university's size.
 import os
 import random
 import subprocess
@@ -70,3 +71,55 @@ assert sorted(os.listdir("archive")) == ["catalog.json", "current.csv", "nights"
 assert sorted(name[:10] for name in os.listdir("archive/nights")) == kept
 for file in Path("archive/nights").glob("*.diff"):
     assert file.stat().st_size < len(tables[kept[-1]]) / 20, f"{file} is too large"
+
+
+def read_history():
+    """Returns each revision's line in `revisions`, with the table that its number gives."""
+    listed = [
+        (date, line) for date in retained() for line in run("revisions", date).decode().splitlines()
+    ]
+    with ThreadPoolExecutor(4) as analysts:
+        rebuilt = analysts.map(lambda it: run("get", it[0], "--revision", it[1].split()[0]), listed)
+        return dict(zip(listed, rebuilt))
+
+
+def room():
+    return sum(file.stat().st_size for file in Path("archive/nights").iterdir())
+
+
+def amend_despite_kills(*arguments):
+    """Kills an amendment later each time until it finishes. It has to take little room."""
+    before, room_before, delay, seen = read_history(), room(), 0.02, []
+    while True:
+        process = subprocess.Popen([*COMMAND, *arguments], stdout=subprocess.DEVNULL)
+        time.sleep(delay * rng.uniform(1, 2))
+        process.kill()
+        exit_code = process.wait()
+        history = read_history()
+        if exit_code == 0:
+            break
+        assert exit_code == -9
+        if history != before:
+            seen.append(history)
+        delay *= 2
+
+    assert all(earlier == history for earlier in seen)
+    assert set(history.values()) == {*before.values(), Path("in.csv").read_bytes()}
+    assert room() - room_before < len(tables[kept[-1]]) / 20, f"{arguments} took too much room"
+
+
+run("limit", "30")
+for date in ["2020-03-07", "2020-03-12"]:
+    corrected = tables[date].replace(b'"Student, 7"', b'"Student, Seven"')
+    Path("in.csv").write_bytes(corrected)
+    amend_despite_kills("correct", date, "in.csv", "--reason", "A name was wrong")
+    assert run("get", date) == (tables[date] if date in official else corrected)
+    assert run("get", date, "--revision", "2") == corrected
+
+amend_despite_kills("use", "2020-03-12", "1")
+assert Path("archive/current.csv").read_bytes() == tables["2020-03-12"]
+
+for date in ["2020-03-09", "2020-03-01"]:
+    Path("in.csv").write_bytes(tables[date])
+    amend_despite_kills("save", date, "in.csv", "--late")
+    assert run("get", date) == tables[date]

@@ -37,6 +37,8 @@ exec 3>> tuesday.csv
 for name in $names; do
   expect_exit 1 "$PROGRAM" archive save 2020-03-03 "$name"
   expect_text err 'still writing'
+  expect_exit 1 "$PROGRAM" archive correct 2020-03-02 "$name" --reason why
+  expect_text err 'still writing'
 done
 exec 3>&-
 
