@@ -32,15 +32,37 @@ moved or dropped since.
   kept apart from changes too, but don't wait their turn.
 - Analysts only need permission to read. Files follow the umask, so restrict the folder to those who
   may see student records.
-- If `verify` finds damage, restore the file that it names, or `save` that night's original again.
+- If `verify` finds damage, restore the file that it names, or `save` that revision's original
+  again.
 - catalog.json has a checksum. If damage or an edit changes what it says, every command exits with 3
   and changes nothing.
 - An earlier version's archive works as it is, and gets its checksum from its next change. Earlier
   versions can't read it after that. The checksum vouches for whatever the catalog said then, so run
-  `verify` and look over `list` first.
+  `verify` and look over `list` first. Its nights are each revision 1.
 
 It exits with 1 if it refuses, 2 for a wrong command line, 3 if the archive is damaged, and 4 if a
 file can't be read or written.
+
+## Corrections and late nights
+    yesterday enrollment correct 2026-10-15 reissued.csv --reason "Registrar added a student"
+    yesterday enrollment revisions 2026-10-15
+    yesterday enrollment get 2026-10-15 --revision 2
+    yesterday enrollment use 2026-10-15 2
+    yesterday enrollment save 2026-10-14 wednesday.csv --late
+
+- A night's revisions are numbered from 1, the table first saved. One is *in use*, and that's the
+  one that plain `get` and current.csv give.
+- A correction goes into use, unless the night is official or kept for an official date. Then it
+  prints `revision 2, not in use`, and only `use` changes what plain `get` gives.
+- A table that's already one of the night's revisions adds nothing, and doesn't go back into use.
+- `--late` accepts a date before the newest night that has no table. A night that has been kept for
+  an official date stays so for good, even once that date's own table or a nearer night arrives.
+- Thinning keeps or drops a night with all its revisions.
+- **A date that was thinned away counts as never saved.** So `--late` takes any table for it, as
+  revision 1, and nothing can tell whether that's the table that it had before.
+- Each revision is one more link in a chain of differences. If that chain is already at the limit,
+  a correction or a late night takes a whole copy, which splits the chain and makes room for more.
+- Earlier versions can't read an archive once it has a correction or a late night.
 
 ## If catalog.json is damaged
 Copy the whole folder first. If you can see the slip, undo it: the right bytes cure it.
@@ -48,36 +70,48 @@ Copy the whole folder first. If you can see the slip, undo it: the right bytes c
 **With a backup**
 1. Restore catalog.json, and run `verify`.
 2. If that says it's older than the files in nights/, or finds nights missing, the backup is from
-   before a save, a thinning or a new limit. Restore the whole backup into an empty folder, or, if
-   you no longer have the later nights' tables, go on as if there were no backup.
+   before a save, a correction, a `use`, a thinning or a new limit. Restore the whole backup into an
+   empty folder, or, if you no longer have the later tables, go on as if there were no backup.
 3. **Mark again every date that was marked official since the backup.** Nothing notices that these
    marks are gone. Do it before you thin, and before you save any later night.
-4. `save` the nights since the backup again, oldest first, and set the limit if it had changed.
+4. Repeat each `save`, `correct` and `use` since the backup, in the order that they were made, and
+   set the limit if it had changed. Then check in `list` that the right revisions are in use, since
+   a mark that's made earlier than before can keep a correction out of use.
 
 **With no backup**
 1. Cut the file down to the object after `"catalog":`, or write that anew. It's then an earlier
-   version's catalog, which is believed, so only run `verify`, `list` and `get` until step 5.
+   version's catalog, which is believed, so until step 5 only run commands that read.
 
        {"limit": 30, "official": ["2026-10-15"], "nights": [
+         {"date": "2026-10-14", "sha256": "…", "is_whole": false},
+         {"date": "2026-10-15", "sha256": "…", "is_whole": false, "number": 2, "reason": "…"},
          {"date": "2026-10-15", "sha256": "…", "is_whole": false},
-         {"date": "2026-10-16", "sha256": "…", "is_whole": true}]}
+         {"date": "2026-10-16", "sha256": "…", "is_whole": true}],
+        "kept": [{"night": "2026-10-14", "count": "2026-10-15"}], "amendments": 2}
 
-2. Check the limit and every official date against your own records. No file can confirm them.
-3. `nights` needs one entry for each date in nights/, oldest first. `is_whole` is true if that date
-   has a .csv. The next change would remove the files of a date that's left out.
-4. Run `verify`. Where a `sha256` is wrong, `get` of that night says which one its table has, so put
-   that in, working from the newest night back. This would also pass a damaged night, so if more
-   than a digit or two differed, look over the table.
+2. Check the limit, every official date, the reasons and `kept` against your own records. No file
+   can confirm them. `kept` has each night that was kept for an official date before a late night
+   came between them. `amendments` is the highest number on an .amendments file in nights/. Leave
+   out either if there's none.
+3. `nights` needs one entry for each revision in nights/, oldest night first, with a `number` unless
+   it's revision 1. `is_whole` is true if it has a .csv. A difference goes just before the entry that
+   it's "from", and **a night's last entry is the one in use.** The next change would remove the
+   files of a revision that's left out.
+4. Run `verify`. Where a `sha256` is wrong, `get --revision` says which one its table has, so put
+   that in, working from the last entry back. This would also pass a damaged table, so if more
+   than a digit or two differed, look over it.
 5. Once `verify` passes and `list` is right, run `limit` with your limit. That protects it again.
 
 A save that was interrupted before there were .pending notes also makes the catalog seem older than
 the files. Move that night's file out of nights/, and save it again.
 
 ## The folder
-    catalog.json                             the limit, official dates, nights' SHA-256s, a checksum
+    catalog.json                             the limit, official dates, the revisions, a checksum
     current.csv                              a copy of the newest night, for other programs to read
     nights/2026-10-16.csv                    a whole night
     nights/2026-10-15.from-2026-10-16.diff   a difference
+    nights/2026-10-14.revision-2.csv         a correction, which can also be a difference
+    nights/2.amendments                      a tally of corrections, late nights and uses
     nights/2026-10-17.pending                a note that this night's save hasn't finished
 
 A change writes new files beside the old ones, replaces the catalog in one rename, and then removes
@@ -86,20 +120,26 @@ the next change. `verify` says if it is.
 
 Tables are held in memory. With 500,000 rows (54 MB), of which 1% change each night, a difference
 takes 0.6 MB, and a save about 1 s and 400 MB of memory. Going back 30 differences takes 4 s, or
-9 s if a date stamp changes in every row.
+9 s if a date stamp changes in every row. Correcting the oldest night of such a chain takes about
+three times as long as retrieving it, and correcting the newest as long as a save.
 
 ## What's proved
 **The history**
 - Applying the difference between any two tables gives the older one, byte for byte.
-- A retrieval reads no more difference files than the limit, and no saving, marking or thinning
-  changes that limit.
-- No saving, marking, thinning or new limit drops an official date from the catalog, or the night
-  that it relies on, or the newest night. None changes a night's checksum, or adds a night before
-  the newest. Only `thin` drops nights.
-- A thinning keeps exactly those nights, and the ones that its days, weeks and months ask for.
-  Passing the options to it, and its result to the archive, is only tested.
-- `save` only succeeds once it has put a catalog in force that has, for that date, the checksum of
-  the bytes that it read. The same goes for `official` and its dates, and `limit` and its number.
+- A retrieval of any revision reads no more difference files than the limit, and only `limit`
+  changes that.
+- No change drops an official date from the catalog, or any revision of the newest night or of one
+  that's official or kept for an official date. A night that's kept for a date stays so.
+- No change gives a revision's number another checksum or reason. Only `thin` drops revisions, and
+  only a correction or a late night adds one that isn't after the newest night.
+- Only `use` changes which revision is in use on a night that's official or kept for an official
+  date. A new revision goes into use on just the other nights.
+- A thinning keeps exactly the nights that can't be dropped, and the ones that its days, weeks and
+  months ask for, each with all its revisions. Passing the options to it, and its result to the
+  archive, is only tested.
+- `save` and `correct` only succeed once they have put a catalog in force that has, for that date,
+  the checksum of the bytes that they read. The same goes for `official` and its dates, `use` and
+  its revision, and `limit` and its number.
 
 **The files**
 - Apart from `get`'s output, only `init` and one function, `Archive.commit`, change any file. Each
@@ -107,14 +147,15 @@ takes 0.6 MB, and a save about 1 s and 400 MB of memory. Going back 30 differenc
   night or an official date.
 - The catalog is only replaced once each file that it names has been written and synced, or was
   named by the catalog before it. A name that both have stands for the same tables in both.
-- What's written under a night's name is a table with that night's checksum, or the difference that
-  leads to one from a table with the next night's.
+- What's written under a revision's name is a table with that revision's checksum, or the difference
+  that leads to one from a table with the next revision's.
 - A file that's in force when a change begins is never overwritten, except that a whole copy may be
   replaced by a table with its own checksum.
 - No file that the catalog in force names is removed, and nothing is removed until what a killed
   run left has been synced.
-- A change that succeeds has written the newest night to current.csv.
-- Catalogs that differ in their limit, an official date or anything about a night have different
+- A change that succeeds has written the newest night's revision in use to current.csv, unless it
+  was given a table that's already retained, and a rebuild failed.
+- Catalogs that differ in anything, such as a reason or the revision in use, have different
   checksums, unless two different texts have the same SHA-256.
 
 These proofs are about the calls that the program makes. They take it that a save is atomic, that a
@@ -123,20 +164,22 @@ They don't say that a command succeeds, or that a file from an earlier change is
 
 **Checked on every run:** each new difference file is decoded and applied before it's written. Each
 rebuilt table is compared with its checksum before it's used, and it's proved that a retrieval
-can't skip that, or use another date's checksum. A catalog is refused as it's read if its nights
-are out of order, a chain is too long, or it doesn't match its checksum. It's proved that decoding
-only skips that comparison for a file that reads as an earlier version's.
+can't skip that, or use another revision's checksum. A catalog is refused as it's read if its nights
+are out of order, two revisions share a number, a chain is too long, or it doesn't match its
+checksum. It's proved that decoding only skips that comparison for a file that reads as an earlier
+version's.
 
 **Only tested:**
-- Surviving a kill, a power cut or a failing disk at each file operation, also in a save that's
-  mending a night or first giving the catalog a checksum. Kills and power cuts are also tried in a
-  change that follows a killed one.
+- Surviving a kill, a power cut or a failing disk at each file operation, also in a correction, a
+  late night, `use`, and a save that's mending a night or first giving the catalog a checksum. Kills
+  and power cuts are also tried in a change that follows a killed one.
+- That revisions are numbered 1, 2, 3 and so on, and that a repeated table adds none.
 - Commands that run at the same time, the order of their turns, and that readers needn't write.
 - That no one changed byte lets a protected catalog pass for an earlier version's, that every
   command reports a damaged one, and the ways to recover it.
 - That catalog.json reads back as it was written, and that an earlier version's archive rebuilds.
-- Finding damage, which nights `verify` calls lost, and noticing a catalog from an old backup.
+- Finding damage, which revisions `verify` calls lost, and noticing a catalog from an old backup.
 - That valid commands succeed, what they print, and that `get` writes out the table it checked.
 - The other refusals, such as of a night after tomorrow, of a table that's still being written, of
   an output inside the archive, or of `init` in a folder that has other files.
-- That differences are small, and that leftover files are removed.
+- That differences, corrections and late nights are small, and that leftover files are removed.
