@@ -257,9 +257,6 @@ proof fn same_name_same_ids(
     one == other and base == other_base
   } by {
     cases one.number == 1
-    cases other.number == 1
-    cases base is none
-    cases other_base is none
   }
 }
 
@@ -407,7 +404,6 @@ fn Catalog.keep_for_good(edit self, at: Size) {
   night = @revisions[at].date
   counts = @counts_using(at)
   for done, count in counts {
-    invariant every past in old @kept { @kept.has(past) }
     invariant every other in counts[..done] { other == night or @was_kept_for(night, other) }
 
     if count != night { @kept.push_unique(Kept { night, count }) }

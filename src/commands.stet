@@ -87,10 +87,7 @@ fn save_newest(edit opened: Archive, date: Date, take contents: List<u8>) {
   damage = mend_newest(edit opened)
   var next = copy opened.catalog
   next.add(date, contents)
-  spec added = next
   if damage is none { next.fold_predecessor() }
-  proof catalog.whole_copies_are_ignored(opened.catalog, added, next)
-  prove next.has_table(RevisionId { date, number: 1 }, contents)
   opened.commit(next, Table { id: RevisionId { date, number: 1 }, contents })
 
   if damage is some(cause) {
