@@ -38,8 +38,9 @@ None.
   That begins once a later night is saved. While the date is awaited, a correction of the newest
   night still goes into use.
 - Each revision is a link in the chain of differences, so a correction or a late night can lengthen
-  the retrieval of older nights. If its chain is already at the limit, it takes a whole copy. The
-  newest night's revision in use is always whole.
+  the retrieval of older nights. If its chain is already at the limit, it's kept whole, and the
+  whole copies on either side become differences if they now can. The newest night's revision in use
+  is always whole.
 - Whoever thins gives the days, weeks and months. Saving never thins. Weeks run from Monday to
   Sunday.
 - Thinning is refused if it would have to rewrite a lost night, since the nights around it may be
@@ -51,7 +52,8 @@ None.
 - Giving a revision's table again mends it even while the newest night is lost, and then leaves
   current.csv alone. Any other change is refused if the night that it leaves newest is damaged, or
   if it would have to rewrite a damaged revision. A correction, a late night and `use` may have to
-  rewrite those next to theirs.
+  rewrite those next to theirs. A correction or a late night stays whole beside a lost table if it
+  can, but is refused on a read error, which may pass.
 - `verify` counts a night as lost if any of its revisions is.
 - The catalog's checksum covers what it says, and not its spacing or line endings. A command that's
   refused before it opens the archive, such as the save of a blank table, doesn't look at it.

@@ -61,7 +61,7 @@ file can't be read or written.
 - **A date that was thinned away counts as never saved.** So `--late` takes any table for it, as
   revision 1, and nothing can tell whether that's the table that it had before.
 - Each revision is one more link in a chain of differences. If that chain is already at the limit,
-  a correction or a late night takes a whole copy, which splits the chain and makes room for more.
+  a correction or a late night is kept whole, which splits the chain and makes room for more.
 - Earlier versions can't read an archive once it has a correction or a late night.
 
 ## If catalog.json is damaged
@@ -73,7 +73,8 @@ Copy the whole folder first. If you can see the slip, undo it: the right bytes c
    before a save, a correction, a `use`, a thinning or a new limit. Restore the whole backup into an
    empty folder, or, if you no longer have the later tables, go on as if there were no backup.
 3. **Mark again every date that was marked official since the backup.** Nothing notices that these
-   marks are gone. Do it before you thin, and before you save any later night.
+   marks are gone. Do it before you thin, and before you save any later night. A late night that
+   wasn't marked ahead of time can only be marked once it's saved again.
 4. Repeat each `save`, `correct` and `use` since the backup, in the order that they were made, and
    set the limit if it had changed. Then check in `list` that the right revisions are in use, since
    a mark that's made earlier than before can keep a correction out of use.
@@ -94,9 +95,9 @@ Copy the whole folder first. If you can see the slip, undo it: the right bytes c
    came between them. `amendments` is the highest number on an .amendments file in nights/. Leave
    out either if there's none.
 3. `nights` needs one entry for each revision in nights/, oldest night first, with a `number` unless
-   it's revision 1. `is_whole` is true if it has a .csv. A difference goes just before the entry that
-   it's "from", and **a night's last entry is the one in use.** The next change would remove the
-   files of a revision that's left out.
+   it's revision 1. `is_whole` is true if it has a .csv. A difference goes just before the entry
+   that it's "from", and **a night's last entry is the one in use.** The next change would remove
+   the files of a revision that's left out.
 4. Run `verify`. Where a `sha256` is wrong, `get --revision` says which one its table has, so put
    that in, working from the last entry back. This would also pass a damaged table, so if more
    than a digit or two differed, look over it.

@@ -33,7 +33,7 @@ pub table WrongFolder | message: Str {
 
 // `found_sha256` is that of the table that a night's file gave instead. If it's the catalog that's
 // wrong and there's no backup, nothing else can say what a difference's night should have.
-pub data Damaged { file: Text, reason: Text, found_sha256: Text? = none }
+pub data Damaged { file: Text, reason: Text, found_sha256: Text? = none, may_pass: Bool = false }
 
 pub fn Damaged.message(self) -> Text { "{@file} is damaged: {@reason}" }
 
@@ -154,7 +154,7 @@ fn Archive.read_night_file(self, at: Size) -> List<u8> {
   @folder.read(night_path(@catalog.file_name(at))) catch e {
     match e.reason {
       :missing => fail @damage(at, "it's missing")
-      :other => fail @damage(at, "the disk can't read it")
+      :other => fail Damaged { ..@damage(at, "the disk can't read it"), may_pass: true }
       else => fail e
     }
   }
@@ -177,6 +177,13 @@ fn Archive.damage(self, at: Size, reason: Str) -> Damaged {
 pub fn Archive.find_damage(self, at: Size) -> Damaged? {
   _ = @rebuild(at) catch Damaged(cause) { return cause }
   none
+}
+
+// This fails on a read error, since that may pass, and working around it would cost a whole copy.
+pub fn Archive.is_lost(self, at: Size) -> Bool {
+  cause = @find_damage(at) else return false
+  if cause.may_pass { fail cause }
+  true
 }
 
 pub data Loss { id: RevisionId, cause: Damaged }

@@ -455,16 +455,27 @@ pub fn Catalog.fold_predecessor(edit self) {
 
 // Turns a revision into a difference from the next, unless a chain would then be too long.
 pub fn Catalog.fold(edit self, at: Size) {
-  require at + 1 < @revisions.size
   claim is_same_history(old self, self)
 
-  start = if @revisions[..at].find_last_where(revision => revision.is_whole) is some(whole) {
-    whole + 1
-  } else {
-    0
-  }
+  if @can_fold(at) { @revisions[at].is_whole = false }
+}
 
-  if at - start + @chain_length(at + 1) < @limit { @revisions[at].is_whole = false }
+pub fn Catalog.can_fold(self, at: Size) -> Bool {
+  if at + 1 >= @revisions.size { return false }
+  start = if @whole_before(at) is some(whole) { whole + 1 } else { 0 }
+  at - start + @chain_length(at + 1) < @limit
+}
+
+fn Catalog.whole_before(self, at: Size) -> Size? {
+  @revisions[..at].find_last_where(revision => revision.is_whole)
+}
+
+// Returns the positions of a whole copy, and of the nearest ones on either side.
+pub fn Catalog.whole_copies_around(self, at: Size) -> List<Size> {
+  var found: List<Size> = [at]
+  if @whole_before(at) is some(earlier) { found.push(earlier) }
+  if at + 1 < @revisions.size { found.push(at + 1 + @chain_length(at + 1)) }
+  found
 }
 
 // Makes a revision independent of the ones after it.

@@ -161,8 +161,8 @@ fn add_revision(edit opened: Archive, date: Date, take contents: List<u8>, reaso
   at
 }
 
-// `next` is the archive's catalog with one more whole table, at `at`. This joins that to the chains
-// on either side, as far as the limit allows, unless it would take a table that's damaged.
+// `next` is the archive's catalog with one more whole table, at `at`. That splits a chain, so this
+// folds whichever whole copies the limit doesn't call for, unless it would take a lost table.
 fn commit_insertion(edit opened: Archive, take next: Catalog, at: Size, take contents: List<u8>) {
   require at < next.revisions.size == opened.catalog.revisions.size + 1
   proved require next.revisions[at].sha256 == catalog.checksum(contents)
@@ -170,11 +170,18 @@ fn commit_insertion(edit opened: Archive, take next: Catalog, at: Size, take con
   claim if succeeds { is_committed((old next).revisions[at].date, old contents) }
 
   spec inserted = next
-  if at > 0 and next.revisions[at - 1].is_whole and opened.find_damage(at - 1) is none {
-    next.fold(at - 1)
+  for whole in next.whole_copies_around(at) {
+    invariant is_same_history(inserted, next)
+
+    if not next.can_fold(whole) { continue }
+
+    // These are positions in the catalog that's in force.
+    needed = [whole, whole + 1]
+      .filter(place => place != at)
+      .map(place => if place < at { place } else { place - 1 })
+    if not needed.any(place => opened.is_lost(place)) { next.fold(whole) }
   }
 
-  if at + 1 < next.revisions.size and opened.find_damage(at) is none { next.fold(at) }
   proof catalog.whole_copies_are_ignored(opened.catalog, inserted, next)
   prove next.has_table(next.revisions[at].id(), contents)
   opened.commit(next, Table { id: next.revisions[at].id(), contents })

@@ -67,6 +67,16 @@ test "a correction only takes a whole copy if its chain is full" with scenarios 
   })
 }
 
+test "a whole copy moves, if the next chain has room" with scenarios {
+  with_days(4, limit: 2, () => {
+    _ = succeed(reissue(1, 2))
+    expect table_files().filter(name => name.ends_with(".csv"))
+      == ["2020-03-01.revision-2.csv", "2020-03-04.csv"]
+    expect_revisions(1, count: 2, in_use: 2)
+    expect_days([2, 3, 4])
+  })
+}
+
 test "a table that's already a revision adds nothing" with scenarios {
   with_days(2, limit: 9, () => {
     _ = succeed(reissue(2, 2))
