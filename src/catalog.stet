@@ -413,6 +413,7 @@ fn Catalog.keep_for_good(edit self, at: Size) {
 // Adds a night's next revision, as a whole copy, and returns its position. It goes into use unless
 // someone may have counted from the night.
 pub fn Catalog.correct(edit self, date: Date, contents: [u8], reason: Str) -> Size {
+  claim if succeeds { not (old self).retains(@revisions[result]) }
   claim if succeeds { @is_in_use(result) == not (old self).is_counted(date) }
 
   in_use = @find(date) else fail NotRetained { date }
