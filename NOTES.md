@@ -1,14 +1,18 @@
 # Notes
 
 ## Open questions
-None.
+- Should `thin --drop-unused` also clear out a night that's official or kept for an official date?
+  Today it doesn't. The ticket only names nights that `--weeks` or `--months` keeps, and a count may
+  have been made from a revision that `use` has since replaced. So such a night keeps every
+  revision (rule 3), even a bad export, and even if it also ends a week or a month.
 
 ## Rules that must always hold
-1. Every revision of a retained night comes back under its number, byte for byte as it was received.
+1. Every retained revision comes back under its number, byte for byte as it was received. While a
+   night is retained, a revision's number never comes to mean another table, even once it's dropped.
 2. A kill, a power cut or a full disk leaves the history as it was before the command, or as it
    would be after it. That includes the change that first gives an old catalog its checksum.
 3. An official count date is never thinned away, and nor is the newest night, or one that has ever
-   been kept for an official date.
+   been kept for an official date. Each of these keeps all the revisions that it has.
 4. No retrieval reads more difference files than the configured limit.
 5. Nobody is handed a wrong table. If a night is damaged, they're told so.
 6. Commands that run at the same time act as if one ran after the other.
@@ -18,6 +22,7 @@ None.
 8. Retrievals that begin while a change is waiting never keep it from its turn.
 9. No correction or late night changes what plain `get` gives for a night that's official or kept
    for an official date. Only `use` does.
+10. Thinning never changes what plain `get` gives for a night that stays.
 
 ## Other rules
 - Any bytes are kept, in any encoding, even with ragged rows. Only a blank file is refused. Columns
@@ -26,9 +31,9 @@ None.
   standard input, a network disk, or another user's file unless root is saving. A table that was cut
   short and closed can't be told from a complete one.
 - A night can't be dated after tomorrow in UTC.
-- Saving the table of any of a night's revisions again succeeds, and doesn't put it into use. Any
-  other table needs `correct`, since someone may have counted from the first. A new night that's
-  older than the newest needs `--late`, even on an official date.
+- Saving the table of any of a night's retained revisions again succeeds, and doesn't put it into
+  use. Any other table, even a dropped one, needs `correct`, since someone may have counted from the
+  first. A new night that's older than the newest needs `--late`, even on an official date.
 - A reason can't hold any of Unicode's line breaks, or only its spaces. It's kept as it was given.
 - The limit is 30 unless it's given. With 0, every night is whole. Until a night is saved or marked,
   `init` can be run again, and sets the limit anew.
@@ -43,6 +48,10 @@ None.
   is always whole.
 - Whoever thins gives the days, weeks and months. Saving never thins. Weeks run from Monday to
   Sunday.
+- With `--drop-unused`, a night outside the last `--days` that only `--weeks` or `--months` keeps
+  loses the revisions that aren't in use. Their files go even if the revision in use is lost.
+- A dropped revision still counts in `list`'s "of 3", in whether `verify` names a revision by its
+  number, and in the next correction's number. That ends when its night is thinned away.
 - Thinning is refused if it would have to rewrite a lost night, since the nights around it may be
   needed to bring it back.
 - A night's file counts as damaged if the disk reports an error for it, but not if access is denied.
@@ -54,7 +63,7 @@ None.
   if it would have to rewrite a damaged revision. A correction, a late night and `use` may have to
   rewrite those next to theirs. A correction or a late night stays whole beside a lost table if it
   can, but is refused on a read error, which may pass.
-- `verify` counts a night as lost if any of its revisions is.
+- `verify` counts a night as lost if any of its retained revisions is.
 - The catalog's checksum covers what it says, and not its spacing or line endings. A command that's
   refused before it opens the archive, such as the save of a blank table, doesn't look at it.
 - Changes are refused, and `verify` fails, if nights/ has a later night than catalog.json, unless a
