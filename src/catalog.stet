@@ -34,6 +34,8 @@ pub type Catalog {
   kept: List<Kept> = [],
   // How many corrections, late nights and changes of the revision in use there have been.
   pub readonly amendments: Size = 0,
+  // The revisions that were thinned out of nights that are still retained.
+  dropped: List<RevisionId> = [],
 }
   // The nights are in order, oldest first, and no two revisions of one share a number.
   // allow(slow-guard): ten years have under 4,000 nights
@@ -49,11 +51,19 @@ pub type Catalog {
   claim every at in 0..@revisions.size {
     any whole in at..@revisions.size { @revisions[whole].is_whole and whole - at <= @limit }
   }
+  // **A dropped number isn't reused** while its night is retained, and is forgotten with the night.
+  // allow(slow-guard): few nights are ever corrected
+  claim every id in @dropped {
+    (any revision in @revisions { revision.date == id.date })
+      and every revision in @revisions { revision.id() != id }
+  }
   // **Official dates stay.** No change loses a mark, a night that it has relied on, or the newest
   // night.
   claim every method { keeps_essentials(old self, self) }
   // **The past is fixed.** No change gives a revision another table or reason.
   claim every method { keeps_tables(old self, self) }
+  // A night that stays remembers each number that it has had, and a dropped one stays dropped.
+  claim every method { remembers_numbers(old self, self) }
   // Only a correction or a late night adds a table that isn't after the newest night.
   claim every method except [correct, add_late] { adds_only_later(old self, self) }
   // **What was counted from stays in use.**
@@ -98,6 +108,27 @@ pub spec fn keeps_tables(was: Catalog, now: Catalog) -> Bool {
   }
 }
 
+spec fn remembers_numbers(was: Catalog, now: Catalog) -> Bool {
+  opaque
+
+  every stays in now.revisions {
+    (every id in was.dropped { id.date != stays.date or now.dropped.has(id) })
+      and every before in was.revisions {
+        before.date != stays.date or now.retains(before) or now.dropped.has(before.id())
+      }
+  }
+}
+
+pub spec fn keeps_tables_in_use(was: Catalog, now: Catalog) -> Bool {
+  every was_at, before in was.revisions {
+    every now_at, after in now.revisions {
+      if before.date == after.date and was.is_in_use(was_at) and now.is_in_use(now_at) {
+        before.is_same(after)
+      }
+    }
+  }
+}
+
 pub spec fn keeps_counted_tables(was: Catalog, now: Catalog) -> Bool {
   opaque
 
@@ -114,6 +145,7 @@ pub spec fn keeps_counted_tables(was: Catalog, now: Catalog) -> Bool {
 pub spec fn is_same_history(was: Catalog, now: Catalog) -> Bool {
   was.official == now.official
     and was.kept == now.kept
+    and was.dropped == now.dropped
     and was.revisions.size == now.revisions.size
     and every at in 0..was.revisions.size { was.revisions[at].is_same(now.revisions[at]) }
 }
@@ -217,8 +249,9 @@ pub fn Catalog.find_table(self, date: Date, contents: [u8]) -> Size? {
   @revisions.find_where(revision => revision.date == date and revision.sha256 == sha256)
 }
 
+// Returns how many revisions a night has had, including any that were dropped.
 pub fn Catalog.revision_count(self, date: Date) -> Size {
-  @revisions.count(revision => revision.date == date)
+  @revisions.count(revision => revision.date == date) + @dropped.count(id => id.date == date)
 }
 
 // Returns how many difference files it takes to retrieve a revision.
@@ -417,18 +450,25 @@ pub fn Catalog.correct(edit self, date: Date, contents: [u8], reason: Str) -> Si
   claim if succeeds { @is_in_use(result) == not (old self).is_counted(date) }
 
   in_use = @find(date) else fail NotRetained { date }
-  var number = 1
-  for seen, earlier in @revisions {
-    invariant every done in @revisions[..seen] { done.date != date or done.number < number }
-
-    if earlier.date == date { number = max(number, earlier.number + 1) }
-  }
-
+  number = @next_number(date)
   at = if @counts_using(in_use).is_empty() { in_use + 1 } else { in_use }
   sha256 = checksum(contents)
   @revisions.insert(at, Revision { date, sha256, is_whole: true, number, reason })
   @amendments += 1
   at
+}
+
+// Returns the number after the highest that a night has ever had.
+fn Catalog.next_number(self, date: Date) -> Int {
+  claim every revision in @revisions { revision.date != date or revision.number < result }
+  claim every id in @dropped { id.date != date or id.number < result }
+
+  var number = 1
+  for id in @revisions.map(revision => revision.id()) + @dropped {
+    if id.date == date { number = max(number, id.number + 1) }
+  }
+
+  number
 }
 
 // Swaps a revision with the one in use. The whole copies stay at their places in the chain.
@@ -523,22 +563,24 @@ pub fn Catalog.set_limit(edit self, limit: Limit) {
 }
 
 // Drops each night that's neither wanted, nor needed for an official date, nor the newest.
-pub fn Catalog.thin(edit self, wanted: [Date]) {
-  claim every revision in old @revisions {
-    @retains(revision) == (wanted.has(revision.date) or (old self).must_keep(revision))
+// A night in `in_use_only` that's merely wanted keeps just its revision in use.
+pub fn Catalog.thin(edit self, wanted: [Date], in_use_only: [Date] = []) {
+  claim every at, revision in old @revisions {
+    @retains(revision)
+      == ((old self).is_wanted(at, wanted, in_use_only) or (old self).must_keep(revision))
   }
 
+  // **Thinning never changes which table is in use.**
+  claim keeps_tables_in_use(old self, self)
   claim @limit == old @limit
 
-  var staying = List<Revision>()
+  var staying = List<Revision>(), dropped = copy @dropped
   for at, revision in @revisions {
-    invariant every done in @revisions[..at] {
-      if @must_keep(done) or wanted.has(done.date) { staying.has(done) }
+    invariant every done_at, done in @revisions[..at] {
+      staying.has(done) == (@must_keep(done) or @is_wanted(done_at, wanted, in_use_only))
     }
 
-    invariant every stays in staying {
-      @revisions[..at].has(stays) and (@must_keep(stays) or wanted.has(stays.date))
-    }
+    invariant every stays in staying { @revisions[..at].has(stays) }
 
     // Each night that's done ends with its revision in use.
     invariant every place, stays in staying {
@@ -550,11 +592,23 @@ pub fn Catalog.thin(edit self, wanted: [Date]) {
       }
     }
 
-    if @is_essential(at) or wanted.has(revision.date) { staying.push(revision) }
+    if @is_essential(at) or @is_wanted(at, wanted, in_use_only) {
+      staying.push(revision)
+    } else {
+      dropped.push(revision.id())
+    }
   }
 
   place_whole_copies(edit staying, @limit)
+  @dropped = dropped.filter(id => staying.any(stays => stays.date == id.date))
   @revisions = staying
+}
+
+fn Catalog.is_wanted(self, at: Size, wanted: [Date], in_use_only: [Date]) -> Bool {
+  require at < @revisions.size
+
+  date = @revisions[at].date
+  wanted.has(date) and (@is_in_use(at) or not in_use_only.has(date))
 }
 
 fn Catalog.is_essential(self, at: Size) -> Bool {

@@ -62,3 +62,52 @@ test "an official date that had no table keeps the night before it" {
   catalog.thin([])
   expect catalog.dates() == [march(2), march(5)]
 }
+
+// Each of these nights has three revisions, and the second is in use.
+fn revised_on(days: [Int]) -> Catalog {
+  var catalog = saved_on(days, 2)
+  for day in days {
+    second = catalog.correct(march(day), "second", "why")
+    _ = catalog.correct(march(day), "third", "why")
+    catalog.put_in_use(second)
+  }
+
+  catalog
+}
+
+fn Catalog.numbers(self, day: Int) -> List<Int> {
+  @revisions.filter(revision => revision.date == march(day)).map(revision => revision.number)
+}
+
+test "a night is cut down to its revision in use, unless it's official or the newest" {
+  var catalog = revised_on([1, 2, 3, 4, 5])
+  catalog.mark_official(march(3))
+  catalog.thin([march(1), march(2), march(3)], in_use_only: [2, 3, 4, 5].map(day => march(day)))
+  expect catalog.dates() == [1, 2, 3, 5].map(day => march(day))
+  expect catalog.numbers(2) == [2]
+  for day in [1, 3, 5] { expect catalog.numbers(day) == [1, 3, 2] }
+}
+
+test "a night remembers its dropped numbers for as long as it's retained" {
+  var catalog = revised_on([1, 2])
+  for number in [4, 5] {
+    catalog.thin([march(1)], in_use_only: [march(1)])
+    expect catalog.revision_count(march(1)) == number - 1
+    at = catalog.correct(march(1), "third", "why")
+    expect catalog.revisions[at].number == number
+  }
+
+  catalog.thin([])
+  _ = catalog.add_late(march(1), "another table")
+  expect catalog.revision_count(march(1)) == 1
+}
+
+test "a saved catalog isn't read if a dropped number is in it, or has no night" {
+  var catalog = revised_on([1, 2])
+  catalog.thin([march(1)], in_use_only: [march(1)])
+  saved = json.encode(catalog)
+  expect json.try_decode<Catalog>(saved) == catalog
+
+  bad = each(`"2026-03-01","number":2`, `"2026-03-09","number":3`)
+  expect json.try_decode<Catalog>(saved.replace(`"2026-03-01","number":3`, bad)) is none
+}
