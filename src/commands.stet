@@ -359,7 +359,7 @@ pub fn set_limit(path: Path, limit: Limit) {
 pub fn thin(path: Path, policy: Policy, is_dry_run: Bool) {
   claim if is_dry_run { archive.Archive.commit never called }
 
-  var dropped = List<Date>()
+  var dropped = List<Text>()
   if is_dry_run {
     var trial = archive.open_to_read(path).into_catalog()
     dropped = drop_unneeded(edit trial, policy)
@@ -367,24 +367,32 @@ pub fn thin(path: Path, policy: Policy, is_dry_run: Bool) {
     change(path, (edit next) => dropped = drop_unneeded(edit next, policy))
   }
 
-  for date in dropped {
-    Console.print("{if is_dry_run { "would drop" } else { "dropped" }} {date}")
+  for name in dropped {
+    Console.print("{if is_dry_run { "would drop" } else { "dropped" }} {name}")
   }
 }
 
-// Returns the dates that it dropped.
-fn drop_unneeded(edit next: Catalog, policy: Policy) -> List<Date> {
-  // **Thinning follows the policy.** A night stays just if the policy keeps it or it's essential.
-  claim every revision in old next.revisions {
-    next.retains(revision)
-      == (policy.keeps(revision.date, (old next).dates()) or (old next).must_keep(revision))
+// Names each night that it dropped, and each revision that it dropped from a night that stays.
+fn drop_unneeded(edit next: Catalog, policy: Policy) -> List<Text> {
+  // **Thinning follows the policy.** A revision stays just if it's essential, or the policy keeps
+  // its night and, unless it's in use, that night's unused revisions.
+  claim every at, revision in old next.revisions {
+    is_wanted = policy.keeps(revision.date, (old next).dates())
+      and ((old next).is_in_use(at) or policy.keeps_unused(revision.date, (old next).dates()))
+    next.retains(revision) == (is_wanted or (old next).must_keep(revision))
   }
 
-  claim catalog.is_sound_change(old next, next)
+  claim catalog.is_sound_change(old next, next) and catalog.keeps_tables_in_use(old next, next)
 
-  dates = next.dates()
-  next.thin(policy.wanted(dates))
-  dates.filter(date => next.find(date) is none)
+  (dates, ids) = (next.dates(), next.revisions.map(revision => revision.id()))
+  next.thin(policy.wanted(dates), policy.in_use_only(dates))
+  gone = ids.filter(id => next.find_revision(id) is none).sorted_by(id => (id.date, id.number))
+  var names = gone.map(id => {
+    if next.find(id.date) is none { "{id.date}" } else { "{id.date} revision {id.number}" }
+  })
+
+  names.dedup()
+  names
 }
 
 fn change<E>(path: Path, revise: fn(edit Catalog) fails E) {

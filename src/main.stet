@@ -57,6 +57,7 @@ data Thin {
   days: retention.Days,  // keep every night of the last N days
   weeks: Size = 0,       // keep the last night of each of the last N weeks
   months: Size = 0,      // keep the last night of each of the last N months
+  drop_unused: Bool,     // before the last --days, drop unused revisions unless a night is official
   dry_run: Bool,         // only show what would be dropped
 }
 
@@ -118,8 +119,8 @@ fn run(path: Path, command: Command) {
     :list => commands.list(path)
     :revisions(date) => commands.list_revisions(path, date)
     :official(dates) => commands.mark_official(path, dates)
-    :thin(Thin { days, weeks, months, dry_run }) =>
-      commands.thin(path, retention.Policy { days, weeks, months }, dry_run)
+    :thin(Thin { days, weeks, months, drop_unused, dry_run }) =>
+      commands.thin(path, retention.Policy { days, weeks, months, drop_unused }, dry_run)
     :verify => commands.verify(path)
     :limit(limit) => commands.set_limit(path, limit)
   }

@@ -5,7 +5,7 @@ pub type Days = Size where it >= 1
 
 // Each count begins with the day, the week or the month of the newest night. Going by the clock
 // would empty the history whenever deliveries stopped.
-pub data Policy { days: Days, weeks: Size = 0, months: Size = 0 }
+pub data Policy { days: Days, weeks: Size = 0, months: Size = 0, drop_unused: Bool = false }
 
 // `dates` are the retained nights, oldest first.
 pub fn Policy.wanted(self, dates: [Date]) -> List<Date> {
@@ -37,6 +37,20 @@ fn Policy.wants(self, date: Date, next: Date?, newest: Date) -> Bool {
   days_between(date, newest) < @days
     or (ends_week and (monday(newest) - monday(date)) / 7 < @weeks)
     or (ends_month and date.year_month().months_until(newest.year_month()) < @months)
+}
+
+// Returns the nights of which no more than the revision in use is wanted.
+pub fn Policy.in_use_only(self, dates: [Date]) -> List<Date> {
+  proved require is_in_order(dates)
+  claim every date in dates { result.has(date) == not @keeps_unused(date, dates) }
+
+  newest = dates.last() else return []
+  dates.filter(date => @drop_unused and days_between(date, newest) >= @days)
+}
+
+// **Unused revisions** stay with their night, unless they're to be dropped and it isn't recent.
+pub spec fn Policy.keeps_unused(self, date: Date, dates: [Date]) -> Bool {
+  not @drop_unused or every other in dates { other.day_number() - date.day_number() < @days }
 }
 
 // **The policy.** It keeps every night of the last days, and the last night of each of the last

@@ -35,3 +35,10 @@ test "thinning every night keeps what thinning once would" (recent: Few, weeks: 
   for date in winter() { kept = policy.wanted(kept + [date]) }
   expect kept == policy.wanted(winter())
 }
+
+test "unused revisions are only unwanted on request, and before the last days" {
+  dates = days("02-28 03-08 03-09 03-11")
+  expect Policy { days: 3, drop_unused: true }.in_use_only(dates) == days("02-28 03-08")
+  expect Policy { days: 3, drop_unused: true }.in_use_only([]).is_empty()
+  expect Policy { days: 3 }.in_use_only(dates).is_empty()
+}
