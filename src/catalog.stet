@@ -340,11 +340,12 @@ pub fn Catalog.file_names(self) -> List<Text> {
 pub fn Catalog.leftovers(self, present: [Text]) -> List<Text> {
   needed = Set.of(@file_names())
 
-  // If a night's own file is missing, another of that date may be all that's left of it.
+  // If a night's own file is missing, another of that date may be all that's left of it. A
+  // dropped revision's file can't be that.
   missing = @missing_dates(present)
   has_tally = present.has(tally_name(@amendments))
   present.filter(name => {
-    is_spent = (date_of_file(name) is some(date) and not missing.has(date))
+    is_spent = (id_of_file(name) is some(id) and (not missing.has(id.date) or @dropped.has(id)))
       or (has_tally and count_of_tally(name) is some(count) and count < @amendments)
     not needed.has(name) and (is_spent or file_trees.is_unfinished(name))
   })
@@ -353,7 +354,7 @@ pub fn Catalog.leftovers(self, present: [Text]) -> List<Text> {
 // Whether the files show a later night or amendment, as when this catalog came from a backup. An
 // interrupted save may leave a later night's file too, but then its note is there.
 pub fn Catalog.is_behind(self, present: [Text]) -> Bool {
-  dates = present.filter_map(name => date_of_file(name))
+  dates = present.filter_map(name => id_of_file(name)?.date)
   dates.any(date => @is_awaited(date) and not present.has(pending_note_name(date)))
     or present.any(name => count_of_tally(name) is some(count) and count > @amendments)
 }
@@ -370,27 +371,27 @@ pub fn pending_note_name(date: Date) -> Text { "{date}.pending" }
 
 fn Catalog.missing_dates(self, present: [Text]) -> List<Date> {
   names = Set.of(present)
-  @file_names().filter(name => not names.has(name)).filter_map(name => date_of_file(name))
+  @file_names().filter(name => not names.has(name)).filter_map(name => id_of_file(name)?.date)
 }
 
 // Returns none for a name that this program never gave a file. Only earlier versions wrote .lost.
-fn date_of_file(name: Str) -> Date? {
+fn id_of_file(name: Str) -> RevisionId? {
   (stem, some(ending)) = name.cut_last('.') else return none
   match ending {
-    "pending" | "lost" => Date.parse(stem)
-    "csv" => date_of_stem(stem)
+    "pending" | "lost" => RevisionId { date: try Date.parse(stem), number: 1 }
+    "csv" => id_of_stem(stem)
     "diff" => {
       (own, some(base)) = stem.cut_text(".from-") else return none
-      if date_of_stem(base) is none { none } else { date_of_stem(own) }
+      if id_of_stem(base) is none { none } else { id_of_stem(own) }
     }
     else => none
   }
 }
 
-fn date_of_stem(stem: Str) -> Date? {
+fn id_of_stem(stem: Str) -> RevisionId? {
   (date, digits) = stem.cut_text(".revision-")
   id = RevisionId { date: try Date.parse(date), number: try (digits else "1").to_int() }
-  if id.number >= 1 and id.stem() == stem { id.date } else { none }
+  if id.number >= 1 and id.stem() == stem { id } else { none }
 }
 
 pub data TooLate { date: Date, newest: Date }

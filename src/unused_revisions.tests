@@ -174,3 +174,13 @@ test "a lost revision can be dropped, unless a night that stays is lost with it"
     expect succeed("verify") == "2 nights rebuilt exactly\n"
   })
 }
+
+test "a dropped revision's file goes even while the one in use is missing" with scenarios {
+  with_revisions(2, in_use: 2, limit: 0, () => {
+    remove_file("a/nights/2020-03-01.revision-2.csv")
+    trace_of_it = "2020-03-01.revision-2.from-2020-03-02.diff"
+    write_file("a/nights/{trace_of_it}", "this may be all that's left")
+    expect succeed(thin_unused) == "dropped 2020-03-01 revision 1\n"
+    expect table_files() == [trace_of_it, "2020-03-02.csv"]
+  })
+}
