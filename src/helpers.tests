@@ -50,10 +50,15 @@ pub fn reissue(day: Int, number: Int) -> Text {
   "correct {date(day)} in{day}.{number} --reason reason{number}"
 }
 
-pub fn expect_revisions(day: Int, count: Int, in_use: Int) {
+pub fn expect_revisions(day: Int, count: Int, in_use: Int, dropped: [Int] = []) {
   expect succeed("get {date(day)}") == revision_of(day, in_use)
   for number in 1..=count {
-    expect succeed("get {date(day)} --revision {number}") == revision_of(day, number)
+    command = "get {date(day)} --revision {number}"
+    if dropped.has(number) {
+      expect_failure(command, 1, "{date(day)} has no revision {number}")
+    } else {
+      expect succeed(command) == revision_of(day, number)
+    }
   }
 }
 

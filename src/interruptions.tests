@@ -68,8 +68,10 @@ fn read_history() -> History {
   for line in succeed("list").lines() {
     if line.contains("no table") { continue }
     tables.push(succeed("get {line[..10]}"))
-    count = line.cut_text(" of ").1?.to_int() else continue
-    for number in 1..=count { tables.push(succeed("get {line[..10]} --revision {number}")) }
+    if not line.contains(" of ") { continue }
+    for revision in succeed("revisions {line[..10]}").lines() {
+      tables.push(succeed("get {line[..10]} --revision {revision.cut(' ').0}"))
+    }
   }
 
   History { catalog: read_file("a/catalog.json"), tables }
@@ -194,6 +196,42 @@ test "an amendment is made or it isn't, whatever a killed change left" with scen
     ("thin --days 1", "save 2020-03-02 in5 --late"),
   )
   with_revisions(() => interrupt_in_turn(first, second))
+}
+
+// This drops February 29's first revision, March 1's second, and all of March 2.
+const thin_unused: Str = "thin --days 2 --weeks 2 --months 2 --drop-unused"
+
+// February 29 ends its month and March 1 its week, and each has two revisions.
+fn with_unused_revisions(scene: fn()) {
+  scenarios.run(main.main, autostart: false, () => {
+    save_days(4, limit: 2)
+    for command in [
+      "save 2020-02-29 in3 --late",
+      "correct 2020-02-29 in4 --reason why",
+      reissue(1, 2),
+      "use {date(1)} 1",
+    ] {
+      _ = succeed(command)
+    }
+
+    scene()
+  })
+}
+
+test "whatever fails, unused revisions are dropped or they aren't" with scenarios {
+  with_unused_revisions(() => {
+    reads = ["2020-02-29", "2020-03-01"].flat_map(night => {
+      ["a get {night}", "a get {night} --revision 1", "a get {night} --revision 2"]
+    })
+
+    check_all_or_nothing("a {thin_unused}", reads: reads + ["a list"])
+  })
+}
+
+test "a change is made or it isn't, whatever a killed --drop-unused left" with scenarios {
+  set_time_limit(120s)
+  second = each(thin_unused, "correct 2020-03-01 in2 --reason why", "use 2020-03-01 2")
+  with_unused_revisions(() => interrupt_in_turn(thin_unused, second))
 }
 
 test "the change that first protects a catalog is made or it isn't" with scenarios {

@@ -3,6 +3,7 @@ import server/scenarios {
   CommandResult, check_all_or_nothing, read_file_bytes, check_concurrent, read_file, remove_file,
   run_command, write_file, move_clock, main_host,
 }
+import ./catalog { RevisionId }
 import ./catalog_format
 import ./helpers {
   archive_files, date, deliver, deliver_late, expect_days, expect_failure, expect_revisions,
@@ -241,6 +242,8 @@ table Concurrent | arguments: Str {
   official       | "a official 2020-03-02"
   limit          | "a limit 1"
   thin           | "a thin --days 1"
+  thin_unused    | "a thin --days 1 --weeks 2 --drop-unused"
+  use_oldest     | "a use 2020-03-01 1"
   get            | "a get 2020-03-01"
   late           | "a save 2020-02-01 in1 --late"
   correct        | "a correct 2020-03-02 in1 --reason one"
@@ -253,8 +256,9 @@ test "two commands at once act as if one ran after the other" (
   second: Concurrent,
 ) with scenarios {
   with_days(3, limit: 9, () => {
-    _ = succeed(reissue(2, 2))
-    check_concurrent(first.arguments, second.arguments, reads: reads(4) + ["a revisions {date(2)}"])
+    for day in [1, 2] { _ = succeed(reissue(day, 2)) }
+    listings = [1, 2].map(day => "a revisions {date(day)}")
+    check_concurrent(first.arguments, second.arguments, reads: reads(4) + listings)
   })
 }
 
@@ -404,6 +408,7 @@ type Action =
   | save(skipped: Few)
   | mark(offset: Few)
   | thin(extra_days: Few)
+  | thin_unused(extra_days: Few, weeks: Few)
   | limit(Few)
   | late(Pick)
   | correct(Pick, is_repeat: Bool)
@@ -411,7 +416,17 @@ type Action =
 
 type Pick = Int where 0 <= it <= 30
 
-data Revised { count: Int = 1, in_use: Int = 1 }
+// `count` is the highest number that the night has had.
+data Revised { count: Int = 1, in_use: Int = 1, dropped: List<Int> = [] }
+
+fn Revised.numbers(self) -> List<Int> {
+  List.filled_by(@count, at => Int(at) + 1).filter(number => not @dropped.has(number))
+}
+
+fn Revised.latest(self) -> Int { @numbers().last() else panic("the one in use stays") }
+
+// March 2 was a Monday.
+fn week(day: Int) -> Int { (day + 5) / 7 }
 
 // The spec in its plainest form, with nights as days of one month. `kept` has each night that has
 // ever been kept for an official date, with that date.
@@ -449,6 +464,22 @@ fn Model.act(edit self, action: Action) -> (Text, Int) {
       @revised.retain((day, _) => days.has(day))
       ("thin --days {extra_days + 1}", 0)
     }
+    :thin_unused(extra_days, weeks) => {
+      days = copy @days
+      for day in days {
+        if day >= newest - extra_days or @is_counted(day) { continue }
+        ends_week = days.all(other => other <= day or week(other) != week(day))
+        if not ends_week or week(newest) - week(day) >= weeks {
+          @days.retain(other => other != day)
+          @revised.retain((other, _) => other != day)
+        } else if edit @revised.get(day) is some(night) {
+          all_numbers = Revised { count: night.count }.numbers()
+          night.dropped = all_numbers.filter(number => number != night.in_use)
+        }
+      }
+
+      ("thin --days {extra_days + 1} --weeks {weeks} --drop-unused", 0)
+    }
     :limit(limit) => {
       @limit = limit
       ("limit {limit}", 0)
@@ -457,25 +488,27 @@ fn Model.act(edit self, action: Action) -> (Text, Int) {
       day = 1 + pick % newest
       @days.push_unique(day)
       @days.sort()
-      (deliver_late(day), 0)
+      (deliver_late(day), if @revisions(day).dropped.has(1) { 1 } else { 0 })
     }
     :correct(pick, is_repeat) => {
       day = @days[pick % @days.size]
-      Revised { count, in_use } = @revisions(day)
-      if is_repeat { return (reissue(day, count), 0) }
+      Revised { count, in_use, dropped } = @revisions(day)
+      if is_repeat { return (reissue(day, @revisions(day).latest()), 0) }
       @revised[day] = Revised {
         count: count + 1,
         in_use: if @is_counted(day) { in_use } else { count + 1 },
+        dropped,
       }
 
       (reissue(day, count + 1), 0)
     }
     :use(pick, earlier) => {
       day = @days[pick % @days.size]
-      count = @revisions(day).count
-      number = count - earlier
-      if number >= 1 and count > 1 { @revised[day] = Revised { count, in_use: number } }
-      ("use {date(day)} {number}", if number >= 1 { 0 } else { 1 })
+      night = @revisions(day)
+      number = night.count - earlier
+      is_retained = night.numbers().has(number)
+      if is_retained and night.count > 1 { @revised[day] = Revised { ..night, in_use: number } }
+      ("use {date(day)} {number}", if is_retained { 0 } else { 1 })
     }
   }
 
@@ -497,8 +530,9 @@ fn Model.run_to_end(edit self, action: Action) {
 
   output = succeed(command)
   if action is :correct(pick, _) {
-    Revised { count, in_use } = @revisions(@days[pick % @days.size])
-    expect output == "revision {count}{if in_use == count { "" } else { ", not in use" }}\n"
+    night = @revisions(@days[pick % @days.size])
+    number = night.latest()
+    expect output == "revision {number}{if night.in_use == number { "" } else { ", not in use" }}\n"
   }
 
   expect read_file("a/current.csv")
@@ -507,7 +541,8 @@ fn Model.run_to_end(edit self, action: Action) {
 
 fn Model.expect_tables(self) {
   for day in @days {
-    expect_revisions(day, @revisions(day).count, @revisions(day).in_use)
+    Revised { count, in_use, dropped } = @revisions(day)
+    expect_revisions(day, count, in_use, dropped)
   }
 }
 
@@ -525,9 +560,9 @@ fn stem(day: Int, number: Int) -> Text {
 fn Model.expect_tidy_files(self) {
   files = table_files()
   expect night_files().size <= files.size + 1
-  expect files.size == @days.sum(day => @revisions(day).count)
+  expect files.size == @days.sum(day => @revisions(day).numbers().size)
   for day in @days {
-    for number in 1..=@revisions(day).count {
+    for number in @revisions(day).numbers() {
       expect differences_to(stem(day, number), files) <= @limit
     }
   }
@@ -535,7 +570,7 @@ fn Model.expect_tidy_files(self) {
 
 fn Model.expect_list(self) {
   lines = @days.map(day => {
-    Revised { count, in_use } = @revisions(day)
+    Revised { count, in_use, .. } = @revisions(day)
     length = differences_to(stem(day, in_use), table_files())
     form = if length == 0 { "whole" } else { length.with_noun("difference", "differences") }
     var parts: List<Text> = [date(day), form]
@@ -578,6 +613,20 @@ test "it also matches once a night is kept for an official date" (limit: Few, ac
     _ = succeed("official {date(4)}")
     var model = Model { limit, days: [1], official: [4] }
     model.run_and_compare([Action.save(3), :correct(1, false)] + actions.first_items(6))
+  })
+}
+
+// The 1st ends its week, and loses both its first revision and its highest.
+test "it also matches once unused revisions are dropped" (limit: Few, actions: Actions)
+    with scenarios {
+  with_days(3, limit, () => {
+    var model = Model { limit, days: [1, 2, 3] }
+    for action in [Action.correct(0, false), :correct(0, false), :use(0, 1), :thin_unused(1, 2)] {
+      model.run_to_end(action)
+    }
+
+    expect model.revisions(1).dropped == [1, 3]
+    model.run_and_compare(actions)
   })
 }
 
@@ -629,7 +678,9 @@ fn saved_model() -> Model {
     if not saved.is_in_use(at) { continue }
     (day, count) = (Int(revision.date.day), saved.revision_count(revision.date))
     if count > 1 {
-      model.revised[day] = Revised { count, in_use: revision.number }
+      dropped = Revised { count }.numbers()
+        .filter(number => saved.find_revision(RevisionId { date: revision.date, number }) is none)
+      model.revised[day] = Revised { count, in_use: revision.number, dropped }
     }
 
     for other in saved.counts_using(at) {

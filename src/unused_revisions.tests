@@ -2,8 +2,8 @@
 import server/scenarios { CommandResult, read_file, remove_file, run_command, write_file }
 import ./main
 import ./helpers {
-  archive_files, date, deliver, deliver_late, expect_days, expect_failure, expect_revisions,
-  reissue, revision_of, save_days, succeed, table_files, table_of,
+  archive_files, date, deliver, deliver_late, expect_failure, expect_revisions, reissue,
+  revision_of, save_days, succeed, table_files,
 }
 
 // The ticket's archive. A table is written here as its rows.
