@@ -111,12 +111,13 @@ pub spec fn keeps_tables(was: Catalog, now: Catalog) -> Bool {
 spec fn remembers_numbers(was: Catalog, now: Catalog) -> Bool {
   opaque
 
-  every stays in now.revisions {
-    (every id in was.dropped { id.date != stays.date or now.dropped.has(id) })
-      and every before in was.revisions {
-        before.date != stays.date or now.retains(before) or now.dropped.has(before.id())
-      }
-  }
+  (every id in was.dropped { now.rules_out(id) })
+    and every before in was.revisions { now.retains(before) or now.rules_out(before.id()) }
+}
+
+// Whether this number is recorded as dropped, or its whole night has gone.
+spec fn Catalog.rules_out(self, id: RevisionId) -> Bool {
+  @dropped.has(id) or every revision in @revisions { revision.date != id.date }
 }
 
 pub spec fn keeps_tables_in_use(was: Catalog, now: Catalog) -> Bool {
@@ -582,6 +583,11 @@ pub fn Catalog.thin(edit self, wanted: [Date], in_use_only: [Date] = []) {
     }
 
     invariant every stays in staying { @revisions[..at].has(stays) }
+    invariant every id in @dropped { dropped.has(id) }
+    invariant every done in @revisions[..at] { staying.has(done) or dropped.has(done.id()) }
+    invariant every id in dropped {
+      @dropped.has(id) or any done in @revisions[..at] { done.id() == id and not staying.has(done) }
+    }
 
     // Each night that's done ends with its revision in use.
     invariant every place, stays in staying {
@@ -601,8 +607,13 @@ pub fn Catalog.thin(edit self, wanted: [Date], in_use_only: [Date] = []) {
   }
 
   place_whole_copies(edit staying, @limit)
+  prove every before in @revisions {
+    dropped.has(before.id()) or any stays in staying { stays.is_same(before) }
+  }
+
   @dropped = dropped.filter(id => staying.any(stays => stays.date == id.date))
   @revisions = staying
+  prove every id in dropped { @rules_out(id) }
 }
 
 fn Catalog.is_wanted(self, at: Size, wanted: [Date], in_use_only: [Date]) -> Bool {
