@@ -75,13 +75,6 @@ spec fn is_in_order(dates: [Date]) -> Bool {
 proof fn Policy.next_night_decides(self, dates: [Date], at: Size) {
   require is_in_order(dates), at < dates.size
   claim @wants(dates[at], dates.get(at + 1), dates[dates.size - 1]) == @keeps(dates[at], dates)
-
-  if dates.get(at + 1) is some(next) {
-    prove every other in dates { other <= dates[at] or next <= other }
-    prove every other in dates {
-      if next <= other { month_number(next) <= month_number(other) }
-    }
-  }
 }
 
 // Day 4, 1970-01-05, was a Monday.
