@@ -65,3 +65,12 @@ test "a catalog with amendments still reads" {
   sum = "e1b5d0b8a62a1a0f705cae1394bb57ce4b3cbb502b3e1cd655f519ace3bca9bf"
   expect decode("\{\"checksum\": \"{sum}\", \"catalog\": {amended}}") == decode(amended)
 }
+
+// And so was this one.
+test "a catalog with dropped revisions still reads" {
+  thinned = `{"limit":1,"official":[],`
+    + `"nights":[{"date":"2020-03-01","sha256":"a","is_whole":true}],`
+    + `"amendments":1,"dropped":[{"date":"2020-03-01","number":2}]}`
+  sum = "bdaca03c00ac96aaf06ee5e673785b66fd859f8f85ebe50c6072b5137d857bcd"
+  expect decode("\{\"checksum\": \"{sum}\", \"catalog\": {thinned}}").revision_count(march(1)) == 2
+}

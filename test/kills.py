@@ -123,3 +123,22 @@ for date in ["2020-03-09", "2020-03-01"]:
     Path("in.csv").write_bytes(tables[date])
     amend_despite_kills("save", date, "in.csv", "--late")
     assert run("get", date) == tables[date]
+
+# An export that was cut short costs room until it's dropped. February 29 is kept for its month,
+# and the night before it has to be rebuilt through it.
+month_end = "2020-02-29"
+full = tables[month_end] = tables["2020-03-01"]
+tables["2020-02-28"] = full
+Path("short.csv").write_bytes(full[: len(full) // 2])
+Path("in.csv").write_bytes(full)
+run("save", month_end, "short.csv", "--late")
+run("correct", month_end, "in.csv", "--reason", "Cut short")
+run("save", "2020-02-28", "in.csv", "--late")
+run("official", "2020-02-28")
+room_before = room()
+
+thin = ["thin", "--days", "12", "--months", "2", "--drop-unused"]
+assert run(*thin, "--dry-run") == f"would drop {month_end} revision 1\n".encode()
+finish_despite_kills(thin, after=retained())
+assert run("revisions", month_end).decode().count("\n") == 1
+assert room_before - room() > len(full) / 3, "the short export's room wasn't freed"
