@@ -54,15 +54,26 @@ file can't be read or written.
   one that plain `get` and current.csv give.
 - A correction goes into use, unless the night is official or kept for an official date. Then it
   prints `revision 2, not in use`, and only `use` changes what plain `get` gives.
-- A table that's already one of the night's revisions adds nothing, and doesn't go back into use.
+- A table that's one of the night's retained revisions adds nothing, and doesn't go back into use.
 - `--late` accepts a date before the newest night that has no table. A night that has been kept for
   an official date stays so for good, even once that date's own table or a nearer night arrives.
-- Thinning keeps or drops a night with all its revisions.
+- Thinning keeps or drops a night with all its revisions, unless it's given `--drop-unused`.
 - **A date that was thinned away counts as never saved.** So `--late` takes any table for it, as
   revision 1, and nothing can tell whether that's the table that it had before.
 - Each revision is one more link in a chain of differences. If that chain is already at the limit,
   a correction or a late night is kept whole, which splits the chain and makes room for more.
 - Earlier versions can't read an archive once it has a correction or a late night.
+
+## Clearing out unused revisions
+    yesterday enrollment thin --days 30 --weeks 12 --months 24 --drop-unused
+
+- A night that's outside the last `--days`, and that `--weeks` or `--months` keeps, is cut down to
+  its revision in use. Each other one gets a line, such as `dropped 2026-08-31 revision 1`.
+- **A night that's official or kept for an official date keeps every revision,** since a count may
+  have been made from one that's no longer in use.
+- `get --revision`, `use` and `save` refuse a dropped revision. `correct` takes its table again,
+  under a new number. `list` still counts it, as in `revision 2 of 3`.
+- Earlier versions can't read an archive while it has a night that was cut down.
 
 ## If catalog.json is damaged
 Copy the whole folder first. If you can see the slip, undo it: the right bytes cure it.
@@ -75,9 +86,10 @@ Copy the whole folder first. If you can see the slip, undo it: the right bytes c
 3. **Mark again every date that was marked official since the backup.** Nothing notices that these
    marks are gone. Do it before you thin, and before you save any later night. A late night that
    wasn't marked ahead of time can only be marked once it's saved again.
-4. Repeat each `save`, `correct` and `use` since the backup, in the order that they were made, and
-   set the limit if it had changed. Then check in `list` that the right revisions are in use, since
-   a mark that's made earlier than before can keep a correction out of use.
+4. Repeat each `save`, `correct`, `use` and `thin --drop-unused` since the backup, in the order that
+   they were made, and set the limit if it had changed. Then check in `list` that the right
+   revisions are in use, under the same numbers, since a mark that's made earlier than before can
+   keep a correction out of use, or a revision from being dropped.
 
 **With no backup**
 1. Cut the file down to the object after `"catalog":`, or write that anew. It's then an earlier
@@ -88,12 +100,14 @@ Copy the whole folder first. If you can see the slip, undo it: the right bytes c
          {"date": "2026-10-15", "sha256": "…", "is_whole": false, "number": 2, "reason": "…"},
          {"date": "2026-10-15", "sha256": "…", "is_whole": false},
          {"date": "2026-10-16", "sha256": "…", "is_whole": true}],
-        "kept": [{"night": "2026-10-14", "count": "2026-10-15"}], "amendments": 2}
+        "kept": [{"night": "2026-10-14", "count": "2026-10-15"}], "amendments": 2,
+        "dropped": [{"date": "2026-10-14", "number": 2}]}
 
-2. Check the limit, every official date, the reasons and `kept` against your own records. No file
-   can confirm them. `kept` has each night that was kept for an official date before a late night
-   came between them. `amendments` is the highest number on an .amendments file in nights/. Leave
-   out either if there's none.
+2. Check the limit, every official date, the reasons, `kept` and `dropped` against your own records.
+   No file can confirm them. `kept` has each night that was kept for an official date before a late
+   night came between them. `dropped` has each revision that was dropped from a night that's still
+   retained, and **a correction may reuse a number that's left out of it.** `amendments` is the
+   highest number on an .amendments file in nights/. Leave out any of the three if there's none.
 3. `nights` needs one entry for each revision in nights/, oldest night first, with a `number` unless
    it's revision 1. `is_whole` is true if it has a .csv. A difference goes just before the entry
    that it's "from", and **a night's last entry is the one in use.** The next change would remove
@@ -133,11 +147,14 @@ three times as long as retrieving it, and correcting the newest as long as a sav
   that's official or kept for an official date. A night that's kept for a date stays so.
 - No change gives a revision's number another checksum or reason. Only `thin` drops revisions, and
   only a correction or a late night adds one that isn't after the newest night.
+- While a night is retained, no change gives the number of a dropped revision to any table.
 - Only `use` changes which revision is in use on a night that's official or kept for an official
   date. A new revision goes into use on just the other nights.
 - A thinning keeps exactly the nights that can't be dropped, and the ones that its days, weeks and
-  months ask for, each with all its revisions. Passing the options to it, and its result to the
-  archive, is only tested.
+  months ask for. Each keeps all its revisions, except that with `--drop-unused`, one that could
+  have been dropped and is outside the days keeps just the one in use. No night that stays has
+  another revision in use afterward. Passing the options to it, and its result to the archive, is
+  only tested.
 - `save` and `correct` only succeed once they have put a catalog in force that has, for that date,
   the checksum of the bytes that they read. The same goes for `official` and its dates, `use` and
   its revision, and `limit` and its number.
@@ -172,9 +189,10 @@ version's.
 
 **Only tested:**
 - Surviving a kill, a power cut or a failing disk at each file operation, also in a correction, a
-  late night, `use`, and a save that's mending a night or first giving the catalog a checksum. Kills
-  and power cuts are also tried in a change that follows a killed one.
-- That revisions are numbered 1, 2, 3 and so on, and that a repeated table adds none.
+  late night, `use`, `--drop-unused`, and a save that's mending a night or first giving the catalog
+  a checksum. Kills and power cuts are also tried in a change that follows a killed one.
+- That revisions are numbered 1, 2, 3 and so on, and that a retained table that's repeated adds
+  none.
 - Commands that run at the same time, the order of their turns, and that readers needn't write.
 - That no one changed byte lets a protected catalog pass for an earlier version's, that every
   command reports a damaged one, and the ways to recover it.
@@ -183,4 +201,5 @@ version's.
 - That valid commands succeed, what they print, and that `get` writes out the table it checked.
 - The other refusals, such as of a night after tomorrow, of a table that's still being written, of
   an output inside the archive, or of `init` in a folder that has other files.
-- That differences, corrections and late nights are small, and that leftover files are removed.
+- That differences, corrections and late nights are small, and that leftover files are removed,
+  including a dropped revision's.
