@@ -210,6 +210,10 @@ pub fn Archive.find_losses(self) -> List<Loss> {
 // Returns the newest night from current.csv, or none if that's missing, behind or edited.
 // A read error isn't taken for those, since it may pass, and a save would overwrite the last spare.
 pub fn Archive.read_current(self) -> Table? {
+  claim if succeeds and result is some(spare) {
+    @catalog.revisions.last()?.sha256 == checksum(spare.contents)
+  }
+
   newest = try @catalog.revisions.last()
   contents = @folder.read(current_file) catch io.Error { reason: :missing, .. } { return none }
   if checksum(contents) == newest.sha256 { Table { id: newest.id(), contents } } else { none }
