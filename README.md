@@ -139,58 +139,64 @@ takes 0.6 MB, and a save about 1 s and 400 MB of memory. Going back 30 differenc
 three times as long as retrieving it, and correcting the newest as long as a save.
 
 ## What's proved
+Here a *counted* night is one that's official or kept for an official date.
+
 **The history**
 - Applying the difference between any two tables gives the older one, byte for byte.
-- A retrieval of any revision reads no more difference files than the limit, and only `limit`
-  changes that.
-- No change drops an official date from the catalog, or any revision of the newest night or of one
-  that's official or kept for an official date. A night that's kept for a date stays so.
-- No change gives a revision's number another checksum or reason. Only `thin` drops revisions, and
-  only a correction or a late night adds one that isn't after the newest night.
-- While a night is retained, no change gives the number of a dropped revision to any table.
-- Only `use` changes which revision is in use on a night that's official or kept for an official
-  date. A new revision goes into use on just the other nights.
-- A thinning keeps exactly the nights that can't be dropped, and the ones that its days, weeks and
-  months ask for. Each keeps all its revisions, except that with `--drop-unused`, one that could
-  have been dropped and is outside the days keeps just the one in use. No night that stays has
-  another revision in use afterward. Passing the options to it, and its result to the archive, is
-  only tested.
-- `save` and `correct` only succeed once they have put a catalog in force that has, for that date,
-  the checksum of the bytes that they read. The same goes for `official` and its dates, `use` and
-  its revision, and `limit` and its number.
+- A retrieval of any revision reads no more difference files than the limit in the catalog.
+- No change drops an official date, or any revision of the newest night or of a counted one. A night
+  that's kept for a date stays so.
+- While a night is retained, none of its revisions gets another checksum or reason, and a dropped
+  revision's number is never given again.
+- Only `thin` drops revisions.
+- Only `use` changes which revision is in use on a counted night. On any night that isn't counted,
+  a new revision goes into use.
+- A thinning keeps the newest night, the counted ones and those that its days, weeks and months ask
+  for, and no others. It never changes which revision is in use on a night that stays.
+- A night that stays keeps all its revisions, except with `--drop-unused`. Then one that's outside
+  the days, and isn't counted, keeps just the one in use.
+- `save` and `correct` only succeed once the catalog has, for that date, the checksum of the bytes
+  that they read. **That doesn't show that they read a finished table** (see REVIEWS.md).
+- `official`, `use` and `limit` only succeed once the catalog has what they were asked for.
+
+These rules are about what the catalog lists. A table that it lists may since have been damaged, so
+`--drop-unused` can drop a sound revision and keep a lost one. Run `verify` first.
 
 **The files**
 - Apart from `get`'s output, only `init` and one function, `Archive.commit`, change any file. Each
   takes the exclusive lock before it reads the catalog. `init` never replaces a catalog that has a
   night or an official date.
-- The catalog is only replaced once each file that it names has been written and synced, or was
-  named by the catalog before it. A name that both have stands for the same tables in both.
-- What's written under a revision's name is a table with that revision's checksum, or the difference
-  that leads to one from a table with the next revision's.
-- A file that's in force when a change begins is never overwritten, except that a whole copy may be
-  replaced by a table with its own checksum.
-- No file that the catalog in force names is removed, and nothing is removed until what a killed
-  run left has been synced.
-- A change that succeeds has written the newest night's revision in use to current.csv, unless it
-  was given a table that's already retained, and a rebuild failed.
+- The catalog is only replaced once each new file that it names has been written and synced. A file
+  that it keeps from the old catalog stands for the same table as before.
+- What's written for a revision is its own table, or a difference that gives its table from the next
+  revision's.
+- No file that the catalog names when a change begins is overwritten, except a whole copy by the
+  table that it should hold.
+- No file that the catalog names is removed, and nothing is removed until what a killed run left has
+  been synced.
+- A change that succeeds has written the newest night's revision in use to current.csv. The one
+  exception is giving a retained table again while the archive is damaged.
 - Catalogs that differ in anything, such as a reason or the revision in use, have different
-  checksums, unless two different texts have the same SHA-256.
+  checksums.
 
-These proofs are about the calls that the program makes. They take it that a save is atomic, that a
-sync lasts, that nobody else edits the folder, and that tables with the same SHA-256 are the same.
-They don't say that a command succeeds, or that a file from an earlier change is still sound.
+These proofs are about the calls that the program makes. They take it that a file is replaced all at
+once, that a sync lasts, that nobody else edits the folder, and that no two texts have the same
+SHA-256. They don't say that a command succeeds.
 
-**Checked on every run:** each new difference file is decoded and applied before it's written. Each
-rebuilt table is compared with its checksum before it's used, and it's proved that a retrieval
-can't skip that, or use another revision's checksum. A catalog is refused as it's read if its nights
-are out of order, two revisions share a number, a chain is too long, or it doesn't match its
-checksum. It's proved that decoding only skips that comparison for a file that reads as an earlier
-version's.
+**Checked on every run:**
+- Each new difference file is decoded and applied before it's written.
+- Each rebuilt table is compared with its checksum before it's used. It's proved that a retrieval
+  can't skip that, or use another revision's checksum.
+- A catalog is refused if its nights are out of order, two revisions of a night share a number, a
+  chain is too long, or it doesn't match its checksum. It's proved that the checksum is only skipped
+  for a file that reads as an earlier version's.
 
 **Only tested:**
 - Surviving a kill, a power cut or a failing disk at each file operation, also in a correction, a
   late night, `use`, `--drop-unused`, and a save that's mending a night or first giving the catalog
   a checksum. Kills and power cuts are also tried in a change that follows a killed one.
+- That a command does just what its command line asks: that `thin` follows its options and saves its
+  result, that only `init` and `limit` set the limit, and that a late night needs `--late`.
 - That revisions are numbered 1, 2, 3 and so on, and that a retained table that's repeated adds
   none.
 - Commands that run at the same time, the order of their turns, and that readers needn't write.
