@@ -24,22 +24,39 @@ def archive_files():
     return {path: path.read_bytes() for path in Path("archive").rglob("*") if path.is_file()}
 
 
+def wait_until_reading(process):
+    """Waits until it holds 10 MB of the table, or has ended."""
+    while process.poll() is None:
+        pages = int(Path(f"/proc/{process.pid}/statm").read_text().split()[1])
+        if pages * os.sysconf("SC_PAGESIZE") > 10_000_000:
+            return
+
+
 old, new = make_table("fall"), make_table("next")
 Path("first.csv").write_text("id,term\n")
 
 for arguments in [
     ["save", "2020-03-02", "in.csv"],
+    ["save", "2020-03-02", "/dev/stdin"],
     ["correct", "2020-03-01", "in.csv", "--reason", "why"],
 ]:
     for mode in ["r+b", "ab", "wb"]:
-        for delay in [0.002, 0.005, 0.01, 0.02]:
+        for delay in [0, 0.005, 0.02]:
             shutil.rmtree("archive", ignore_errors=True)
             run("init", "--limit", "0")
             run("save", "2020-03-01", "first.csv")
             Path("in.csv").write_bytes(old)
             before = archive_files()
 
-            process = subprocess.Popen([*COMMAND, *arguments], stdout=PIPE, stderr=PIPE)
+            with open("in.csv", "rb") as table:
+                process = subprocess.Popen(
+                    [*COMMAND, *arguments], stdin=table, stdout=PIPE, stderr=PIPE
+                )
+
+            # Linux can't be asked about standard input, so a writer that came first would pass.
+            if "/dev/stdin" in arguments:
+                wait_until_reading(process)
+
             time.sleep(delay)
             with open("in.csv", mode, buffering=0) as export:
                 export.write(new[:100_000])
