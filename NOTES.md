@@ -23,13 +23,13 @@
 9. No correction or late night changes what plain `get` gives for a night that's official or kept
    for an official date. Only `use` does.
 10. Thinning never changes what plain `get` gives for a night that stays.
+11. Where the program can tell, it never saves a table that was caught half-written.
 
 ## Other rules
 - Any bytes are kept, in any encoding, even with ragged rows. Only a blank file is refused. Columns
   are only recognized between commas, so with another separator a new column stores every row.
-- A table that another program has open for writing is refused, where Linux can tell. It can't for
-  standard input, a network disk, or another user's file unless root is saving. A table that was cut
-  short and closed can't be told from a complete one.
+- A table that changes while it's read is refused even if its writer has finished by then. One
+  that's replaced by a rename is taken as it was when it was opened.
 - A night can't be dated after tomorrow in UTC.
 - Saving the table of any of a night's retained revisions again succeeds, and doesn't put it into
   use. Any other table, even a dropped one, needs `correct`, since someone may have counted from the

@@ -43,6 +43,21 @@ moved or dropped since.
 It exits with 1 if it refuses, 2 for a wrong command line, 3 if the archive is damaged, and 4 if a
 file can't be read or written.
 
+## Tables that are still being written
+`save` and `correct` exit with 1, and change nothing, if another program has the table open for
+writing, or changes it while they read it. Run them again once the export has finished.
+
+**A half-written table can't be told from a finished one** in these cases:
+- Its writer has closed it, as when an export died, or opens the file anew for each batch of rows,
+  and none comes during the read.
+- It comes through a pipe, which looks finished even if its writer died.
+- Its writer began earlier and pauses for the whole read, and Linux can't say that the file is open.
+  It can't for standard input, a network disk, or another user's file unless root is saving. A
+  network disk may also be late to show another machine's writes.
+
+To be safe in all of them, have the export write under another name, and rename the file once it has
+succeeded.
+
 ## Corrections and late nights
     yesterday enrollment correct 2026-10-15 reissued.csv --reason "Registrar added a student"
     yesterday enrollment revisions 2026-10-15
@@ -156,7 +171,7 @@ Here a *counted* night is one that's official or kept for an official date.
 - A night that stays keeps all its revisions, except with `--drop-unused`. Then one that's outside
   the days, and isn't counted, keeps just the one in use.
 - `save` and `correct` only succeed once the catalog has, for that date, the checksum of the bytes
-  that they read. **That doesn't show that they read a finished table** (see REVIEWS.md).
+  that they read. Telling whether those were a finished table is only tested.
 - `official`, `use` and `limit` only succeed once the catalog has what they were asked for.
 
 These rules are about what the catalog lists. A table that it lists may since have been damaged, so
@@ -205,7 +220,8 @@ SHA-256. They don't say that a command succeeds.
 - That catalog.json reads back as it was written, and that an earlier version's archive rebuilds.
 - Finding damage, which revisions `verify` calls lost, and noticing a catalog from an old backup.
 - That valid commands succeed, what they print, and that `get` writes out the table it checked.
-- The other refusals, such as of a night after tomorrow, of a table that's still being written, of
-  an output inside the archive, or of `init` in a folder that has other files.
+- Refusing a half-written table, with a writer that comes at each step of reading it.
+- The other refusals, such as of a night after tomorrow, of an output inside the archive, or of
+  `init` in a folder that has other files.
 - That differences, corrections and late nights are small, and that leftover files are removed,
   including a dropped revision's.

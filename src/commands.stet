@@ -32,7 +32,7 @@ pub fn save(path: Path, date: Date, file: Path, may_be_late: Bool) {
   // **Saved as received.** It only succeeds once a catalog is in force that has, for this date, the
   // checksum of the bytes that it read.
   claim if succeeds {
-    any io.read(_, _) returned contents { is_committed(date, contents) }
+    any io.File.read_all(_, _) returned contents { is_committed(date, contents) }
   }
 
   // **What was counted from stays in use.**
@@ -125,7 +125,7 @@ fn mend_newest(edit opened: Archive) -> Damaged? {
 // Giving the same table again adds nothing, so an interrupted correction can simply be repeated.
 pub fn correct(path: Path, date: Date, file: Path, reason: Str) {
   claim if succeeds {
-    any io.read(_, _) returned contents { is_committed(date, contents) }
+    any io.File.read_all(_, _) returned contents { is_committed(date, contents) }
   }
 
   // **What was counted from stays in use.**
@@ -204,10 +204,30 @@ pub fn use_revision(path: Path, id: RevisionId) {
 }
 
 fn read_delivery(file: Path) -> List<u8> {
-  if is_being_written(file) { fail Refusal.still_arriving }
-  contents = io.read(file)
+  source = io.open(file)
+
+  // A pipe can only be read once, and ends when its writer does.
+  contents = if source.stat().kind == :file {
+    read_finished(source, file)
+  } else {
+    source.read_all()
+  }
+
   if contents.trim().is_empty() { fail Refusal.empty_table }
   contents
+}
+
+// Returns what the file held at a moment when nobody was writing it. Its size and time miss a write
+// that comes within a tick of the disk's clock, or puts the time back, so it's also read twice.
+fn read_finished(source: io.File, file: Path) -> List<u8> {
+  source.fail_if_changed(() => {
+    if is_being_written(file) { fail Refusal.still_arriving }
+    contents = source.read_all()
+    if is_being_written(file) or source.read_all() != contents { fail Refusal.still_arriving }
+    contents
+  }) catch io.Error { reason: :changed, .. } {
+    fail Refusal.still_arriving
+  }
 }
 
 // There's no answer for a link, so this asks by the file's real name. A pipe has none, and the one

@@ -76,3 +76,20 @@ test "whenever a writer comes, a finished table is kept or nothing changes" with
     if operation == last_operation { expect succeed("get {date(taking.day)}") == before }
   })
 }
+
+test "a table that's replaced by a rename is never refused" with scenarios {
+  operation = each(1..=last_operation)
+  (before, after) = (export("fall"), export("next"))
+  scenarios.run(main.main, autostart: false, () => {
+    save_days(1, limit: 0)
+    write_file("in", before)
+    _ = sim.pause_at_file_operation(
+      operation,
+      1m,
+      () => succeed(Taking.newest.arguments),
+      _ => main_host().run_function(() => io.save("in", after)),
+    )
+
+    expect [before, after].has(succeed("get {date(2)}"))
+  })
+}
