@@ -1,5 +1,6 @@
 // For tests that run the real main on a simulated machine. The archive is the folder "a".
 import json
+import system { FakeDisk }
 import server/scenarios { CommandResult, main_host, read_file, run_command, write_file }
 import ./catalog_format
 
@@ -106,4 +107,32 @@ pub fn kill_during(command: Str, after: Int) -> Bool {
     disk.snapshot_at = -1
     was_killed
   })
+}
+
+// A copy remembers which of its changes haven't been synced.
+pub fn copy_disk() -> FakeDisk { main_host().edit_disk(disk => disk.at_snapshot()) }
+pub fn restore(saved: FakeDisk) { main_host().edit_disk(disk => disk = saved.at_snapshot()) }
+
+// Calls `check` on what a kill leaves at each step of a command, and then on what it leaves when it
+// ends by itself. The argument says whether it was killed.
+pub fn after_each_kill(command: Str, check: fn(Bool)) {
+  start = copy_disk()
+  var steps = 0
+  while kill_during(command, after: steps) {
+    check(true)
+    restore(start)
+    steps += 1
+  }
+
+  check(false)
+}
+
+// Most interruptions leave the same files as some other one, and these tell them apart. Unfinished
+// files are left out, since their names are random.
+pub type Files = List<(Text, List<u8>)>
+
+pub fn finished_files() -> Files {
+  var files = main_host().edit_disk(disk => disk.files.map((path, contents) => (path, contents)))
+  files.retain(((path, _)) => not path.ends_with("~"))
+  files.sorted()
 }

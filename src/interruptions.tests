@@ -1,12 +1,11 @@
 // Interrupts changes that begin on an archive that isn't clean.
-import system { FakeDisk }
 import server/scenarios {
   CommandResult, check_all_or_nothing, main_host, read_file, remove_file, run_command, write_file,
 }
 import ./main
 import ./helpers {
-  date, deliver, expect_days, kill_during, night_files, reissue, remove_checksum, save_days,
-  succeed, table_of,
+  Files, after_each_kill, copy_disk, date, deliver, expect_days, finished_files, kill_during,
+  night_files, reissue, remove_checksum, restore, save_days, succeed, table_of,
 }
 
 // Nights 3 and 4 are whole, and night 1 is official. Tables 5 and 6 have been delivered.
@@ -19,24 +18,6 @@ fn with_four_nights(scene: fn()) {
   })
 }
 
-// A copy remembers which of its changes haven't been synced.
-fn copy_disk() -> FakeDisk { main_host().edit_disk(disk => disk.at_snapshot()) }
-fn restore(saved: FakeDisk) { main_host().edit_disk(disk => disk = saved.at_snapshot()) }
-
-// Calls `check` on what a kill leaves at each step of a command, and then on what it leaves when it
-// ends by itself. The argument says whether it was killed.
-fn after_each_kill(command: Str, check: fn(Bool)) {
-  start = copy_disk()
-  var steps = 0
-  while kill_during(command, after: steps) {
-    check(true)
-    restore(start)
-    steps += 1
-  }
-
-  check(false)
-}
-
 // Seed 0 loses every change that wasn't synced, and the others each lose some.
 fn after_each_power_cut(seeds: Int = 4, check: fn()) {
   start = copy_disk()
@@ -47,16 +28,6 @@ fn after_each_power_cut(seeds: Int = 4, check: fn()) {
   }
 
   restore(start)
-}
-
-// Most interruptions leave the same files as some other one, and these tell them apart. Unfinished
-// files are left out, since their names are random.
-type Files = List<(Text, List<u8>)>
-
-fn finished_files() -> Files {
-  var files = main_host().edit_disk(disk => disk.files.map((path, contents) => (path, contents)))
-  files.retain(((path, _)) => not path.ends_with("~"))
-  files.sorted()
 }
 
 // The catalog, and the table that an analyst gets for each revision in it.

@@ -1,9 +1,19 @@
 // Damages an archive just after an interruption, when a night's last sound table may be in a file
 // that the catalog doesn't name.
+import bytes
+import sim
 import server/scenarios { read_file, remove_file, run_command, write_file }
+import ./catalog { Catalog, checksum }
+import ./catalog_format
+import ./difference { Difference }
 import ./main
 import ./helpers {
-  archive_files, date, deliver, expect_days, expect_failure, save_days, succeed, table_of,
+  Files, after_each_kill, archive_files, copy_disk, date, deliver, expect_days, finished_files,
+  kill_during, restore, save_days, saved_catalog, succeed, table_files, table_of,
+}
+
+fn damage(path: Str, is_removed: Bool) {
+  if is_removed { remove_file(path) } else { write_file(path, "scribbled on") }
 }
 
 const copies: List<Text> = ["a/nights/2020-03-03.csv", "a/current.csv"]
@@ -24,10 +34,7 @@ fn with_lost_fourth(scene: fn()) {
 test "a save brings back the nights before a lost one, from either copy" with scenarios {
   (spoiled, is_removed) = (each(0..=2), each(false, true))
   with_lost_fourth(() => {
-    if copies.get(spoiled) is some(path) {
-      if is_removed { remove_file(path) } else { write_file(path, "scribbled on") }
-    }
-
+    if copies.get(spoiled) is some(path) { damage(path, is_removed) }
     outcome = run_command("a {deliver(5)}")
     expect outcome.exit_code == 3 and outcome.stderr.contains("2020-03-04.csv is damaged")
     expect_days([1, 2, 3, 5])
@@ -42,5 +49,145 @@ test "a change that's refused leaves those copies alone" with scenarios {
     files = archive_files()
     expect run_command("a {command}").exit_code == 3
     expect archive_files() == files
+  })
+}
+
+// These all differ, and each is delivered as the file with its number.
+const deliveries: List<Text> = List.filled_by(12, number => "id,credits\n1,12\n2,{number}\n")
+
+// The 1st ends its week, and the 2nd is official. The 1st and the 5th have two revisions.
+fn with_history(limit: Int, scene: fn()) {
+  scenarios.run(main.main, autostart: false, () => {
+    for number, contents in deliveries { write_file("{number}", contents) }
+    _ = succeed("init --limit {limit}")
+    for day in [1, 2, 3, 5] { _ = succeed("save {date(day)} {day}") }
+    for command in [
+      "official {date(2)}",
+      "correct {date(1)} 8 --reason why",
+      "correct {date(5)} 9 --reason why",
+    ] {
+      _ = succeed(command)
+    }
+
+    scene()
+  })
+}
+
+table Change     | command: Str {
+  save           | "save 2020-03-06 6"
+  save_later     | "save 2020-03-07 7"
+  save_again     | "save 2020-03-01 1"
+  late           | "save 2020-03-04 4 --late"
+  correct        | "correct 2020-03-02 10 --reason why"
+  correct_newest | "correct 2020-03-05 11 --reason why"
+  use            | "use 2020-03-01 1"
+  use_newest     | "use 2020-03-05 1"
+  official       | "official 2020-03-09"
+  shorten        | "limit 0"
+  lengthen       | "limit 9"
+  thin           | "thin --days 1 --weeks 2"
+}
+
+fn read_catalog() -> Catalog { catalog_format.decode(saved_catalog()) }
+
+// The checksum of each table that someone could get out of the archive by hand, whether or not the
+// catalog names the files that it takes.
+fn sound_tables() -> Set<Text> {
+  files = archive_files()
+  var found = List<(Text, List<u8>)>()
+  for path, contents in files {
+    if path.strip_prefix("a/nights/")?.strip_suffix(".csv") is some(stem) {
+      found.push((copy stem, contents))
+    }
+  }
+
+  retained = read_catalog()
+  current = files.get("a/current.csv") else []
+  for at, revision in retained.revisions {
+    stem = retained.file_name(at).cut_text(".from-").0.trim_suffix(".csv")
+    if revision.sha256 == checksum(current) { found.push((copy stem, current)) }
+  }
+
+  var done = 0
+  while done < found.size {
+    (base, newer) = copy found[done]
+    for path, contents in files {
+      stem = path.strip_prefix("a/nights/")?.strip_suffix(".from-{base}.diff") else continue
+      older = bytes.try_decode<Difference>(contents)?.apply(newer) else continue
+      if deliveries.any(given => given.bytes == older) { found.push_unique((copy stem, older)) }
+    }
+
+    done += 1
+  }
+
+  Set.of(found.map(((_, contents)) => checksum(contents)))
+}
+
+fn expect_none_destroyed(were_sound: Set<Text>) {
+  are_sound = sound_tables()
+  for revision in read_catalog().revisions {
+    expect are_sound.has(revision.sha256) or not were_sound.has(revision.sha256)
+  }
+}
+
+// A change that's made also brings back every table that it could.
+fn expect_safe(change: Change, were_sound: Set<Text>) {
+  outcome = run_command("a {change.command}")
+  expect outcome.exit_code is 0 | 1 | 3
+  expect_none_destroyed(were_sound)
+  if change == :save_later { expect read_file("a/current.csv") == deliveries[7] }
+  if outcome.exit_code != 0 and change != :save_later { return }
+
+  for revision in read_catalog().revisions {
+    if not were_sound.has(revision.sha256) { continue }
+    expect checksum(succeed("get {revision.date} --revision {revision.number}")) == revision.sha256
+  }
+}
+
+// Kills a command at each step, and calls `check` with each file in turn damaged or removed. It
+// passes the tables that are still sound.
+fn after_each_kill_and_loss(command: Str, check: fn(Set<Text>)) {
+  var seen = Set<Files>()
+  after_each_kill(command, _ => {
+    if not seen.add(finished_files()) { return }
+    left = copy_disk()
+    for name in read_catalog().file_names() {
+      for is_removed in [false, true] {
+        damage("a/nights/{name}", is_removed)
+        check(sound_tables())
+        restore(left)
+      }
+    }
+  })
+}
+
+test "no change destroys a last sound table, whatever was killed and then damaged" with scenarios {
+  set_time_limit(120s)
+  first = each(Change.all)
+  with_history(limit: 3, () => after_each_kill_and_loss(first.command, were_sound => {
+    damaged = copy_disk()
+    for second in Change.all {
+      expect_safe(second, were_sound)
+      restore(damaged)
+    }
+  }))
+}
+
+type Changes = List<Change> where it.size <= 6
+type Few = Int where 0 <= it <= 4
+
+test "nor does a run of killed changes, with damage after each" (limit: Few, changes: Changes)
+    with scenarios {
+  with_history(limit, () => {
+    for change in changes {
+      were_sound = sound_tables()
+      _ = kill_during(change.command, after: Sim.below(48))
+      expect_none_destroyed(were_sound)
+
+      paths = table_files().map(name => "a/nights/{name}") + ["a/current.csv"]
+      for _ in 0..Sim.below(3) { damage(sim.one_of(paths), is_removed: Sim.below(2) == 0) }
+    }
+
+    expect_safe(:save_later, sound_tables())
   })
 }
