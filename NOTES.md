@@ -24,6 +24,7 @@
    for an official date. Only `use` does.
 10. Thinning never changes what plain `get` gives for a night that stays.
 11. Where the program can tell, it never saves a table that was caught half-written.
+12. No command removes or overwrites the archive's last sound table of a night that stays.
 
 ## Other rules
 - Any bytes are kept, in any encoding, even with ragged rows. Only a blank file is refused. Columns
@@ -55,9 +56,14 @@
 - Thinning is refused if it would have to rewrite a lost night, since the nights around it may be
   needed to bring it back.
 - A night's file counts as damaged if the disk reports an error for it, but not if access is denied.
-- If the previous night is damaged, a save mends it from current.csv. If it can't, it still saves
-  the new night, and exits with 3. A correction, a late night and `use` also begin by mending the
-  newest night from current.csv.
+- A lost revision is mended from current.csv, or from the whole copies and differences that an
+  interrupted change left for it, if they give its table. It's whole from then on. A file whose own
+  writing never finished, with a name that ends in `~`, isn't used.
+- A new night, a correction, a late night and `use` begin with that mending. Any other change does
+  it once it has been made, and if it's refused, leaves those files alone.
+- If the previous night can't be mended, a save still saves the new night, and exits with 3.
+- If a file that might mend a lost revision can't be read, every change exits with 4, until it can
+  be or it's removed. For current.csv, that's so if any revision is lost.
 - Giving a revision's table again mends it even while the newest night is lost, and then leaves
   current.csv alone. Any other change is refused if the night that it leaves newest is damaged, or
   if it would have to rewrite a damaged revision. A correction, a late night and `use` may have to

@@ -33,7 +33,8 @@ moved or dropped since.
 - Analysts only need permission to read. Files follow the umask, so restrict the folder to those who
   may see student records.
 - If `verify` finds damage, restore the file that it names, or `save` that revision's original
-  again.
+  again. **Don't tidy the folder by hand.** After an interruption, current.csv or a leftover file in
+  nights/ may be a lost night's last sound copy, and the next save brings the night back from it.
 - catalog.json has a checksum. If damage or an edit changes what it says, every command exits with 3
   and changes nothing.
 - An earlier version's archive works as it is, and gets its checksum from its next change. Earlier
@@ -189,8 +190,11 @@ These rules are about what the catalog lists. A table that it lists may since ha
   table that it should hold.
 - No file that the catalog names is removed, and nothing is removed until what a killed run left has
   been synced.
-- A change that succeeds has written the newest night's revision in use to current.csv. The one
-  exception is giving a retained table again while the archive is damaged.
+- Each change first looks for a *spare*, a lost revision's table in current.csv or a leftover file.
+  While it knows of one, it removes nothing and doesn't replace current.csv. Finding spares, and
+  mending from them, is only tested.
+- A change that succeeds has written the newest night's revision in use to current.csv. The
+  exceptions are giving a retained table again while the archive is damaged, and knowing of a spare.
 - Catalogs that differ in anything, such as a reason or the revision in use, have different
   checksums.
 
@@ -218,6 +222,8 @@ SHA-256. They don't say that a command succeeds.
 - That no one changed byte lets a protected catalog pass for an earlier version's, that every
   command reports a damaged one, and the ways to recover it.
 - That catalog.json reads back as it was written, and that an earlier version's archive rebuilds.
+- That no change destroys a retained revision's last sound table, and that one that's made brings it
+  back, after a kill at each step of any change and damage to each file.
 - Finding damage, which revisions `verify` calls lost, and noticing a catalog from an old backup.
 - That valid commands succeed, what they print, and that `get` writes out the table it checked.
 - Refusing a half-written table, with a writer that comes at each step of reading it.

@@ -3,12 +3,15 @@
 // A change writes its new files beside the old ones, replaces the catalog in one rename, and only
 // then removes what that catalog doesn't name. So wherever it stops, the catalog on disk has all of
 // its files, and a reader has nothing to recover.
+part spares
+
 import bytes
 import file_trees
 import io
 import system { Disk }
 import ./catalog {
-  Catalog, RevisionId, checksum, keeps_essentials, keeps_tables, pending_note_name, tally_name,
+  Catalog, Form, RevisionId, checksum, keeps_essentials, keeps_tables, pending_note_name,
+  tally_name,
 }
 import ./catalog_format
 import ./chains { Limit }
@@ -22,7 +25,12 @@ const nights_folder: Str = "nights"
 const current_file: Str = "current.csv"
 
 // An open archive, which is locked until it's dropped.
-pub type Archive { folder: io.Folder, lock: io.Lock, pub readonly catalog: Catalog }
+pub type Archive {
+  folder: io.Folder,
+  lock: io.Lock,
+  pub readonly catalog: Catalog,
+  pub readonly survey: Survey = Survey {},  // Readers don't take one.
+}
 
 pub data Table { id: RevisionId, contents: List<u8> }
 
@@ -81,11 +89,14 @@ pub fn open_to_read(path: Path) -> Archive {
 }
 
 pub fn open_to_change(path: Path) -> Archive {
+  claim if succeeds { Archive.take_survey returned result.survey }
   claim before read_catalog { io.Folder.lock(shared: false) returned _ }
 
   folder = io.Folder.open_to_edit(path)
   lock = turns.wait_for_lock(folder, :change)
-  Archive { catalog: read_catalog(folder), folder, lock }
+  var opened = Archive { catalog: read_catalog(folder), folder, lock }
+  opened.survey = opened.take_survey()
+  opened
 }
 
 // Releases the lock.
@@ -188,10 +199,14 @@ pub fn Archive.is_lost(self, at: Size) -> Bool {
 
 pub data Loss { id: RevisionId, cause: Damaged }
 
-// Rebuilds every revision, reading each file once, and returns those that can't be retrieved.
-pub fn Archive.find_losses(self) -> List<Loss> {
+// Rebuilds those of these revisions that are retained, reading each file once. Returns the ones
+// that can't be retrieved, in the catalog's order.
+pub fn Archive.find_losses(self, ids: [RevisionId]) -> List<Loss> {
+  wanted = Set.of(ids)
+  needed = @catalog.chains_of(wanted)
   var losses = List<Loss>(), contents = List<u8>(), break_in_chain: Damaged? = none
   for at, revision in reverse @catalog.revisions {
+    if not needed.has(revision.id()) { continue }
     if revision.is_whole { break_in_chain = none }
     if break_in_chain is none {
       {
@@ -204,19 +219,14 @@ pub fn Archive.find_losses(self) -> List<Loss> {
     if break_in_chain is some(cause) { losses.push(Loss { id: revision.id(), cause }) }
   }
 
-  losses.sorted_by(loss => (loss.id.date, loss.id.number))
+  losses.filter(loss => wanted.has(loss.id)).reversed()
 }
 
-// Returns the newest night from current.csv, or none if that's missing, behind or edited.
-// A read error isn't taken for those, since it may pass, and a save would overwrite the last spare.
-pub fn Archive.read_current(self) -> Table? {
-  claim if succeeds and result is some(spare) {
-    @catalog.revisions.last()?.sha256 == checksum(spare.contents)
-  }
-
-  newest = try @catalog.revisions.last()
-  contents = @folder.read(current_file) catch io.Error { reason: :missing, .. } { return none }
-  if checksum(contents) == newest.sha256 { Table { id: newest.id(), contents } } else { none }
+// Whether current.csv is the newest night, and not missing, behind or edited.
+pub fn Archive.has_current(self) -> Bool {
+  newest = @catalog.revisions.last() else return false
+  contents = @folder.read(current_file) catch io.Error { reason: :missing, .. } { return false }
+  checksum(contents) == newest.sha256
 }
 
 // Puts `next` in force. `arriving` is the table of a revision that's being added or mended. If
@@ -278,13 +288,20 @@ pub fn Archive.commit(edit self, take next: Catalog, arriving: Table? = none) {
     }
   }
 
+  // **Last copies stay.** While there's a spare, nothing is removed, and current.csv isn't
+  // replaced.
+  claim before io.Folder.remove { has_no_spare(old @survey) }
+  claim before io.Folder.save(_, path, _, _, _) {
+    if path == current_file { has_no_spare(old @survey) }
+  }
+
   // What a killed run left unsynced is synced before anything is removed.
   claim before io.Folder.remove {
     io.Folder.sync(path: "") returned _ and io.Folder.sync(path: nights_folder) returned _
   }
 
   // It only succeeds once the new catalog is in force, and current.csv is its newest night.
-  // But a revision can be mended while the newest night is lost.
+  // But a revision can be mended while the newest night is lost, and a spare is left alone.
   claim if succeeds {
     io.Folder.save(path: catalog_file) returned _ and @catalog == old next
   }
@@ -292,14 +309,16 @@ pub fn Archive.commit(edit self, take next: Catalog, arriving: Table? = none) {
   claim if succeeds and @catalog.revisions.last() is some(newest) {
     any io.Folder.save(_, path, contents, _, _) returned _ {
       path == current_file and checksum(contents) == newest.sha256
-    } or (is_mending(old @catalog, arriving) and Archive.rebuild failed)
+    }
+      or (is_mending(old @catalog, arriving) and Archive.rebuild failed)
+      or @survey.spare is not none
   }
 
   @check_catalog()
   @folder.make_folders(nights_folder)
 
   // What an interrupted run left behind may be taking the room that this one needs.
-  @remove_leftovers()
+  if @survey.spare is none { @remove_leftovers() }
 
   newest = @newest_table(next, arriving)
   @note_pending_night(next)
@@ -308,12 +327,19 @@ pub fn Archive.commit(edit self, take next: Catalog, arriving: Table? = none) {
   @catalog = next
 
   @record_amendments()
+  if @survey != Survey {} { @survey = @take_survey() }
+  if @survey.spare is not none { return }
+
   @remove_leftovers()
   if newest is some(current) { @folder.save(current_file, current.contents) }
 }
 
 spec fn is_needed(in_force: Catalog, path: Str) -> Bool {
   path == catalog_file or any name in in_force.file_names() { path == night_path(name) }
+}
+
+spec fn has_no_spare(at_first: Survey) -> Bool {
+  at_first.spare is none or (last Archive.take_survey returned latest and latest.spare is none)
 }
 
 spec fn is_saved(next: Catalog, at: Size) -> Bool {
@@ -336,8 +362,7 @@ spec fn gives_night(next: Catalog, at: Size, contents: [u8]) -> Bool {
 fn Archive.newest_table(self, next: Catalog, arriving: Table?) -> Table? {
   newest = try next.revisions.last()
   @table_of(newest.id(), arriving) catch Damaged(cause) {
-    if not is_mending(@catalog, arriving) { fail cause }
-    Log.line("yesterday: {newest.date} can't be retrieved, so current.csv is left as it is")
+    if not is_mending(@catalog, arriving) or @survey.damage_to_newest is none { fail cause }
     return none
   }
 }

@@ -232,6 +232,8 @@ pub fn Catalog.dates(self) -> List<Date> {
   dates
 }
 
+pub fn Catalog.ids(self) -> List<RevisionId> { @revisions.map(revision => revision.id()) }
+
 // Returns the position of a night's revision in use.
 pub fn Catalog.find(self, date: Date) -> Size? {
   claim every at, revision in @revisions {
@@ -261,6 +263,19 @@ pub fn Catalog.chain_length(self, at: Size) -> Size {
   claim result <= @limit and at + result < @revisions.size and @revisions[at + result].is_whole
 
   @revisions[at..].find_where(revision => revision.is_whole) else panic("the last one is whole")
+}
+
+// Returns the revisions whose files it takes to retrieve these.
+pub fn Catalog.chains_of(self, wanted: Set<RevisionId>) -> Set<RevisionId> {
+  var needed = Set<RevisionId>(), is_in_chain = false
+  for revision in @revisions {
+    if is_in_chain or wanted.has(revision.id()) {
+      _ = needed.add(revision.id())
+      is_in_chain = not revision.is_whole
+    }
+  }
+
+  needed
 }
 
 // A revision's table never changes, so a name stands for the same thing in a catalog and the next.
@@ -377,16 +392,23 @@ fn Catalog.missing_dates(self, present: [Text]) -> List<Date> {
 
 // Returns none for a name that this program never gave a file. Only earlier versions wrote .lost.
 fn id_of_file(name: Str) -> RevisionId? {
-  (stem, some(ending)) = name.cut_last('.') else return none
-  match ending {
-    "pending" | "lost" => RevisionId { date: try Date.parse(stem), number: 1 }
-    "csv" => id_of_stem(stem)
-    "diff" => {
-      (own, some(base)) = stem.cut_text(".from-") else return none
-      if id_of_stem(base) is none { none } else { id_of_stem(own) }
-    }
-    else => none
+  if name.cut_last('.') is (stem, some("pending" | "lost")) {
+    return RevisionId { date: try Date.parse(stem), number: 1 }
   }
+
+  form_of_file(name)?.id
+}
+
+// Whose table a file gives, and whose it's a difference from, unless it's whole.
+pub data Form { id: RevisionId, base: RevisionId? }
+
+pub fn form_of_file(name: Str) -> Form? {
+  if name.strip_suffix(".csv") is some(stem) {
+    return Form { id: try id_of_stem(stem), base: none }
+  }
+
+  (own, some(base)) = (try name.strip_suffix(".diff")).cut_text(".from-") else return none
+  Form { id: try id_of_stem(own), base: try id_of_stem(base) }
 }
 
 fn id_of_stem(stem: Str) -> RevisionId? {
@@ -466,7 +488,7 @@ fn Catalog.next_number(self, date: Date) -> Int {
   claim every id in @dropped { id.date != date or id.number < result }
 
   var number = 1
-  for id in @revisions.map(revision => revision.id()) + @dropped {
+  for id in @ids() + @dropped {
     if id.date == date { number = max(number, id.number + 1) }
   }
 

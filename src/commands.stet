@@ -62,8 +62,21 @@ spec fn is_committed(date: Date, contents: [u8]) -> Bool {
   }
 }
 
-// If the revision is damaged, this mends it.
 fn save_again(edit opened: Archive, at: Size, take contents: List<u8>) {
+  proved require at < opened.catalog.revisions.size
+  proved require opened.catalog.revisions[at].sha256 == catalog.checksum(contents)
+
+  // This comes first, since it may bring back the others without a whole copy of any.
+  mend(edit opened, at, contents)
+  mend_from_spares(edit opened)
+  if opened.catalog.revisions.last() is some(newest)
+      and opened.survey.damage_to_newest is not none {
+    Log.line("yesterday: {newest.date} can't be retrieved, so current.csv is left as it is")
+  }
+}
+
+// Makes a revision whole if it's damaged.
+fn mend(edit opened: Archive, at: Size, take contents: List<u8>) {
   proved require at < opened.catalog.revisions.size
   proved require opened.catalog.revisions[at].sha256 == catalog.checksum(contents)
   claim if succeeds {
@@ -84,7 +97,8 @@ fn save_newest(edit opened: Archive, date: Date, take contents: List<u8>) {
   claim before Archive.commit { Archive.commit never failed }
   claim before Archive.commit(target, next, _) { keeps_counted_tables(target.catalog, next) }
 
-  damage = mend_newest(edit opened)
+  mend_from_spares(edit opened)
+  damage = copy opened.survey.damage_to_newest
   var next = copy opened.catalog
   next.add(date, contents)
   if damage is none { next.fold_predecessor() }
@@ -102,24 +116,25 @@ fn save_late(edit opened: Archive, date: Date, take contents: List<u8>) {
   claim before Archive.commit { Archive.commit never failed }
   claim before Archive.commit(target, next, _) { keeps_counted_tables(target.catalog, next) }
 
-  _ = mend_newest(edit opened)
+  mend_from_spares(edit opened)
   var next = copy opened.catalog
   at = next.add_late(date, contents)
   commit_insertion(edit opened, next, at, contents)
 }
 
-// This is the last chance to use current.csv as a spare. Returns the damage that remains.
-fn mend_newest(edit opened: Archive) -> Damaged? {
+fn mend_from_spares(edit opened: Archive) {
   claim if succeeds { Archive.commit never failed }
   claim if succeeds { is_same_history(old opened.catalog, opened.catalog) }
 
-  at = try Size.of(opened.catalog.revisions.size - 1)
-  damage = try opened.find_damage(at)
-  spare = opened.read_current() else return damage
-  prove opened.catalog.revisions[at].sha256 == catalog.checksum(spare.contents)
-  save_again(edit opened, at, spare.contents)
-  Log.line("yesterday: {spare.id.date} was damaged, and has been mended from current.csv")
-  none
+  // Spares come latest first. Insisting on that ends this even if a mend can't be read back.
+  var mended = opened.catalog.revisions.size
+  while (copy opened.survey.spare) is some(spare)
+      and opened.catalog.find_table(spare.id.date, spare.contents) is some(at)
+      and at < mended {
+    mend(edit opened, at, spare.contents)
+    mended = at
+    Log.line("yesterday: {spare.id.date} was damaged, and has been mended from {spare.file}")
+  }
 }
 
 // Giving the same table again adds nothing, so an interrupted correction can simply be repeated.
@@ -154,7 +169,7 @@ fn add_revision(edit opened: Archive, date: Date, take contents: List<u8>, reaso
 
   if opened.catalog.find(date) is none { fail NotRetained { date } }
 
-  _ = mend_newest(edit opened)
+  mend_from_spares(edit opened)
   var next = copy opened.catalog
   at = next.correct(date, contents, reason)
   commit_insertion(edit opened, next, at, contents)
@@ -197,7 +212,7 @@ pub fn use_revision(path: Path, id: RevisionId) {
 
   var opened = archive.open_to_change(path)
   chosen = locate(opened.catalog, id.date, id.number)
-  _ = mend_newest(edit opened)
+  mend_from_spares(edit opened)
   var next = copy opened.catalog
   next.put_in_use(chosen)
   opened.commit(next)
@@ -330,14 +345,14 @@ pub data NightsLost { count: Size }
 pub fn verify(path: Path) {
   opened = archive.open_to_read(path)
   opened.check_catalog()
-  (losses, has_current) = (opened.find_losses(), opened.read_current() is not none)
+  (losses, has_current) = (opened.find_losses(opened.catalog.ids()), opened.has_current())
   retained = opened.into_catalog()
   count = retained.dates().size
   if count > 0 and not has_current {
     Log.line("yesterday: current.csv isn't the newest night, until the next change installs it")
   }
 
-  for loss in losses {
+  for loss in losses.sorted_by(each => (each.id.date, each.id.number)) {
     (date, number) = (loss.id.date, loss.id.number)
     name = if retained.revision_count(date) > 1 { "{date} revision {number}" } else { "{date}" }
     Console.print("{name}  {loss.cause.message()}")
@@ -404,7 +419,7 @@ fn drop_unneeded(edit next: Catalog, policy: Policy) -> List<Text> {
 
   claim catalog.is_sound_change(old next, next) and catalog.keeps_tables_in_use(old next, next)
 
-  (dates, ids) = (next.dates(), next.revisions.map(revision => revision.id()))
+  (dates, ids) = (next.dates(), next.ids())
   next.thin(policy.wanted(dates), policy.in_use_only(dates))
   gone = ids.filter(id => next.find_revision(id) is none).sorted_by(id => (id.date, id.number))
   var names = gone.map(id => {
@@ -420,4 +435,5 @@ fn change<E>(path: Path, revise: fn(edit Catalog) fails E) {
   var next = copy opened.catalog
   revise(edit next)
   opened.commit(next)
+  mend_from_spares(edit opened)
 }

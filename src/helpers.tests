@@ -127,6 +127,18 @@ pub fn after_each_kill(command: Str, check: fn(Bool)) {
   check(false)
 }
 
+// Seed 0 loses every change that wasn't synced, and the others each lose some.
+pub fn after_each_power_cut(seeds: Int = 4, check: fn()) {
+  start = copy_disk()
+  for seed in 0..seeds {
+    restore(start)
+    main_host().edit_disk(disk => disk.restart(seed))
+    check()
+  }
+
+  restore(start)
+}
+
 // Most interruptions leave the same files as some other one, and these tell them apart. Unfinished
 // files are left out, since their names are random.
 pub type Files = List<(Text, List<u8>)>

@@ -4,8 +4,9 @@ import server/scenarios {
 }
 import ./main
 import ./helpers {
-  Files, after_each_kill, copy_disk, date, deliver, expect_days, finished_files, kill_during,
-  night_files, reissue, remove_checksum, restore, save_days, succeed, table_of,
+  Files, after_each_kill, after_each_power_cut, copy_disk, date, deliver, expect_days,
+  finished_files, kill_during, night_files, reissue, remove_checksum, restore, save_days, succeed,
+  table_of,
 }
 
 // Nights 3 and 4 are whole, and night 1 is official. Tables 5 and 6 have been delivered.
@@ -16,18 +17,6 @@ fn with_four_nights(scene: fn()) {
     for day in [5, 6] { _ = deliver(day) }
     scene()
   })
-}
-
-// Seed 0 loses every change that wasn't synced, and the others each lose some.
-fn after_each_power_cut(seeds: Int = 4, check: fn()) {
-  start = copy_disk()
-  for seed in 0..seeds {
-    restore(start)
-    main_host().edit_disk(disk => disk.restart(seed))
-    check()
-  }
-
-  restore(start)
 }
 
 // The catalog, and the table that an analyst gets for each revision in it.

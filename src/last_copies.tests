@@ -1,15 +1,17 @@
 // Damages an archive just after an interruption, when a night's last sound table may be in a file
 // that the catalog doesn't name.
 import bytes
+import file_details
 import sim
-import server/scenarios { read_file, remove_file, run_command, write_file }
+import server/scenarios { main_host, read_file, remove_file, run_command, write_file }
 import ./catalog { Catalog, checksum }
 import ./catalog_format
 import ./difference { Difference }
 import ./main
 import ./helpers {
-  Files, after_each_kill, archive_files, copy_disk, date, deliver, expect_days, finished_files,
-  kill_during, restore, save_days, saved_catalog, succeed, table_files, table_of,
+  Files, after_each_kill, after_each_power_cut, archive_files, copy_disk, date, deliver,
+  expect_days, finished_files, kill_during, night_files, restore, save_days, saved_catalog, succeed,
+  table_files, table_of,
 }
 
 fn damage(path: Str, is_removed: Bool) {
@@ -188,6 +190,65 @@ test "nor does a run of killed changes, with damage after each" (limit: Few, cha
       for _ in 0..Sim.below(3) { damage(sim.one_of(paths), is_removed: Sim.below(2) == 0) }
     }
 
-    expect_safe(:save_later, sound_tables())
+    // Without its note, a killed save's file shows a catalog from an old backup.
+    if read_catalog().is_behind(night_files()) {
+      files = archive_files()
+      expect run_command("a {Change.save_later.command}").exit_code == 3
+      expect archive_files() == files
+    } else {
+      expect_safe(:save_later, sound_tables())
+    }
+  })
+}
+
+test "if the save that brings them back is interrupted, the next one does" with scenarios {
+  set_time_limit(120s)
+  with_lost_fourth(() => {
+    (fifth, sixth) = (deliver(5), deliver(6))
+    var seen = Set<Files>()
+    after_each_kill(fifth, _ => after_each_power_cut(() => {
+      if not seen.add(finished_files()) { return }
+      is_lost_night_newest = not succeed("list").contains(date(5))
+      expect run_command("a {sixth}").exit_code == if is_lost_night_newest { 3 } else { 0 }
+      expect_days([1, 2, 3, 6])
+    }))
+  })
+}
+
+test "a passing read error doesn't cost the only copy" with scenarios {
+  removed = each(0..2)
+  with_lost_fourth(() => {
+    remove_file(copies[removed])
+    (fifth, sixth, start) = (deliver(5), deliver(6), copy_disk())
+    for calls in 0..400 {
+      restore(start)
+      main_host().edit_disk(disk => disk.failing_calls = [calls])
+      _ = run_command("a {fifth}")
+      was_reached = main_host().edit_disk(disk => replace(edit disk.failing_calls, []).is_empty())
+      if not was_reached { return }
+
+      _ = run_command("a {sixth}")
+      expect_days([1, 2, 3, 6])
+    }
+
+    panic("a save makes fewer calls than that")
+  })
+}
+
+test "the lost night's original brings them all back, with no whole copy" with scenarios {
+  with_lost_fourth(() => {
+    _ = succeed(deliver(4))
+    expect_days([1, 2, 3, 4])
+    expect night_files().filter(name => not name.ends_with(".diff")) == ["2020-03-04.csv"]
+    expect read_file("a/current.csv") == table_of(4)
+  })
+}
+
+test "a current.csv that can't be read doesn't stop a change while nothing is lost" with scenarios {
+  scenarios.run(main.main, autostart: false, () => {
+    save_days(2, limit: 30)
+    main_host().run_function(() => file_details.chmod("a/current.csv", 0o200))
+    _ = succeed(deliver(3))
+    expect_days([1, 2, 3])
   })
 }
