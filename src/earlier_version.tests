@@ -55,7 +55,10 @@ test "a thinning that would rewrite a lost official night is refused" with scena
     for path in ["a/nights/2025-03-04.csv", "a/current.csv"] { write_file(path, fourth) }
 
     lost = "nights/2025-03-02.from-2025-03-03.diff"
-    expect_failure("thin --days 1", 3, "{lost} is damaged: it's missing")
+    for command in ["thin --days 1 --dry-run", "thin --days 1"] {
+      expect_failure(command, 3, "{lost} is damaged: it's missing")
+    }
+
     expect succeed("get 2025-03-03") == third
   })
 }

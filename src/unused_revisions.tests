@@ -175,12 +175,15 @@ test "a lost revision can be dropped, unless a night that stays is lost with it"
   })
 }
 
-test "a dropped revision's file goes even while the one in use is missing" with scenarios {
+test "a night isn't cut down while its revision in use is lost" with scenarios {
+  (option, is_removed) = (each("", "--dry-run"), each(false, true))
   with_revisions(2, in_use: 2, limit: 0, () => {
-    remove_file("a/nights/2020-03-01.revision-2.csv")
-    trace_of_it = "2020-03-01.revision-2.from-2020-03-02.diff"
-    write_file("a/nights/{trace_of_it}", "this may be all that's left")
-    expect succeed(thin_unused) == "dropped 2020-03-01 revision 1\n"
-    expect table_files() == [trace_of_it, "2020-03-02.csv"]
+    path = "a/nights/2020-03-01.revision-2.csv"
+    if is_removed { remove_file(path) } else { write_file(path, "scribbled on") }
+    files = archive_files()
+    outcome = run_command("a {thin_unused} {option}")
+    expect outcome.exit_code == 3 and outcome.stdout == "" and outcome.stderr.contains(date(1))
+    expect archive_files() == files
+    expect succeed("get {date(1)} --revision 1") == revision_of(1, 1)
   })
 }
