@@ -88,6 +88,7 @@ table Change     | command: Str {
   shorten        | "limit 0"
   lengthen       | "limit 9"
   thin           | "thin --days 1 --weeks 2"
+  thin_unused    | "thin --days 1 --weeks 2 --drop-unused"
 }
 
 fn read_catalog() -> Catalog { catalog_format.decode(saved_catalog()) }
@@ -130,6 +131,10 @@ fn expect_none_destroyed(were_sound: Set<Text>) {
   for revision in read_catalog().revisions {
     expect are_sound.has(revision.sha256) or not were_sound.has(revision.sha256)
   }
+
+  // The 1st always stays, but may be cut down.
+  first_night = Set.of([1, 8].map(number => checksum(deliveries[number])))
+  expect are_sound.has_any(first_night) or not were_sound.has_any(first_night)
 }
 
 // A change that's made also brings back every table that it could.
@@ -165,8 +170,8 @@ fn after_each_kill_and_loss(command: Str, check: fn(Set<Text>)) {
 
 test "no change destroys a last sound table, whatever was killed and then damaged" with scenarios {
   set_time_limit(120s)
-  first = each(Change.all)
-  with_history(limit: 3, () => after_each_kill_and_loss(first.command, were_sound => {
+  (first, limit) = (each(Change.all), each(0, 3))
+  with_history(limit, () => after_each_kill_and_loss(first.command, were_sound => {
     damaged = copy_disk()
     for second in Change.all {
       expect_safe(second, were_sound)
@@ -250,5 +255,62 @@ test "a current.csv that can't be read doesn't stop a change while nothing is lo
     main_host().run_function(() => file_details.chmod("a/current.csv", 0o200))
     _ = succeed(deliver(3))
     expect_days([1, 2, 3])
+  })
+}
+
+// Returns the real thinning's exit code.
+fn thin_as_rehearsed(command: Str) -> Int {
+  (files, were_sound) = (archive_files(), sound_tables())
+  rehearsal = run_command("a {command} --dry-run")
+  expect archive_files() == files
+
+  outcome = run_command("a {command}")
+  expect_none_destroyed(were_sound)
+  expect rehearsal.exit_code == outcome.exit_code
+  expect rehearsal.stdout == outcome.stdout.replace("dropped", "would drop")
+  if outcome.exit_code != 0 {
+    expect outcome.exit_code == 3 and outcome.stdout == "" and outcome.stderr == rehearsal.stderr
+    expect read_catalog() == catalog_format.decode(files.get("a/catalog.json") else [])
+  }
+
+  outcome.exit_code
+}
+
+// Every set of the six files is damaged in turn.
+test "a dry run ends as the thinning does, whatever is damaged" with scenarios {
+  set_time_limit(120s)
+  (limit, change) = (each(0, 1, 2, 9), each(Change.thin, :thin_unused))
+  with_history(limit, () => {
+    (start, names) = (copy_disk(), read_catalog().file_names())
+    for damaged_set in 0..64 {
+      restore(start)
+      damaged = [0, 1, 2, 3, 4, 5].filter(at => (damaged_set >> at) % 2 == 1)
+      for at in damaged { damage("a/nights/{names[at]}", is_removed: at % 2 == 0) }
+      exit_code = thin_as_rehearsed(change.command)
+
+      // Here only the newest table matters, and the one in use on a night that's cut down.
+      is_stopped = damaged.has(5) or (change == :thin_unused and damaged.has(1))
+      if limit == 0 {
+        expect exit_code == if is_stopped { 3 } else { 0 }
+      }
+    }
+  })
+}
+
+test "it also does after a killed change" with scenarios {
+  set_time_limit(120s)
+  first = each(Change.all)
+  with_history(limit: 3, () => after_each_kill_and_loss(first.command, _ => {
+    _ = thin_as_rehearsed(Change.thin_unused.command)
+  }))
+}
+
+test "and with a catalog from an old backup" with scenarios {
+  change = each(Change.save, :use)
+  with_history(limit: 0, () => {
+    backup = saved_catalog()
+    _ = succeed(change.command)
+    write_file("a/catalog.json", backup)
+    expect thin_as_rehearsed(Change.thin.command) == 3
   })
 }
