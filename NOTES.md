@@ -1,10 +1,7 @@
 # Notes
 
 ## Open questions
-- Should `thin --drop-unused` also clear out a night that's official or kept for an official date?
-  Today it doesn't. The ticket only names nights that `--weeks` or `--months` keeps, and a count may
-  have been made from a revision that `use` has since replaced. So such a night keeps every
-  revision (rule 3), even a bad export, and even if it also ends a week or a month.
+None.
 
 ## Rules that must always hold
 1. Every retained revision comes back under its number, byte for byte as it was received. While a
@@ -12,7 +9,8 @@
 2. A kill, a power cut or a full disk leaves the history as it was before the command, or as it
    would be after it. That includes the change that first gives an old catalog its checksum.
 3. An official count date is never thinned away, and nor is the newest night, or one that has ever
-   been kept for an official date. Each of these keeps all the revisions that it has.
+   been kept for an official date. Each of these keeps all the revisions that it has, even with
+   `--drop-unused`.
 4. No retrieval reads more difference files than the configured limit.
 5. Nobody is handed a wrong table. If a night is damaged, they're told so.
 6. Commands that run at the same time act as if one ran after the other.
@@ -50,7 +48,8 @@
 - Whoever thins gives the days, weeks and months. Saving never thins. Weeks run from Monday to
   Sunday.
 - With `--drop-unused`, a night outside the last `--days` that only `--weeks` or `--months` keeps
-  loses the revisions that aren't in use. Their files go even if the revision in use is lost.
+  loses the revisions that aren't in use. If an interruption leaves their files behind, and the one
+  in use is then lost, those files stay until it's mended or replaced, or its night is thinned away.
 - A dropped revision still counts in `list`'s "of 3", in whether `verify` names a revision by its
   number, and in the next correction's number. That ends when its night is thinned away.
 - Thinning is refused if it would have to rewrite a lost night, since the nights around it may be

@@ -20,7 +20,8 @@ moved or dropped since.
 
 - `thin` keeps every night of the last `--days`, and the last night of each of the last `--weeks`
   and `--months`, all counted from the newest night. Official dates always stay. `--dry-run` shows
-  what would go.
+  what would go. It reads the tables that the thinning would, and if damage would stop that, it also
+  exits with 3 and lists nothing.
 - `thin` is refused if it would have to rewrite a lost night, since the nights around it may be
   needed to bring that back. So a lost official night can stop all thinning. Saving goes on.
 - After an interruption, every night can be retrieved at once. Run the command again to finish it.
@@ -87,6 +88,8 @@ succeeded.
   its revision in use. Each other one gets a line, such as `dropped 2026-08-31 revision 1`.
 - **A night that's official or kept for an official date keeps every revision,** since a count may
   have been made from one that's no longer in use.
+- If a night that would be cut down has lost its revision in use, `thin` names it, exits with 3 and
+  drops nothing. Mend that revision, or `use` a sound one.
 - `get --revision`, `use` and `save` refuse a dropped revision. `correct` takes its table again,
   under a new number. `list` still counts it, as in `revision 2 of 3`.
 - Earlier versions can't read an archive while it has a night that was cut down.
@@ -175,8 +178,8 @@ Here a *counted* night is one that's official or kept for an official date.
   that they read. Telling whether those were a finished table is only tested.
 - `official`, `use` and `limit` only succeed once the catalog has what they were asked for.
 
-These rules are about what the catalog lists. A table that it lists may since have been damaged, so
-`--drop-unused` can drop a sound revision and keep a lost one. Run `verify` first.
+These rules are about what the catalog lists. A table that it lists may since have been damaged.
+That `--drop-unused` never drops a sound revision and keeps a lost one is only tested.
 
 **The files**
 - Apart from `get`'s output, only `init` and one function, `Archive.commit`, change any file. Each
@@ -224,6 +227,7 @@ SHA-256. They don't say that a command succeeds.
 - That catalog.json reads back as it was written, and that an earlier version's archive rebuilds.
 - That no change destroys a retained revision's last sound table, and that one that's made brings it
   back, after a kill at each step of any change and damage to each file.
+- That a dry run ends as the thinning does, with any set of files damaged.
 - Finding damage, which revisions `verify` calls lost, and noticing a catalog from an old backup.
 - That valid commands succeed, what they print, and that `get` writes out the table it checked.
 - Refusing a half-written table, with a writer that comes at each step of reading it.

@@ -9,6 +9,7 @@ import bytes
 import file_trees
 import io
 import system { Disk }
+import time { Date }
 import ./catalog {
   Catalog, Form, RevisionId, checksum, keeps_essentials, keeps_tables, pending_note_name,
   tally_name,
@@ -315,6 +316,7 @@ pub fn Archive.commit(edit self, take next: Catalog, arriving: Table? = none) {
   }
 
   @check_catalog()
+  @check_nights_cut_down(next)
   @folder.make_folders(nights_folder)
 
   // What an interrupted run left behind may be taking the room that this one needs.
@@ -332,6 +334,34 @@ pub fn Archive.commit(edit self, take next: Catalog, arriving: Table? = none) {
 
   @remove_leftovers()
   if newest is some(current) { @folder.save(current_file, current.contents) }
+}
+
+// Fails on the damage that would stop a commit of this thinning, but changes nothing.
+pub fn Archive.rehearse(self, next: Catalog) {
+  @check_catalog()
+  @check_nights_cut_down(next)
+
+  // A commit needs the newest table, and those on both sides of each file that it writes.
+  in_force = Set.of(@catalog.file_names())
+  var needed = List<RevisionId>()
+  for at, revision in next.revisions {
+    if in_force.has(next.file_name(at)) and at + 1 < next.revisions.size { continue }
+    needed.push(revision.id())
+    if not revision.is_whole { needed.push(next.revisions[at + 1].id()) }
+  }
+
+  if @find_losses(needed).last() is some(loss) { fail copy loss.cause }
+}
+
+// If a night's revision in use is lost, one that would be dropped may be its last sound table.
+fn Archive.check_nights_cut_down(self, next: Catalog) {
+  staying = Set.of(next.ids())
+  losses = @find_losses(next.ids_in_use(@catalog.ids().filter(id => not staying.has(id))))
+  for loss in losses {
+    Log.line("yesterday: {loss.id.date} can't be cut down, since its revision in use is lost")
+  }
+
+  if losses.first() is some(loss) { fail copy loss.cause }
 }
 
 spec fn is_needed(in_force: Catalog, path: Str) -> Bool {
@@ -485,7 +515,7 @@ fn Archive.remove_leftovers(self) {
   // It may also have removed a later night's file without syncing. If that came back without its
   // note, the catalog would seem to be behind.
   @folder.sync(nights_folder)
-  for name in @catalog.leftovers(@night_files()) { @remove_night_file(name) }
+  for name in @catalog.leftovers(@night_files(), @survey.lost_nights) { @remove_night_file(name) }
 }
 
 fn Archive.remove_night_file(self, name: Str) {

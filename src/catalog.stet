@@ -234,6 +234,11 @@ pub fn Catalog.dates(self) -> List<Date> {
 
 pub fn Catalog.ids(self) -> List<RevisionId> { @revisions.map(revision => revision.id()) }
 
+// Returns the revision in use on each retained night that one of these belongs to.
+pub fn Catalog.ids_in_use(self, ids: [RevisionId]) -> List<RevisionId> {
+  ids.filter_map(id => @revisions[try @find(id.date)].id())
+}
+
 // Returns the position of a night's revision in use.
 pub fn Catalog.find(self, date: Date) -> Size? {
   claim every at, revision in @revisions {
@@ -352,16 +357,17 @@ pub fn Catalog.file_names(self) -> List<Text> {
   List.filled_by(@revisions.size, at => @file_name(at))
 }
 
-// Returns the files among `present` that have been replaced, or were never put in force.
-pub fn Catalog.leftovers(self, present: [Text]) -> List<Text> {
+// Returns the files among `present` that have been replaced, or were never put in force. A
+// night in `lost` keeps its dropped revisions' files, since one may be its last sound table.
+pub fn Catalog.leftovers(self, present: [Text], lost: [Date] = []) -> List<Text> {
   needed = Set.of(@file_names())
 
-  // If a night's own file is missing, another of that date may be all that's left of it. A
-  // dropped revision's file can't be that.
+  // If a night's own file is missing, another of that date may be all that's left of it.
   missing = @missing_dates(present)
   has_tally = present.has(tally_name(@amendments))
   present.filter(name => {
-    is_spent = (id_of_file(name) is some(id) and (not missing.has(id.date) or @dropped.has(id)))
+    is_spent = (id_of_file(name) is some(id)
+        and not if @dropped.has(id) { lost.has(id.date) } else { missing.has(id.date) })
       or (has_tally and count_of_tally(name) is some(count) and count < @amendments)
     not needed.has(name) and (is_spent or file_trees.is_unfinished(name))
   })

@@ -396,8 +396,10 @@ pub fn thin(path: Path, policy: Policy, is_dry_run: Bool) {
 
   var dropped = List<Text>()
   if is_dry_run {
-    var trial = archive.open_to_read(path).into_catalog()
+    opened = archive.open_to_read(path)
+    var trial = copy opened.catalog
     dropped = drop_unneeded(edit trial, policy)
+    opened.rehearse(trial)
   } else {
     change(path, (edit next) => dropped = drop_unneeded(edit next, policy))
   }

@@ -5,9 +5,14 @@ part of archive
 // The table of a retained revision that can't be retrieved, and the file that gave it.
 pub data Spare { id: RevisionId, contents: List<u8>, file: Text }
 
-// What a change has to know of damage before it removes or overwrites anything. There may be
-// several spares. This has the latest, since mending that may bring back the revisions before it.
-pub data Survey { damage_to_newest: Damaged? = none, spare: Spare? = none }
+// What a change has to know of damage before it removes or overwrites anything.
+pub data Survey {
+  damage_to_newest: Damaged? = none,
+  // This is the latest one, since mending it may bring back the revisions before it.
+  spare: Spare? = none,
+  // The nights whose revision in use is lost, among those with a file of one that isn't retained.
+  lost_nights: List<Date> = [],
+}
 
 // A file that may give a revision's table. It's stray if the catalog doesn't name it.
 data Source { path: Text, form: Form, is_stray: Bool }
@@ -19,6 +24,9 @@ fn Archive.take_survey(self) -> Survey {
 
   sources = @sources(newest)
   suspects = sources.filter(source => source.is_stray).map(source => source.form.id)
+  unretained = suspects.filter(id => @catalog.find_revision(id) is none)
+  survey.lost_nights = @find_losses(@catalog.ids_in_use(unretained)).map(loss => loss.id.date)
+
   var lost = @find_losses(suspects).map(loss => loss.id)
 
   // A read error may not happen twice, and the two answers have to agree.

@@ -187,3 +187,38 @@ test "a night isn't cut down while its revision in use is lost" with scenarios {
     expect succeed("get {date(1)} --revision 1") == revision_of(1, 1)
   })
 }
+
+test "the refusal names each such night, even if the damage is in another's file" with scenarios {
+  scenarios.run(main.main, autostart: false, () => {
+    _ = succeed("init")
+    _ = deliver(1)
+    for night in ["2020-01-31", "2020-02-29"] {
+      for command in ["save {night} in1", reissue(1, 2).replace(date(1), night)] {
+        _ = succeed(command)
+      }
+    }
+
+    for day in [2, 3] { _ = succeed(deliver(day)) }
+    path = "nights/2020-03-02.from-2020-03-03.diff"
+    remove_file("a/{path}")
+    expect run_command("a thin --days 2 --months 3 --drop-unused") == CommandResult {
+      exit_code: 3,
+      stderr: "yesterday: 2020-01-31 can't be cut down, since its revision in use is lost\n"
+        + "yesterday: 2020-02-29 can't be cut down, since its revision in use is lost\n"
+        + "yesterday: {path} is damaged: it's missing\n",
+    }
+  })
+}
+
+test "a dropped revision's leftover file stays just while the one in use is lost" with scenarios {
+  with_revisions(2, in_use: 2, limit: 0, () => {
+    _ = succeed(thin_unused)
+    write_file("a/nights/2020-03-01.csv", revision_of(1, 1))
+    write_file("a/nights/2020-03-01.revision-2.csv", "scribbled on")
+    for command in [deliver(3), "limit 0"] { _ = succeed(command) }
+    expect read_file("a/nights/2020-03-01.csv") == revision_of(1, 1)
+
+    _ = succeed(reissue(1, 2))
+    expect table_files() == ["2020-03-01.revision-2.csv", "2020-03-02.csv", "2020-03-03.csv"]
+  })
+}
