@@ -3,8 +3,8 @@ import json
 import server/scenarios { read_file, run_command, write_file }
 import ./main
 import ./helpers {
-  archive_files, date, deliver, deliver_late, expect_days, night_files, reissue, remove_checksum,
-  save_days, saved_catalog, succeed,
+  archive_files, date, deliver, deliver_late, expect_days, expect_failure, night_files, reissue,
+  remove_checksum, save_days, saved_catalog, succeed, table_of,
 }
 
 fn with_days(last_day: Int, limit: Int, scene: fn()) {
@@ -153,15 +153,27 @@ test "so is one that had another table for a late night, or had no checksum" wit
   })
 }
 
+const too_old: Str = "catalog.json is damaged: it's older than the files in nights/"
+
 fn expect_catalog_to_be_behind() {
   files = archive_files()
   for command in ["verify", deliver(3), deliver(5), reissue(3, 3), "use {date(3)} 1", "limit 1"] {
     outcome = run_command("a {command}")
     expect outcome.exit_code == 3 and archive_files() == files
-    expect outcome.stderr.ends_with(
-      "catalog.json is damaged: it's older than the files in nights/\n"
-    )
+    expect outcome.stderr.ends_with("{too_old}\n")
   }
+}
+
+test "get doesn't hand out a table that was replaced after the backup" with scenarios {
+  with_days(2, limit: 0, () => {
+    _ = succeed("official {date(1)}")
+    backup = saved_catalog()
+    for command in [reissue(1, 2), "use {date(1)} 2"] { _ = succeed(command) }
+
+    write_file("a/catalog.json", backup)
+    for command in ["verify", "get {date(1)}"] { expect_failure(command, 3, too_old) }
+    expect succeed("get {date(1)} --revision 1") == table_of(1)
+  })
 }
 
 // The rest follow README.md.
