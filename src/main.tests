@@ -7,7 +7,8 @@ import ./catalog { RevisionId }
 import ./catalog_format
 import ./helpers {
   archive_files, date, deliver, deliver_late, expect_days, expect_failure, expect_revisions,
-  kill_during, night_files, reissue, revision_of, save_days, succeed, table_files, table_of,
+  kill_during, night_files, reissue, revision_of, save_days, saved_catalog, succeed, table_files,
+  table_of,
 }
 
 fn with_days(last_day: Int, limit: Int, scene: fn()) {
@@ -661,6 +662,44 @@ test "a backup that lacks a saved night or a correction is reported, and no chan
       outcome = run_command("a {command}")
       expect archive_files() == files
       expect outcome.exit_code == 3 and outcome.stderr.contains("catalog.json is damaged")
+    }
+  })
+}
+
+// The backup may also lack a saved night, a mark, a thinning or a limit, or nothing at all.
+test "with a backup's catalog, readers are told of any amendment that it lacks" (
+  limit: Few,
+  before_backup: FewActions,
+  after_backup: FewActions,
+) with scenarios {
+  with_days(1, limit, () => {
+    var model = Model { limit, days: [1] }
+    for action in [Action.save(1), :correct(0, false)] + before_backup { model.run_to_end(action) }
+    (backup, backed_up) = (saved_catalog(), copy model)
+    listings = ["list"] + model.days.map(day => "revisions {date(day)}")
+    outputs = listings.map(command => succeed(command))
+
+    var is_amended = false
+    for action in after_backup {
+      before = copy model
+      model.run_to_end(action)
+      if action is :late(_) | :correct(_, _) | :use(_, _) and model != before { is_amended = true }
+    }
+
+    write_file("a/catalog.json", backup)
+    too_old = "yesterday: catalog.json is damaged: it's older than the files in nights/\n"
+    for at, command in listings {
+      expect run_command("a {command}")
+        == CommandResult { stdout: outputs[at], stderr: if is_amended { too_old } else { "" } }
+    }
+
+    for day in backed_up.days + model.days {
+      number = backed_up.revisions(day).in_use
+      (plain, by_number) =
+        (run_command("a get {date(day)}"), run_command("a get {date(day)} --revision {number}"))
+      expect by_number.stderr != too_old
+      expect plain
+        == if is_amended { CommandResult { exit_code: 3, stderr: too_old } } else { by_number }
     }
   })
 }
