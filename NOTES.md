@@ -73,7 +73,9 @@ None.
   refused before it opens the archive, such as the save of a blank table, doesn't look at it.
 - Changes are refused, and `verify` fails, if nights/ has a later night than catalog.json, unless a
   note shows that its save never finished. The same goes for a catalog from before a finished
-  correction, late night or `use`. Any other old catalog isn't noticed, though it may lack an
+  correction, late night or `use`. Only that second kind also stops plain `get`, for every date,
+  and makes `list` and `revisions` warn. Any other old catalog isn't noticed, though it may lack an
   official mark.
+- If nights/ can't be listed, plain `get` exits with 4, and `list` and `revisions` only warn.
 - A save joins the queue once it has read its table, and `get` leaves it before writing one out.
 - Files in nights/ with other names are left alone. Links inside the archive aren't followed.

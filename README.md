@@ -38,6 +38,9 @@ moved or dropped since.
   nights/ may be a lost night's last sound copy, and the next save brings the night back from it.
 - catalog.json has a checksum. If damage or an edit changes what it says, every command exits with 3
   and changes nothing.
+- If catalog.json is restored from before a finished correction, late night or `use`, it may have
+  the wrong table in use. Plain `get` then exits with 3, `list` and `revisions` warn, and
+  `get --revision` still works.
 - An earlier version's archive works as it is, and gets its checksum from its next change. Earlier
   versions can't read it after that. The checksum vouches for whatever the catalog said then, so run
   `verify` and look over `list` first. Its nights are each revision 1.
@@ -228,7 +231,8 @@ SHA-256. They don't say that a command succeeds.
 - That no change destroys a retained revision's last sound table, and that one that's made brings it
   back, after a kill at each step of any change and damage to each file.
 - That a dry run ends as the thinning does, with any set of files damaged.
-- Finding damage, which revisions `verify` calls lost, and noticing a catalog from an old backup.
+- Finding damage, which revisions `verify` calls lost, and noticing a catalog from an old backup,
+  also in `get`, `list` and `revisions`.
 - That valid commands succeed, what they print, and that `get` writes out the table it checked.
 - Refusing a half-written table, with a writer that comes at each step of reading it.
 - The other refusals, such as of a night after tomorrow, of an output inside the archive, or of

@@ -497,9 +497,16 @@ fn difference_file(newer: [u8], older: [u8]) -> List<u8> {
 
 // Fails if a night was saved, or the history amended, after this catalog was written.
 pub fn Archive.check_catalog(self) {
-  if @catalog.is_behind(@night_files()) {
-    fail Damaged { file: catalog_file, reason: "it's older than the files in {nights_folder}/" }
-  }
+  if @catalog.is_behind(@night_files()) { fail old_catalog() }
+}
+
+// Fails if this catalog may be wrong about which revisions are in use.
+pub fn Archive.check_amendments(self) {
+  if @catalog.lacks_amendments(@night_files()) { fail old_catalog() }
+}
+
+fn old_catalog() -> Damaged {
+  Damaged { file: catalog_file, reason: "it's older than the files in {nights_folder}/" }
 }
 
 // Returns their names, sorted.

@@ -378,7 +378,12 @@ pub fn Catalog.leftovers(self, present: [Text], lost: [Date] = []) -> List<Text>
 pub fn Catalog.is_behind(self, present: [Text]) -> Bool {
   dates = present.filter_map(name => id_of_file(name)?.date)
   dates.any(date => @is_awaited(date) and not present.has(pending_note_name(date)))
-    or present.any(name => count_of_tally(name) is some(count) and count > @amendments)
+    or @lacks_amendments(present)
+}
+
+// No interruption makes this true, not even an earlier version's save, which left no note.
+pub fn Catalog.lacks_amendments(self, present: [Text]) -> Bool {
+  present.any(name => count_of_tally(name) is some(count) and count > @amendments)
 }
 
 // An empty file's name keeps a tally of the amendments. The tables' own files can't show them,

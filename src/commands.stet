@@ -289,6 +289,7 @@ fn retrieve(path: Path, date: Date, number: Int?) -> List<u8> {
   claim Archive.rebuild.calls.size <= 1
 
   opened = archive.open_to_read(path)
+  if number is none { opened.check_amendments() }
   opened.rebuild(locate(opened.catalog, date, number))
 }
 
@@ -298,8 +299,23 @@ fn locate(retained: Catalog, date: Date, number: Int?) -> Size {
   retained.find_revision(id) else fail Refusal.no_such_revision(id)
 }
 
+// A listing helps in recovering an archive, so trouble in nights/ is only a warning.
+fn catalog_to_list(path: Path) -> Catalog {
+  opened = archive.open_to_read(path)
+  opened.check_amendments() catch failure {
+    warning = match failure {
+      Damaged(cause) => cause.message()
+      io.Error(e) => e.unquoted()
+    }
+
+    Log.line("yesterday: {system.unquoted_line(warning)}")
+  }
+
+  opened.into_catalog()
+}
+
 pub fn list(path: Path) {
-  retained = archive.open_to_read(path).into_catalog()
+  retained = catalog_to_list(path)
   var lines = List<Text>()
   for at in 0..retained.revisions.size {
     if retained.is_in_use(at) { lines.push(describe_night(retained, at)) }
@@ -330,7 +346,7 @@ fn describe_night(retained: Catalog, at: Size) -> Text {
 }
 
 pub fn list_revisions(path: Path, date: Date) {
-  retained = archive.open_to_read(path).into_catalog()
+  retained = catalog_to_list(path)
   in_use = retained.revisions[retained.find(date) else fail NotRetained { date }].number
   revisions = retained.revisions.filter(revision => revision.date == date)
   for revision in revisions.sorted_by(each => each.number) {

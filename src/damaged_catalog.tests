@@ -1,6 +1,6 @@
 // Damages catalog.json, and runs the real main on it.
 import json
-import server/scenarios { read_file, run_command, write_file }
+import server/scenarios { CommandResult, main_host, read_file, run_command, write_file }
 import ./main
 import ./helpers {
   archive_files, date, deliver, deliver_late, expect_days, expect_failure, night_files, reissue,
@@ -173,6 +173,26 @@ test "get doesn't hand out a table that was replaced after the backup" with scen
     write_file("a/catalog.json", backup)
     for command in ["verify", "get {date(1)}"] { expect_failure(command, 3, too_old) }
     expect succeed("get {date(1)} --revision 1") == table_of(1)
+  })
+}
+
+test "an earlier version's killed save, which left no note, doesn't trouble readers"
+    with scenarios {
+  with_days(2, limit: 9, () => {
+    write_file("a/nights/{date(3)}.csv", table_of(3))
+    expect_failure("verify", 3, too_old)
+    expect_days([1, 2])
+    for command in ["list", "revisions {date(1)}"] { _ = succeed(command) }
+  })
+}
+
+test "list still works for someone who may not look in nights/" with scenarios {
+  with_days(1, limit: 9, () => {
+    main_host().edit_disk(disk => disk.denied = ["a/nights"])
+    expect run_command("a list") == CommandResult {
+      stdout: "2020-03-01  whole\n",
+      stderr: "yesterday: a/nights: access is denied\n",
+    }
   })
 }
 
