@@ -80,3 +80,12 @@ test "unchanged rows take no space, whatever the first lines say" (
 }
 
 fn heading_line(cells: [u8]) -> Text { cells.map(cell => "h{cell % 5}").join(",") + "\n" }
+
+const mark: Str = "\u{feff}"
+
+fn saved_size(newer: Str, older: Str) -> Size { bytes.encode(between(newer, older)).size }
+
+test "an added column stores no rows after a byte-order mark and a quoted comma" {
+  older = "{mark}\"Name, full\",id\n" + List.filled_by(1000, id => "\"Doe, {id}\",{id}\n").join("")
+  expect saved_size(older.replace("\n", ",y\n"), older) < 50
+}
