@@ -1,3 +1,5 @@
+import codec
+
 fn restore(row: Str) -> Step { :restore(copy row.bytes) }
 
 test "only the rows that were changed or removed are stored" {
@@ -88,4 +90,51 @@ fn saved_size(newer: Str, older: Str) -> Size { bytes.encode(between(newer, olde
 test "an added column stores no rows after a byte-order mark and a quoted comma" {
   older = "{mark}\"Name, full\",id\n" + List.filled_by(1000, id => "\"Doe, {id}\",{id}\n").join("")
   expect saved_size(older.replace("\n", ",y\n"), older) < 50
+}
+
+type Cells = List<[Value; 3]>
+
+// Takes the same columns from each row, and adds a stamp to it.
+fn export(cells: Cells, columns: [u8], stamp: Str) -> Text {
+  table_of(cells.map(row => (columns.map(at => row[at % 3]), Ending.lf))).replace("\n", "{stamp}\n")
+}
+
+test "a byte-order mark on either table costs a few bytes at most" (
+  cells: Cells,
+  newer_columns: List<u8>,
+  older_columns: List<u8>,
+  is_stamped: Bool,
+) {
+  newer = export(cells, newer_columns, if is_stamped { ",Tue" } else { "" })
+  older = export(cells, older_columns, if is_stamped { ",Mon" } else { "" })
+  for (newer_mark, older_mark) in [(mark, mark), (mark, ""), ("", mark)] {
+    (marked_newer, marked_older) = ("{newer_mark}{newer}", "{older_mark}{older}")
+    expect between(marked_newer, marked_older).apply(marked_newer) == marked_older.bytes
+    expect saved_size(marked_newer, marked_older) <= saved_size(newer, older) + 8
+  }
+}
+
+// Never make these again. They count the mark as part of the first cell, where it hides a quote.
+test "an earlier version's differences between marked tables still apply" {
+  (saved, newer, older) = each(
+    (
+      "82019d3eb663c2337a0001c1027b4b22446f652c2041222c310ac1027b4b22446f652c2042222c320a"
+        + "8205108f90410a63c138af00c138af01c138af02",
+      "\"Name, full\",id,aid\n\"Doe, A\",1,y\n\"Doe, B\",2,n\n",
+      "\"Name, full\",id\n\"Doe, A\",1\n\"Doe, B\",2\n",
+    ),
+    (
+      "82019d3eb662c2337a0002c2337a0305e0",
+      "\"Name\nin full\",id\nAda,1\nBo,2\nCy,3\n",
+      "\"Name\nin full\",id\nBo,2\nCy,3\n",
+    ),
+    (
+      "82019d3eb662c1027b4fefbbbf6e616d652c69642c6461790ac2337a0103"
+        + "8205108f90410a63c138af00c138af01c1b4ec434d6f6e",
+      "name,id,day\nAda,1,Tue\nBo,2,Tue\n",
+      "name,id,day\nAda,1,Mon\nBo,2,Mon\n",
+    ),
+  )
+  found = bytes.try_decode<Difference>(codec.from_hex(saved) else [])
+  expect found?.apply("{mark}{newer}") == "{mark}{older}".bytes
 }
