@@ -25,8 +25,7 @@ None.
 12. No command removes or overwrites the archive's last sound table of a night that stays.
 
 ## Other rules
-- Any bytes are kept, in any encoding, even with ragged rows. Only a blank file is refused. Columns
-  are only recognized between commas, so with another separator a new column stores every row.
+- Any bytes are kept, in any encoding, even with ragged rows. Only a blank file is refused.
 - A table that changes while it's read is refused even if its writer has finished by then. One
   that's replaced by a rename is taken as it was when it was opened.
 - A night can't be dated after tomorrow in UTC.

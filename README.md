@@ -160,6 +160,24 @@ takes 0.6 MB, and a save about 1 s and 400 MB of memory. Going back 30 differenc
 9 s if a date stamp changes in every row. Correcting the oldest night of such a chain takes about
 three times as long as retrieving it, and correcting the newest as long as a save.
 
+### Exports that make large differences
+Rows are compared whole, so a row that differs in any cell is stored. Added, dropped and moved
+columns, a stamp that's the same in every row, and a UTF-8 byte-order mark are allowed for. These
+aren't, and can make a difference larger than its table. It still comes back exactly.
+
+| The export has | It stores nearly every row |
+|-|-|
+| Row numbers | when a row is added or removed near the top |
+| A time stamp that changes partway down | every night |
+| A totals row with as many cells as the header | every night, if the rows have a date stamp |
+| A title line above the header | with a date stamp, or when a column is added |
+| A comma at the end of each row, but not of the header | with a date stamp, or when a column is added |
+| A separator other than a comma | with a date stamp, or when a column is added |
+| Lines that end with just CR | whenever anything changes |
+
+Earlier versions can't read a difference that this one made from or to a table with a byte-order
+mark, and call it damaged.
+
 ## What's proved
 Here a *counted* night is one that's official or kept for an official date.
 

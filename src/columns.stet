@@ -11,8 +11,6 @@ pub type Column =
 
 pub data Cell { column: Size, value: List<u8> }
 
-const byte_order_mark: [u8] = [0xef, 0xbb, 0xbf]
-
 // Matches columns by their headings. Returns none if the rows are best compared as they are.
 pub fn older_layout(newer: [u8], older: [u8]) -> Layout? {
   (newer_rows, older_rows) = (rows.split(newer), rows.split(older))
@@ -112,7 +110,7 @@ data Heading { name: List<u8>, repeat: Int }
 fn positions(header: [u8]) -> Map<Heading, Size> {
   var found = Map<Heading, Size>(), counts = Map<List<u8>, Int>()
   for at, cell in rows.cells(header) {
-    name = (cell.strip_prefix(byte_order_mark) else cell).trim_chars("\"")
+    name = rows.without_mark(cell).trim_chars("\"")
     edit repeat = counts.get_or_insert(name, 0)
     repeat += 1
     found[Heading { name, repeat }] = at

@@ -10,19 +10,30 @@ pub Difference is Bytes { is_saved = true }
 
 // Each step gives the older table's next rows. Rows of the newer table that no step names are the
 // ones that were added or changed since.
+//
+// If the first step is a mark, the rest are between the tables without their marks. Earlier
+// versions left a mark in the first cell, and their differences still have to be read that way.
 pub type Step =
   | keep(from: Size, to: Size)           // these rows of the newer table
   | refill(at: Size, cells: List<Cell>)  // one of its rows, with cells of dropped columns
   | restore(row: List<u8>)               // a row that has since been changed or removed
+  | mark(older_mark: List<u8>)           // the older table's byte-order mark, or nothing
 
 pub fn between(newer: [u8], older: [u8]) -> Difference {
-  layout = columns.older_layout(newer, older)
-  Difference { layout, steps: steps_between(in_layout(newer, layout), older, layout) }
+  (newer_body, older_body) = (rows.without_mark(newer), rows.without_mark(older))
+  layout = columns.older_layout(newer_body, older_body)
+  var steps = steps_between(in_layout(newer_body, layout), older_body, layout)
+  if newer_body.size < newer.size or older_body.size < older.size {
+    steps.insert(0, :mark(copy older[..older.size - older_body.size]))
+  }
+
+  Difference { layout, steps }
 }
 
 // Returns the older table, or none if this difference names a row or a cell that `newer` lacks.
 pub fn Difference.apply(self, newer: [u8]) -> List<u8>? {
-  apply_steps(@steps, in_layout(newer, @layout))
+  body = if @steps.first() is some(:mark(_)) { rows.without_mark(newer) } else { newer }
+  apply_steps(@steps, in_layout(body, @layout))
 }
 
 pub proof fn round_trip(newer: [u8], older: List<u8>) {
@@ -38,6 +49,7 @@ fn in_layout(newer: [u8], layout: Layout?) -> List<u8> {
 
 fn steps_between(newer: [u8], older: [u8], layout: Layout?) -> List<Step> {
   claim gives(result, rows.split(newer), older)
+  claim every step in result { step is not :mark(_) }
 
   (newer_rows, older_rows) = (rows.split(newer), rows.split(older))
   var steps = List<Step>(), finder = RowFinder(newer_rows)
@@ -78,7 +90,7 @@ fn Step.apply(self, newer: [[u8]]) -> List<u8>? {
       none
     }
     :refill(at, cells) => columns.with_cells(try newer.get(at), cells)
-    :restore(row) => row
+    :restore(stored) | :mark(stored) => stored
   }
 }
 
@@ -132,7 +144,7 @@ spec fn Step.fits(self, newer: [[u8]]) -> Bool {
   match self {
     :keep(from, to) => from <= to <= newer.size
     :refill(at, cells) => at < newer.size and columns.with_cells(newer[at], cells) is not none
-    :restore(_) => true
+    :restore(_) | :mark(_) => true
   }
 }
 
@@ -141,6 +153,6 @@ spec fn Step.output(self, newer: [[u8]]) -> [u8] {
   match self {
     :keep(from, to) => newer[from..to].flat_map(row => row)
     :refill(at, cells) => columns.with_cells(newer[at], cells) else []
-    :restore(row) => row
+    :restore(stored) | :mark(stored) => stored
   }
 }

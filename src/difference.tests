@@ -138,3 +138,11 @@ test "an earlier version's differences between marked tables still apply" {
   found = bytes.try_decode<Difference>(codec.from_hex(saved) else [])
   expect found?.apply("{mark}{newer}") == "{mark}{older}".bytes
 }
+
+// Never make this again either.
+test "a stored difference that sets the marks aside still applies" {
+  saved = "82019d3eb662c1da2343efbbbfc2337a00028205108f90410a62c138af00c138af01"
+  found = bytes.try_decode<Difference>(codec.from_hex(saved) else [])
+  expect found?.apply("{mark}\"Name, full\",id,aid\nAda,1,y\n")
+    == "{mark}\"Name, full\",id\nAda,1\n".bytes
+}

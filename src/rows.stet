@@ -3,6 +3,11 @@
 // A CSV reader would undo quoting and refuse odd input. An archive has to give back every byte, so
 // these functions only find boundaries, and accept anything.
 
+const byte_order_mark: [u8] = [0xef, 0xbb, 0xbf]
+
+// `split` and `cells` take a mark for part of a cell, and stored differences rely on that.
+pub fn without_mark(contents: [u8]) -> [u8] { contents.strip_prefix(byte_order_mark) else contents }
+
 // Returns the rows, each with its line ending. A line break inside quotes doesn't end a row.
 pub fn split(contents: [u8]) -> List<[u8]> {
   claim result.flat_map(row => row) == contents
