@@ -1,6 +1,6 @@
 // Begins from archives that earlier versions wrote. Most have a catalog with no checksum.
 import json
-import server/scenarios { write_file }
+import server/scenarios { run_command, write_file }
 import ./catalog
 import ./main
 import ./helpers { archive_files, expect_failure, saved_catalog, succeed }
@@ -132,5 +132,93 @@ test "an archive from before revisions takes corrections and a late night" with 
     expect succeed("revisions 2025-03-02")
       == "1  b1cbc59081f7  not in use\n2  87291f55bc56  in use  Registrar added a student\n"
     expect succeed("get 2025-03-02 --revision 1") == first
+  })
+}
+
+// The rest begin from the damaged archives that their owner reported.
+const raised: Str = "id,credits\n101,15\n102,15\n103,6\n"
+
+fn write_protected_catalog(
+  checksum: Str,
+  limit: Int,
+  official: Str,
+  nights: [Text],
+  rest: Str = "",
+) {
+  saved = `{"checksum":"`
+    + checksum
+    + `","catalog":`
+    + "\{\"limit\":{limit},\"official\":[{official}],\"nights\":[{nights.join(",")}]{rest}}}"
+  write_file("a/catalog.json", json.pretty(saved) + "\n")
+}
+
+fn whole(night: Str, contents: Str, rest: Str = "") -> Text {
+  "\{\"date\":\"{night}\",\"sha256\":\"{catalog.checksum(contents)}\",\"is_whole\":true{rest}}"
+}
+
+fn write_files(files: [(Str, Str)]) {
+  for (path, contents) in files { write_file(path, contents) }
+}
+
+fn expect_damage(command: Str, mention: Str) {
+  outcome = run_command("a {command}")
+  expect outcome.exit_code == 3 and outcome.stdout == "" and outcome.stderr.contains(mention)
+}
+
+test "an official night outlives a killed save and damage to the next night" with scenarios {
+  scenarios.run(main.main, autostart: false, () => {
+    sum = "0ec1f1e4b57d58e7fe3f7624e133749440e30c5cf33c9d4be2ebf94c3c861ab8"
+    write_protected_catalog(sum, 30, `"2026-10-15"`, [whole("2026-10-15", first)])
+    copies: List<(Str, Str)> = [("a/current.csv", first), ("a/nights/2026-10-15.csv", first)]
+    write_files(copies + [("16.csv", third), ("17.csv", raised)])
+    expect succeed("save 2026-10-16 16.csv") == ""
+
+    write_files(copies)
+    write_file("a/nights/2026-10-16.pending", "")
+    write_file("a/nights/2026-10-16.csv", "id,credits\n101")
+    expect_damage("save 2026-10-17 17.csv", "2026-10-16")
+    expect succeed("get 2026-10-15") == first
+  })
+}
+
+test "a month's last night keeps its only sound revision" with scenarios {
+  scenarios.run(main.main, autostart: false, () => {
+    sum = "b3154f8c1c0790e2fe150d95c54f75f274994f66165e529ded382ac70f3994cf"
+    nights: List<Text> = [
+      whole("2026-08-31", first),
+      whole("2026-08-31", third, `,"number":2,"reason":"Reissued"`),
+      whole("2026-09-30", raised),
+    ]
+    write_protected_catalog(sum, 0, "", nights, `,"amendments":1`)
+    write_files([
+      ("a/current.csv", raised),
+      ("a/nights/1.amendments", ""),
+      ("a/nights/2026-08-31.csv", first),
+      ("a/nights/2026-09-30.csv", raised),
+    ])
+
+    for option in ["--dry-run", ""] {
+      expect_damage("thin --days 1 --months 3 --drop-unused {option}", "2026-08-31")
+    }
+
+    expect succeed("get 2026-08-31 --revision 1") == first
+  })
+}
+
+test "a restored catalog only gives a replaced table by its number" with scenarios {
+  scenarios.run(main.main, autostart: false, () => {
+    sum = "9a35753abc3e857af82eb94307b43fa66315c59a484a822450e7eb002cdd984f"
+    nights: List<Text> = [whole("2026-10-15", first), whole("2026-10-16", raised)]
+    write_protected_catalog(sum, 0, `"2026-10-15"`, nights)
+    write_files([
+      ("a/current.csv", raised),
+      ("a/nights/2.amendments", ""),
+      ("a/nights/2026-10-15.csv", first),
+      ("a/nights/2026-10-15.revision-2.csv", third),
+      ("a/nights/2026-10-16.csv", raised),
+    ])
+
+    expect_damage("get 2026-10-15", "older")
+    expect succeed("get 2026-10-15 --revision 1") == first
   })
 }
