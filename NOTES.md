@@ -56,7 +56,8 @@ None.
 - A night's file counts as damaged if the disk reports an error for it, but not if access is denied.
 - A lost revision is mended from current.csv, or from the whole copies and differences that an
   interrupted change left for it, if they give its table. It's whole from then on. A file whose own
-  writing never finished, with a name that ends in `~`, isn't used.
+  writing never finished, with a name that ends in `~`, isn't used, and nor is another night that
+  happens to have the same bytes.
 - A new night, a correction, a late night and `use` begin with that mending. Any other change does
   it once it has been made, and if it's refused, leaves those files alone.
 - If the previous night can't be mended, a save still saves the new night, and exits with 3.

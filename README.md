@@ -92,7 +92,7 @@ succeeded.
 - **A night that's official or kept for an official date keeps every revision,** since a count may
   have been made from one that's no longer in use.
 - If a night that would be cut down has lost its revision in use, `thin` names it, exits with 3 and
-  drops nothing. Mend that revision, or `use` a sound one.
+  drops nothing. Mend that revision first, or thin without the option.
 - `get --revision`, `use` and `save` refuse a dropped revision. `correct` takes its table again,
   under a new number. `list` still counts it, as in `revision 2 of 3`.
 - Earlier versions can't read an archive while it has a night that was cut down.
@@ -158,7 +158,8 @@ the next change. `verify` says if it is.
 Tables are held in memory. With 500,000 rows (54 MB), of which 1% change each night, a difference
 takes 0.6 MB, and a save about 1 s and 400 MB of memory. Going back 30 differences takes 4 s, or
 9 s if a date stamp changes in every row. Correcting the oldest night of such a chain takes about
-three times as long as retrieving it, and correcting the newest as long as a save.
+three times as long as retrieving it, and correcting the newest as long as a save. A dry run takes
+more than half as long as its thinning.
 
 ### Exports that make large differences
 Rows are compared whole, so a row that differs in any cell is stored. Added, dropped and moved
