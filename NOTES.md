@@ -60,7 +60,8 @@ None.
   happens to have the same bytes.
 - A new night, a correction, a late night and `use` begin with that mending. Any other change does
   it once it has been made, and if it's refused, leaves those files alone.
-- If the previous night can't be mended, a save still saves the new night, and exits with 3.
+- If the previous night has no such copy, a save still saves the new night, and exits with 3. If a
+  mended revision can't be read back, the command stops there, with 3.
 - If a file that might mend a lost revision can't be read, every change exits with 4, until it can
   be or it's removed. For current.csv, that's so if any revision is lost.
 - Giving a revision's table again mends it even while the newest night is lost, and then leaves

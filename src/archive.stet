@@ -181,7 +181,7 @@ fn Archive.checked(self, at: Size, take contents: List<u8>) -> List<u8> {
   contents
 }
 
-fn Archive.damage(self, at: Size, reason: Str) -> Damaged {
+pub fn Archive.damage(self, at: Size, reason: Str) -> Damaged {
   Damaged { file: night_path(@catalog.file_name(at)), reason }
 }
 

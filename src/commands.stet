@@ -125,12 +125,15 @@ fn save_late(edit opened: Archive, date: Date, take contents: List<u8>) {
 fn mend_from_spares(edit opened: Archive) {
   claim if succeeds { Archive.commit never failed }
   claim if succeeds { is_same_history(old opened.catalog, opened.catalog) }
+  claim if succeeds { opened.survey.spare is none }
 
-  // Spares come latest first. Insisting on that ends this even if a mend can't be read back.
   var mended = opened.catalog.revisions.size
-  while (copy opened.survey.spare) is some(spare)
-      and opened.catalog.find_table(spare.id.date, spare.contents) is some(at)
-      and at < mended {
+  while (copy opened.survey.spare) is some(spare) {
+    at = opened.catalog.find_table(spare.id.date, spare.contents) else panic("it's retained")
+
+    // Spares come latest first, so this one was sound a moment ago. The error may pass.
+    if at >= mended { fail opened.damage(at, "the disk can't read it") }
+
     mend(edit opened, at, spare.contents)
     mended = at
     Log.line("yesterday: {spare.id.date} was damaged, and has been mended from {spare.file}")

@@ -388,3 +388,18 @@ test "a passing read error in current.csv doesn't cost the last spare" with scen
     expect_days([4, 5])
   })
 }
+
+test "a passing read error just after a mend doesn't get that night called lost" with scenarios {
+  with_four_nights(() => {
+    damage(4, is_removed: true)
+    (fifth, start) = (deliver(5), copy_disk())
+    for calls in 0..400 {
+      restore(start)
+      main_host().edit_disk(disk => disk.failing_calls = [calls])
+      expect not run_command("a {fifth}").stderr.contains("can't be retrieved")
+      if main_host().edit_disk(disk => not disk.failing_calls.is_empty()) { return }
+    }
+
+    panic("a save makes fewer calls than that")
+  })
+}
