@@ -58,8 +58,8 @@ None.
   interrupted change left for it, if they give its table. It's whole from then on. A file whose own
   writing never finished, with a name that ends in `~`, isn't used, and nor is another night that
   happens to have the same bytes.
-- A new night, a correction, a late night and `use` begin with that mending. Any other change does
-  it once it has been made, and if it's refused, leaves those files alone.
+- Each change ends with that mending. A new night, a correction, a late night and `use` also begin
+  with it. Any other change that's refused leaves those files alone.
 - If the previous night has no such copy, a save still saves the new night, and exits with 3. If a
   mended revision can't be read back, the command stops there, with 3.
 - If a file that might mend a lost revision can't be read, every change exits with 4, until it can

@@ -98,13 +98,15 @@ fn save_newest(edit opened: Archive, date: Date, take contents: List<u8>) {
   claim before Archive.commit(target, next, _) { keeps_counted_tables(target.catalog, next) }
 
   mend_from_spares(edit opened)
-  damage = copy opened.survey.damage_to_newest
+  is_previous_lost = opened.survey.damage_to_newest is not none
   var next = copy opened.catalog
   next.add(date, contents)
-  if damage is none { next.fold_predecessor() }
+  if not is_previous_lost { next.fold_predecessor() }
   opened.commit(next, Table { id: RevisionId { date, number: 1 }, contents })
 
-  if damage is some(cause) {
+  // A leftover difference may have been waiting for this table.
+  mend_from_spares(edit opened)
+  if is_previous_lost and opened.find_damage(opened.catalog.revisions.size - 2) is some(cause) {
     Log.line("yesterday: {date} was saved, but the night before it can't be retrieved")
     fail cause
   }
@@ -120,8 +122,11 @@ fn save_late(edit opened: Archive, date: Date, take contents: List<u8>) {
   var next = copy opened.catalog
   at = next.add_late(date, contents)
   commit_insertion(edit opened, next, at, contents)
+  mend_from_spares(edit opened)
 }
 
+// Each change ends with this, since a commit that knows of a spare leaves the tidying undone. One
+// that adds a table or puts one into use also begins with it.
 fn mend_from_spares(edit opened: Archive) {
   claim if succeeds { Archive.commit never failed }
   claim if succeeds { is_same_history(old opened.catalog, opened.catalog) }
@@ -176,6 +181,7 @@ fn add_revision(edit opened: Archive, date: Date, take contents: List<u8>, reaso
   var next = copy opened.catalog
   at = next.correct(date, contents, reason)
   commit_insertion(edit opened, next, at, contents)
+  mend_from_spares(edit opened)
   at
 }
 
@@ -219,6 +225,7 @@ pub fn use_revision(path: Path, id: RevisionId) {
   var next = copy opened.catalog
   next.put_in_use(chosen)
   opened.commit(next)
+  mend_from_spares(edit opened)
 }
 
 fn read_delivery(file: Path) -> List<u8> {

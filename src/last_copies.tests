@@ -314,3 +314,17 @@ test "and with a catalog from an old backup" with scenarios {
     expect thin_as_rehearsed(Change.thin.command) == 3
   })
 }
+
+// The leftover is a difference from the very table that's being saved.
+test "a night that only the new one can bring back is mended too" with scenarios {
+  scenarios.run(main.main, autostart: false, () => {
+    save_days(1, limit: 30)
+    leftover = bytes.encode(difference.between(table_of(2), table_of(1)))
+    write_file("a/nights/2020-03-01.from-2020-03-02.diff", leftover)
+    for path in ["a/nights/2020-03-01.csv", "a/current.csv"] { remove_file(path) }
+
+    expect run_command("a {deliver(2)}").exit_code == 0
+    expect_days([1, 2])
+    expect read_file("a/current.csv") == table_of(2)
+  })
+}
