@@ -132,15 +132,11 @@ fn mend_from_spares(edit opened: Archive) {
   claim if succeeds { is_same_history(old opened.catalog, opened.catalog) }
   claim if succeeds { opened.survey.spare is none }
 
-  var mended = opened.catalog.revisions.size
+  var mended = Set<RevisionId>()
   while (copy opened.survey.spare) is some(spare) {
     at = opened.catalog.find_table(spare.id.date, spare.contents) else panic("it's retained")
-
-    // Spares come latest first, so this one was sound a moment ago. The error may pass.
-    if at >= mended { fail opened.damage(at, "the disk can't read it") }
-
+    if not mended.add(spare.id) { fail opened.damage(at, "the disk can't read it") }
     mend(edit opened, at, spare.contents)
-    mended = at
     Log.line("yesterday: {spare.id.date} was damaged, and has been mended from {spare.file}")
   }
 }

@@ -328,3 +328,22 @@ test "a night that only the new one can bring back is mended too" with scenarios
     expect read_file("a/current.csv") == table_of(2)
   })
 }
+
+// The 2nd was thinned away, so nothing says which of its two files is sound.
+test "a dropped night's damaged file doesn't hide its sound one" with scenarios {
+  scenarios.run(main.main, autostart: false, () => {
+    save_days(3, limit: 30)
+    leftovers = archive_files()
+    for command in ["official {date(1)}", "thin --days 1"] { _ = succeed(command) }
+    for path, contents in leftovers {
+      if path.ends_with(".diff") { write_file(path, contents) }
+    }
+
+    for name in ["2020-03-01.from-2020-03-03.diff", "2020-03-02.csv"] {
+      damage("a/nights/{name}", is_removed: false)
+    }
+
+    expect run_command("a {deliver(4)}").exit_code == 0
+    expect_days([1, 3, 4])
+  })
+}

@@ -8,7 +8,7 @@ pub data Spare { id: RevisionId, contents: List<u8>, file: Text }
 // What a change has to know of damage before it removes or overwrites anything.
 pub data Survey {
   damage_to_newest: Damaged? = none,
-  // This is the latest one, since mending it may bring back the revisions before it.
+  // The later revisions are tried first, since mending one may bring back those before it.
   spare: Spare? = none,
   // The nights whose revision in use is lost, among those with a file of one that isn't retained.
   lost_nights: List<Date> = [],
@@ -33,8 +33,7 @@ fn Archive.take_survey(self) -> Survey {
   if newest is none { lost.push_unique(@catalog.revisions[at].id()) }
 
   for id in reverse lost {
-    var tried = List<RevisionId>()
-    survey.spare = @salvage(id, sources, edit tried) else continue
+    survey.spare = @salvage(id, @sources_for(id, sources)) else continue
     break
   }
 
@@ -70,34 +69,52 @@ fn Archive.revision_in_current(self, newest: List<u8>?) -> RevisionId? {
   @catalog.revisions.last_where(revision => revision.sha256 == sha256)?.id()
 }
 
-// Gets a table from any file that gives it. A stray difference may lead through revisions that
-// aren't retained. Two may also lead to each other, so `tried` has the revisions that are being
-// looked for, and those that weren't found.
-fn Archive.salvage(
-  self,
-  id: RevisionId,
-  sources: [Source],
-  edit tried: List<RevisionId>,
-) -> Spare? {
-  if tried.has(id) { return none }
-  tried_before = tried.size
-  tried.push(id)
-
-  for source in sources {
-    if source.form.id != id { continue }
-    var contents = @read_source(source) else continue
-    if source.form.base is some(base) {
-      newer = @salvage(base, sources, edit tried) else continue
-      contents = apply_saved(contents, newer.contents) else continue
+// Returns the files that may lead to a revision, nearest first. Another retained revision's stray
+// files are left out, since if they're needed, it's a spare itself.
+fn Archive.sources_for(self, id: RevisionId, sources: [Source]) -> List<Source> {
+  var found = List<Source>(), ids: List<RevisionId> = [id], done = 0
+  while done < ids.size {
+    next = ids[done]
+    takes_strays = next == id or @catalog.find_revision(next) is none
+    for source in sources {
+      if source.form.id != next or (source.is_stray and not takes_strays) { continue }
+      found.push(source)
+      if source.form.base is some(base) { ids.push_unique(base) }
     }
 
-    if @catalog.find_revision(id) is some(at)
-        and @catalog.revisions[at].sha256 != checksum(contents) {
+    done += 1
+  }
+
+  found
+}
+
+// A file to try, after `steps` differences. If it's another, `newer` is the table to apply it to.
+data Lead { source: Source, newer: List<u8> = [], steps: Size = 0 }
+
+// Follows each whole copy through each difference from it. A revision that isn't retained has no
+// checksum, so every table that turns up for it is followed.
+fn Archive.salvage(self, id: RevisionId, sources: [Source]) -> Spare? {
+  whole_copies = sources.filter(source => source.form.base is none)
+  var leads = whole_copies.reversed().map(source => Lead { source })
+  var seen = Set<(RevisionId, Text)>()
+  while leads.pop() is some(Lead { source, newer, steps }) {
+    var contents = @read_source(source) else continue
+    if source.form.base is not none { contents = apply_saved(contents, newer) else continue }
+
+    (own, sha256) = (source.form.id, checksum(contents))
+    if @catalog.find_revision(own) is some(at) and @catalog.revisions[at].sha256 != sha256 {
       continue
     }
 
-    tried.truncate(tried_before)
-    return Spare { id, contents, file: source.path }
+    if own == id { return Spare { id, contents, file: source.path } }
+
+    // After a `use`, two differences may lead to each other.
+    if not seen.add((own, sha256)) or steps == sources.size { continue }
+    for next in sources {
+      if next.form.base == own {
+        leads.push(Lead { source: next, newer: contents, steps: steps + 1 })
+      }
+    }
   }
 
   none
