@@ -131,6 +131,8 @@ fn mend_from_spares(edit opened: Archive) {
   claim if succeeds { Archive.commit never failed }
   claim if succeeds { is_same_history(old opened.catalog, opened.catalog) }
   claim if succeeds { opened.survey.spare is none }
+  claim before Archive.commit { Archive.commit never failed }
+  claim before Archive.commit(target, next, _) { keeps_counted_tables(target.catalog, next) }
 
   var mended = Set<RevisionId>()
   while (copy opened.survey.spare) is some(spare) {
