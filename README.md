@@ -179,6 +179,19 @@ aren't, and can make a difference larger than its table. It still comes back exa
 Earlier versions can't read a difference that this one made from or to a table with a byte-order
 mark, and call it damaged.
 
+## Known limits
+- If standard output is on a full disk, `get` exits with 4, but any other command that prints exits
+  with 101, even once its change is made.
+- A `thin` that fails after its change is made prints no `dropped` lines, and running it again
+  prints none either. `list` shows what's left.
+- A lost night that's stored whole can stop `limit`, and a `thin` that has nothing to drop, since
+  both turn the whole copies that they don't need into differences.
+- `use` can accept a lost revision, and plain `get` then exits with 3 for that night.
+- If the folder is swapped for another while a save is waiting, as in a restore, the night goes into
+  the old folder.
+- `get --out` to a shell's `>(...)` exits with 4. Use a plain pipe instead.
+- If there's a folder in place of the newest night's file, `save` and `verify` exit with 4, not 3.
+
 ## What's proved
 Here a *counted* night is one that's official or kept for an official date.
 
