@@ -6,14 +6,13 @@ import time { Date }
 import ./archive { Archive, Damaged, Table }
 import ./catalog { Catalog, NotRetained, RevisionId, is_same_history, keeps_counted_tables }
 import ./chains { Limit }
+import ./deliveries
 import ./retention { Policy }
 
 pub type Refusal =
   | already_saved(Date)
   | in_the_future(Date)
   | no_such_revision(RevisionId)
-  | empty_table
-  | still_arriving
   | output_in_archive
 
 pub fn Refusal.message(self) -> Text {
@@ -21,8 +20,6 @@ pub fn Refusal.message(self) -> Text {
     :already_saved(date) => "a different table is already saved for {date}"
     :in_the_future(date) => "{date} is in the future"
     :no_such_revision(id) => "{id.date} has no revision {id.number}"
-    :empty_table => "the table is empty, without even a header"
-    :still_arriving => "another program is still writing the table"
     :output_in_archive => "--out can't be inside the archive"
   }
 }
@@ -42,7 +39,7 @@ pub fn save(path: Path, date: Date, file: Path, may_be_late: Bool) {
   // ahead of UTC.
   if date > time.date(Clock.now() + 24h) { fail Refusal.in_the_future(date) }
 
-  contents = read_delivery(file)
+  contents = deliveries.read(file)
   var opened = archive.open_to_change(path)
   if opened.catalog.find(date) is not none {
     at = opened.catalog.find_table(date, contents) else fail Refusal.already_saved(date)
@@ -152,7 +149,7 @@ pub fn correct(path: Path, date: Date, file: Path, reason: Str) {
   // **What was counted from stays in use.**
   claim before Archive.commit(opened, next, _) { keeps_counted_tables(opened.catalog, next) }
 
-  contents = read_delivery(file)
+  contents = deliveries.read(file)
   var opened = archive.open_to_change(path)
   at = if opened.catalog.find_table(date, contents) is some(known) {
     save_again(edit opened, known, contents)
@@ -224,41 +221,6 @@ pub fn use_revision(path: Path, id: RevisionId) {
   next.put_in_use(chosen)
   opened.commit(next)
   mend_from_spares(edit opened)
-}
-
-fn read_delivery(file: Path) -> List<u8> {
-  source = io.open(file)
-
-  // A pipe can only be read once, and ends when its writer does.
-  contents = if source.stat().kind == :file {
-    read_finished(source, file)
-  } else {
-    source.read_all()
-  }
-
-  if contents.trim().is_empty() { fail Refusal.empty_table }
-  contents
-}
-
-// Returns what the file held at a moment when nobody was writing it. Its size and time miss a write
-// that comes within a tick of the disk's clock, or puts the time back, so it's also read twice.
-fn read_finished(source: io.File, file: Path) -> List<u8> {
-  source.fail_if_changed(() => {
-    if is_being_written(file) { fail Refusal.still_arriving }
-    contents = source.read_all()
-    if is_being_written(file) or source.read_all() != contents { fail Refusal.still_arriving }
-    contents
-  }) catch io.Error { reason: :changed, .. } {
-    fail Refusal.still_arriving
-  }
-}
-
-// There's no answer for a link, so this asks by the file's real name. A pipe has none, and the one
-// behind standard input is outside this program's limits.
-fn is_being_written(file: Path) -> Bool {
-  if file.display() is "/dev/stdin" | "/dev/fd/0" { return false }
-  real = io.real_path(file) catch io.Error { reason: :missing, .. } { return false }
-  io.is_open_for_writing(system.any_path(real)) == true
 }
 
 // With no number, this gives the revision in use.

@@ -9,6 +9,7 @@ import ./archive
 import ./catalog
 import ./chains { Limit }
 import ./commands
+import ./deliveries
 import ./retention
 import ./turns
 
@@ -135,6 +136,7 @@ fn main() -> u8 {
   run(options.archive.path(), options.command) catch failure {
     return match failure {
       commands.Refusal(refusal) => report(exit_refused, refusal.message())
+      deliveries.Unfit(unfit) => report(exit_refused, unfit.message)
       catalog.NotRetained(absent) => report(exit_refused, "no table is retained for {absent.date}")
       catalog.TooLate(late) =>
         report(exit_refused, "{late.date} is older than the newest night, {late.newest}")
