@@ -10,13 +10,11 @@ import file_trees
 import io
 import system { Disk }
 import time { Date }
-import ./catalog {
-  Catalog, Form, RevisionId, checksum, keeps_essentials, keeps_tables, pending_note_name,
-  tally_name,
-}
+import ./catalog { Catalog, RevisionId, checksum, keeps_essentials, keeps_tables }
 import ./catalog_format
 import ./chains { Limit }
 import ./difference { Difference }
+import ./file_names { Form }
 import ./turns
 
 const catalog_file: Str = "catalog.json"
@@ -406,12 +404,12 @@ fn is_mending(in_force: Catalog, arriving: Table?) -> Bool {
 fn Archive.note_pending_night(self, next: Catalog) {
   newest = next.revisions.last() else return
   if not @catalog.is_awaited(newest.date) { return }
-  @folder.save(night_path(pending_note_name(newest.date)), "")
+  @folder.save(night_path(file_names.pending_note(newest.date)), "")
 }
 
 // This comes after the catalog, so that no interruption leaves a tally that's ahead of it.
 fn Archive.record_amendments(self) {
-  path = night_path(tally_name(@catalog.amendments))
+  path = night_path(file_names.tally(@catalog.amendments))
   if @catalog.amendments > 0 and not @folder.exists(path) { @folder.save(path, "") }
 }
 
@@ -522,7 +520,9 @@ fn Archive.remove_leftovers(self) {
   // It may also have removed a later night's file without syncing. If that came back without its
   // note, the catalog would seem to be behind.
   @folder.sync(nights_folder)
-  for name in @catalog.leftovers(@night_files(), @survey.lost_nights) { @remove_night_file(name) }
+  for name in @catalog.removable_leftovers(@night_files(), @survey.lost_nights) {
+    @remove_night_file(name)
+  }
 }
 
 fn Archive.remove_night_file(self, name: Str) {

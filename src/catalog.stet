@@ -1,10 +1,13 @@
-// The list of retained nights' revisions, and which file holds each.
+// The list of retained nights' revisions, and the rules for changing it.
+part catalog_files
+
 import codec
 import file_trees
 import json { Json }
 import sha256
 import time { Date }
 import ./chains { Limit }
+import ./file_names { Form }
 
 // One of a night's tables. If it isn't whole, it's kept as a difference from the next one.
 pub data Revision {
@@ -281,151 +284,6 @@ pub fn Catalog.chains_of(self, wanted: Set<RevisionId>) -> Set<RevisionId> {
   }
 
   needed
-}
-
-// A revision's table never changes, so a name stands for the same thing in a catalog and the next.
-// That's why a new catalog's files can be written while the old one is still in force.
-pub fn Catalog.file_name(self, at: Size) -> Text {
-  require at < @revisions.size
-
-  revision = @revisions[at]
-  revision.id().file_name(if revision.is_whole { none } else { @revisions[at + 1].id() })
-}
-
-// `base` is the revision that it's a difference from, unless it's whole.
-fn RevisionId.file_name(self, base: RevisionId?) -> Text {
-  if base is some(next) { "{@stem()}.from-{next.stem()}.diff" } else { "{@stem()}.csv" }
-}
-
-fn RevisionId.stem(self) -> Text {
-  if @number == 1 { "{@date}" } else { "{@date}.revision-{@number}" }
-}
-
-proof fn same_name_same_ids(
-  one: RevisionId,
-  base: RevisionId?,
-  other: RevisionId,
-  other_base: RevisionId?,
-) {
-  claim if one.file_name(base) == other.file_name(other_base) {
-    one == other and base == other_base
-  } by {
-    cases one.number == 1
-  }
-}
-
-spec fn Catalog.base(self, at: Int) -> RevisionId? {
-  if @revisions.get(at)?.is_whole == false { @revisions.get(at + 1)?.id() } else { none }
-}
-
-pub proof fn same_name_same_tables(was: Catalog, was_at: Size, now: Catalog, now_at: Size) {
-  require keeps_tables(was, now), was_at < was.revisions.size, now_at < now.revisions.size
-
-  // **Names keep their meaning.** If two catalogs share a file, they agree on the table that it
-  // gives, and on the table that it's a difference from.
-  claim if was.file_name(was_at) == now.file_name(now_at) {
-    was.revisions[was_at] == now.revisions[now_at]
-      and (was.revisions[was_at].is_whole
-        or was.revisions[was_at + 1].sha256 == now.revisions[now_at + 1].sha256)
-  }
-
-  same_name_same_ids(
-    was.revisions[was_at].id(),
-    was.base(was_at),
-    now.revisions[now_at].id(),
-    now.base(now_at),
-  )
-}
-
-pub proof fn same_id_same_table(was: Catalog, now: Catalog, at: Size, contents: [u8]) {
-  require keeps_tables(was, now), at < now.revisions.size
-
-  spec id = now.revisions[at].id()
-  claim if was.has_table(id, contents) or now.has_table(id, contents) {
-    checksum(contents) == now.revisions[at].sha256
-  }
-}
-
-pub proof fn Catalog.names_differ(self, one: Size, other: Size) {
-  require one < @revisions.size, other < @revisions.size
-  claim if @file_name(one) == @file_name(other) { one == other }
-
-  same_name_same_tables(self, one, self, other)
-}
-
-pub fn Catalog.file_names(self) -> List<Text> {
-  List.filled_by(@revisions.size, at => @file_name(at))
-}
-
-// Returns the files among `present` that have been replaced, or were never put in force. A
-// night in `lost` keeps its dropped revisions' files, since one may be its last sound table.
-pub fn Catalog.leftovers(self, present: [Text], lost: [Date] = []) -> List<Text> {
-  needed = Set.of(@file_names())
-
-  // If a night's own file is missing, another of that date may be all that's left of it.
-  missing = @missing_dates(present)
-  has_tally = present.has(tally_name(@amendments))
-  present.filter(name => {
-    is_spent = (id_of_file(name) is some(id)
-        and not if @dropped.has(id) { lost.has(id.date) } else { missing.has(id.date) })
-      or (has_tally and count_of_tally(name) is some(count) and count < @amendments)
-    not needed.has(name) and (is_spent or file_trees.is_unfinished(name))
-  })
-}
-
-// Whether the files show a later night or amendment, as when this catalog came from a backup. An
-// interrupted save may leave a later night's file too, but then its note is there.
-pub fn Catalog.is_behind(self, present: [Text]) -> Bool {
-  dates = present.filter_map(name => id_of_file(name)?.date)
-  dates.any(date => @is_awaited(date) and not present.has(pending_note_name(date)))
-    or @lacks_amendments(present)
-}
-
-// No interruption makes this true, not even an earlier version's save, which left no note.
-pub fn Catalog.lacks_amendments(self, present: [Text]) -> Bool {
-  present.any(name => count_of_tally(name) is some(count) and count > @amendments)
-}
-
-// An empty file's name keeps a tally of the amendments. The tables' own files can't show them,
-// since a late night's looks just like one that an interrupted thinning left.
-pub fn tally_name(count: Int) -> Text { "{count}.amendments" }
-
-fn count_of_tally(name: Str) -> Int? { name.strip_suffix(".amendments")?.to_int() }
-
-// The note has to outlast the night's own file, so its name sorts later. Leftovers are removed in
-// that order.
-pub fn pending_note_name(date: Date) -> Text { "{date}.pending" }
-
-fn Catalog.missing_dates(self, present: [Text]) -> List<Date> {
-  names = Set.of(present)
-  @file_names().filter(name => not names.has(name)).filter_map(name => id_of_file(name)?.date)
-}
-
-// Returns none for a name that this program never gave a file. Only earlier versions wrote .lost.
-fn id_of_file(name: Str) -> RevisionId? {
-  if name.cut_last('.') is (stem, some("pending" | "lost")) {
-    return RevisionId { date: try Date.parse(stem), number: 1 }
-  }
-
-  form_of_file(name)?.id
-}
-
-// Whose table a file gives, and whose it's a difference from, unless it's whole.
-pub data Form { id: RevisionId, base: RevisionId? }
-
-pub fn form_of_file(name: Str) -> Form? {
-  if name.strip_suffix(".csv") is some(stem) {
-    return Form { id: try id_of_stem(stem), base: none }
-  }
-
-  (own, some(base)) = (try name.strip_suffix(".diff")).cut_text(".from-") else return none
-  Form { id: try id_of_stem(own), base: try id_of_stem(base) }
-}
-
-fn id_of_stem(stem: Str) -> RevisionId? {
-  (date, digits) = stem.cut_text(".revision-")
-  id = RevisionId { date: try Date.parse(date), number: try (digits else "1").to_int() }
-  if id.number >= 1 and id.stem() == stem { id } else { none }
 }
 
 pub data TooLate { date: Date, newest: Date }

@@ -42,8 +42,9 @@ test "leftovers are neither other people's files nor a night's last trace" {
     "notes.csv", "2026-03-01.csv.bak", "2026-03-01.from-me.diff", "2026-03-01.revision-02.csv",
     "2026-03-01.revision-1.csv", "2026-03-01.revision-b.csv",
   ]
-  expect catalog.leftovers(catalog.file_names() + others + ["2026-03-01.csv"]) == ["2026-03-01.csv"]
-  expect catalog.leftovers(["2026-03-01.csv", "2026-03-04.csv"]).is_empty()
+  expect catalog.removable_leftovers(catalog.file_names() + others + ["2026-03-01.csv"])
+    == ["2026-03-01.csv"]
+  expect catalog.removable_leftovers(["2026-03-01.csv", "2026-03-04.csv"]).is_empty()
 }
 
 test "a saved catalog that breaks the rules isn't read" {
@@ -110,4 +111,14 @@ test "a saved catalog isn't read if a dropped number is in it, or has no night" 
 
   bad = each(`"2026-03-01","number":2`, `"2026-03-09","number":3`)
   expect json.try_decode<Catalog>(saved.replace(`"2026-03-01","number":3`, bad)) is none
+}
+
+test "a note stays for as long as a leftover of its night's first revision does" {
+  var catalog = revised_on([1, 2])
+  leftovers: List<Text> = ["2026-03-01.csv", "2026-03-01.pending"]
+  expect catalog.removable_leftovers(leftovers).is_empty()
+
+  catalog.thin([march(1)], in_use_only: [march(1)])
+  expect catalog.removable_leftovers(leftovers) == leftovers
+  expect catalog.removable_leftovers(leftovers, lost: [march(1)]).is_empty()
 }

@@ -1,13 +1,14 @@
-// Decides which nights are kept whole.
+// Decides which revisions are kept whole.
 //
-// Each list here has a flag for each night, oldest first. A night that isn't whole is a difference
-// from the next one, so retrieving it takes the chain of differences up to the next whole night.
+// Each list here has a flag for each revision, in the catalog's order. One that isn't whole is a
+// difference from the next, so retrieving it takes the chain of differences up to the next whole
+// one.
 
 // The most difference files that a retrieval may need.
 pub type Limit = Size
 
-// Returns which nights should be whole. It leaves whole copies where they are while they're needed,
-// since moving one means rewriting files.
+// Returns which revisions should be whole. It leaves whole copies where they are while they're
+// needed, since moving one means rewriting files.
 pub fn plan(is_whole_now: [Bool], limit: Limit) -> List<Bool> {
   claim result.size == is_whole_now.size
   claim every at in 0..result.size { is_in_reach(result, at, limit) }
@@ -32,7 +33,7 @@ pub spec fn is_in_reach(is_whole: [Bool], at: Int, limit: Int) -> Bool {
   any whole in 0..is_whole.size { is_whole[whole] and at <= whole <= at + limit }
 }
 
-// The newest night doesn't count, since it's always made whole.
+// The last revision doesn't count, since it's always made whole.
 fn leading_differences(is_whole: [Bool]) -> Size {
   if is_whole.is_empty() { 0 } else { is_whole.find(true) else (is_whole.size - 1) }
 }

@@ -1,6 +1,6 @@
-// W is a whole night, and d is a difference.
-fn planned(nights: Str, limit: Limit) -> Text {
-  plan(nights.bytes.map(c => c == 'W'), limit)
+// W is a whole revision, and d is a difference.
+fn planned(revisions: Str, limit: Limit) -> Text {
+  plan(revisions.bytes.map(c => c == 'W'), limit)
     .map(is_whole => if is_whole { "W" } else { "d" })
     .join("")
 }

@@ -14,8 +14,9 @@ pub data Survey {
   lost_nights: List<Date> = [],
 }
 
-// A file that may give a revision's table. It's stray if the catalog doesn't name it.
-data Source { path: Text, form: Form, is_stray: Bool }
+// A file that may give a revision's table. The catalog doesn't name current.csv, so here that's a
+// leftover too.
+data Source { path: Text, form: Form, is_leftover: Bool }
 
 fn Archive.take_survey(self) -> Survey {
   at = Size.of(@catalog.revisions.size - 1) else return Survey {}
@@ -23,7 +24,7 @@ fn Archive.take_survey(self) -> Survey {
   { newest = @rebuild(at) } catch Damaged(cause) { survey.damage_to_newest = cause }
 
   sources = @sources(newest)
-  suspects = sources.filter(source => source.is_stray).map(source => source.form.id)
+  suspects = sources.filter(source => source.is_leftover).map(source => source.form.id)
   unretained = suspects.filter(id => @catalog.find_revision(id) is none)
   survey.lost_nights = @find_losses(@catalog.ids_in_use(unretained)).map(loss => loss.id.date)
 
@@ -44,13 +45,13 @@ fn Archive.take_survey(self) -> Survey {
 fn Archive.sources(self, newest: List<u8>?) -> List<Source> {
   var sources = List<Source>()
   if @revision_in_current(newest) is some(id) {
-    sources.push(Source { path: current_file, form: Form { id, base: none }, is_stray: true })
+    sources.push(Source { path: current_file, form: Form { id, base: none }, is_leftover: true })
   }
 
   in_force = Set.of(@catalog.file_names())
   for name in @night_files() {
-    form = catalog.form_of_file(name) else continue
-    sources.push(Source { path: night_path(name), form, is_stray: not in_force.has(name) })
+    some(:revision(form)) = file_names.parse(name) else continue
+    sources.push(Source { path: night_path(name), form, is_leftover: not in_force.has(name) })
   }
 
   sources
@@ -69,15 +70,15 @@ fn Archive.revision_in_current(self, newest: List<u8>?) -> RevisionId? {
   @catalog.revisions.last_where(revision => revision.sha256 == sha256)?.id()
 }
 
-// Returns the files that may lead to a revision, nearest first. Another retained revision's stray
-// files are left out, since if they're needed, it's a spare itself.
+// Returns the files that may lead to a revision, nearest first. Another retained revision's
+// leftovers are left out, since if they're needed, it's a spare itself.
 fn Archive.sources_for(self, id: RevisionId, sources: [Source]) -> List<Source> {
   var found = List<Source>(), ids: List<RevisionId> = [id], done = 0
   while done < ids.size {
     next = ids[done]
-    takes_strays = next == id or @catalog.find_revision(next) is none
+    takes_leftovers = next == id or @catalog.find_revision(next) is none
     for source in sources {
-      if source.form.id != next or (source.is_stray and not takes_strays) { continue }
+      if source.form.id != next or (source.is_leftover and not takes_leftovers) { continue }
       found.push(source)
       if source.form.base is some(base) { ids.push_unique(base) }
     }
@@ -88,8 +89,12 @@ fn Archive.sources_for(self, id: RevisionId, sources: [Source]) -> List<Source> 
   found
 }
 
-// A file to try, after `steps` differences. If it's another, `newer` is the table to apply it to.
-data Lead { source: Source, newer: List<u8> = [], steps: Size = 0 }
+// A file that `salvage` has yet to try.
+data Lead {
+  source: Source,
+  newer: List<u8> = [],  // the table to apply it to, if it's a difference
+  steps: Size = 0,       // how many differences lead from a whole copy to its table
+}
 
 // Follows each whole copy through each difference from it. A revision that isn't retained has no
 // checksum, so every table that turns up for it is followed.
@@ -123,7 +128,7 @@ fn Archive.salvage(self, id: RevisionId, sources: [Source]) -> Spare? {
 // A read error may pass, so it isn't taken for damage in a file that would then be destroyed.
 fn Archive.read_source(self, source: Source) -> List<u8>? {
   @read_if_file(source.path) catch e {
-    if source.is_stray or e.reason != :other { fail e }
+    if source.is_leftover or e.reason != :other { fail e }
     none
   }
 }
