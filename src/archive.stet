@@ -38,9 +38,15 @@ pub table WrongFolder | message: Str {
   in_use              | "is already in use"
 }
 
-// `found_sha256` is that of the table that a night's file gave instead. If it's the catalog that's
-// wrong and there's no backup, nothing else can say what a difference's night should have.
-pub data Damaged { file: Text, reason: Text, found_sha256: Text? = none, may_pass: Bool = false }
+pub data Damaged {
+  file: Text,
+  reason: Text,
+  // The checksum of the table that a night's file gave instead. If it's the catalog that's wrong
+  // and there's no backup, nothing else can say what a difference's night should have.
+  found_sha256: Text? = none,
+  // The disk reported an error. Unlike other damage, that may be gone at the next try.
+  is_read_error: Bool = false,
+}
 
 pub fn Damaged.message(self) -> Text { "{@file} is damaged: {@reason}" }
 
@@ -164,7 +170,7 @@ fn Archive.read_night_file(self, at: Size) -> List<u8> {
   @folder.read(night_path(@catalog.file_name(at))) catch e {
     match e.reason {
       :missing => fail @damage(at, "it's missing")
-      :other => fail Damaged { ..@damage(at, "the disk can't read it"), may_pass: true }
+      :other => fail Damaged { ..@damage(at, "the disk can't read it"), is_read_error: true }
       else => fail e
     }
   }
@@ -183,23 +189,12 @@ pub fn Archive.damage(self, at: Size, reason: Str) -> Damaged {
   Damaged { file: night_path(@catalog.file_name(at)), reason }
 }
 
-// Returns what stops a revision from being retrieved, if anything does.
-pub fn Archive.find_damage(self, at: Size) -> Damaged? {
-  _ = @rebuild(at) catch Damaged(cause) { return cause }
-  none
-}
-
-// This fails on a read error, since that may pass, and working around it would cost a whole copy.
-pub fn Archive.is_lost(self, at: Size) -> Bool {
-  cause = @find_damage(at) else return false
-  if cause.may_pass { fail cause }
-  true
-}
-
+// A revision is lost if damage to its own file, or to one further along its chain, stops it from
+// being retrieved. That includes a read error.
 pub data Loss { id: RevisionId, cause: Damaged }
 
 // Rebuilds those of these revisions that are retained, reading each file once. Returns the ones
-// that can't be retrieved, in the catalog's order.
+// that are lost, in the catalog's order.
 pub fn Archive.find_losses(self, ids: [RevisionId]) -> List<Loss> {
   wanted = Set.of(ids)
   needed = @catalog.chains_of(wanted)
@@ -220,6 +215,8 @@ pub fn Archive.find_losses(self, ids: [RevisionId]) -> List<Loss> {
 
   losses.filter(loss => wanted.has(loss.id)).reversed()
 }
+
+pub fn Archive.find_loss(self, id: RevisionId) -> Loss? { @find_losses([id]).first() }
 
 // Whether current.csv is the newest night, and not missing, behind or edited.
 pub fn Archive.has_current(self) -> Bool {
@@ -390,7 +387,7 @@ spec fn gives_night(next: Catalog, at: Size, contents: [u8]) -> Bool {
 fn Archive.newest_table(self, next: Catalog, arriving: Table?) -> Table? {
   newest = try next.revisions.last()
   @table_of(newest.id(), arriving) catch Damaged(cause) {
-    if not is_mending(@catalog, arriving) or @survey.damage_to_newest is none { fail cause }
+    if not is_mending(@catalog, arriving) or not @survey.is_newest_lost { fail cause }
     return none
   }
 }
@@ -520,7 +517,7 @@ fn Archive.remove_leftovers(self) {
   // It may also have removed a later night's file without syncing. If that came back without its
   // note, the catalog would seem to be behind.
   @folder.sync(nights_folder)
-  for name in @catalog.removable_leftovers(@night_files(), @survey.lost_nights) {
+  for name in @catalog.removable_leftovers(@night_files(), @survey.needing_dropped_files) {
     @remove_night_file(name)
   }
 }

@@ -66,8 +66,7 @@ fn save_again(edit opened: Archive, at: Size, take contents: List<u8>) {
   // This comes first, since it may bring back the others without a whole copy of any.
   mend(edit opened, at, contents)
   mend_from_spares(edit opened)
-  if opened.catalog.revisions.last() is some(newest)
-      and opened.survey.damage_to_newest is not none {
+  if opened.catalog.revisions.last() is some(newest) and opened.survey.is_newest_lost {
     Log.line("yesterday: {newest.date} can't be retrieved, so current.csv is left as it is")
   }
 }
@@ -83,7 +82,7 @@ fn mend(edit opened: Archive, at: Size, take contents: List<u8>) {
   claim if succeeds { is_same_history(old opened.catalog, opened.catalog) }
 
   var next = copy opened.catalog
-  if opened.find_damage(at) is not none { next.make_whole(at) }
+  if opened.find_loss(next.revisions[at].id()) is not none { next.make_whole(at) }
   prove next.has_table(next.revisions[at].id(), contents)
   opened.commit(next, Table { id: next.revisions[at].id(), contents })
 }
@@ -95,17 +94,17 @@ fn save_newest(edit opened: Archive, date: Date, take contents: List<u8>) {
   claim before Archive.commit(target, next, _) { keeps_counted_tables(target.catalog, next) }
 
   mend_from_spares(edit opened)
-  is_previous_lost = opened.survey.damage_to_newest is not none
+  lost = if opened.survey.is_newest_lost { opened.catalog.revisions.last()?.id() } else { none }
   var next = copy opened.catalog
   next.add(date, contents)
-  if not is_previous_lost { next.fold_predecessor() }
+  if lost is none { next.fold_predecessor() }
   opened.commit(next, Table { id: RevisionId { date, number: 1 }, contents })
 
   // A leftover difference may have been waiting for this table.
   mend_from_spares(edit opened)
-  if is_previous_lost and opened.find_damage(opened.catalog.revisions.size - 2) is some(cause) {
+  if lost is some(previous) and opened.find_loss(previous) is some(loss) {
     Log.line("yesterday: {date} was saved, but the night before it can't be retrieved")
-    fail cause
+    fail loss.cause
   }
 }
 
@@ -192,18 +191,24 @@ fn commit_insertion(edit opened: Archive, take next: Catalog, at: Size, take con
   for whole in next.whole_copies_around(at) {
     invariant is_same_history(inserted, next)
 
-    if not next.can_fold(whole) { continue }
-
-    // These are positions in the catalog that's in force.
-    needed = [whole, whole + 1]
-      .filter(place => place != at)
-      .map(place => if place < at { place } else { place - 1 })
-    if not needed.any(place => opened.is_lost(place)) { next.fold(whole) }
+    if next.can_fold(whole) and has_tables_to_fold(opened, next, whole) { next.fold(whole) }
   }
 
   proof catalog.whole_copies_are_ignored(opened.catalog, inserted, next)
   prove next.has_table(next.revisions[at].id(), contents)
   opened.commit(next, Table { id: next.revisions[at].id(), contents })
+}
+
+// Folding a whole copy takes its own table and the next one. This fails on a read error, since
+// that may pass, and working around it would cost a whole copy.
+fn has_tables_to_fold(opened: Archive, next: Catalog, whole: Size) -> Bool {
+  for revision in next.revisions[whole..whole + 2] {
+    loss = opened.find_loss(revision.id()) else continue
+    if loss.cause.is_read_error { fail loss.cause }
+    return false
+  }
+
+  true
 }
 
 pub fn use_revision(path: Path, id: RevisionId) {

@@ -7,11 +7,11 @@ pub data Spare { id: RevisionId, contents: List<u8>, file: Text }
 
 // What a change has to know of damage before it removes or overwrites anything.
 pub data Survey {
-  damage_to_newest: Damaged? = none,
+  is_newest_lost: Bool = false,
   // The later revisions are tried first, since mending one may bring back those before it.
   spare: Spare? = none,
-  // The nights whose revision in use is lost, among those with a file of one that isn't retained.
-  lost_nights: List<Date> = [],
+  // The nights that have a file of a revision that isn't retained, and have lost the one in use.
+  needing_dropped_files: List<Date> = [],
 }
 
 // A file that may give a revision's table. The catalog doesn't name current.csv, so here that's a
@@ -21,12 +21,13 @@ data Source { path: Text, form: Form, is_leftover: Bool }
 fn Archive.take_survey(self) -> Survey {
   at = Size.of(@catalog.revisions.size - 1) else return Survey {}
   var survey = Survey {}, newest: List<u8>? = none
-  { newest = @rebuild(at) } catch Damaged(cause) { survey.damage_to_newest = cause }
+  { newest = @rebuild(at) } catch Damaged(_) { survey.is_newest_lost = true }
 
   sources = @sources(newest)
   suspects = sources.filter(source => source.is_leftover).map(source => source.form.id)
   unretained = suspects.filter(id => @catalog.find_revision(id) is none)
-  survey.lost_nights = @find_losses(@catalog.ids_in_use(unretained)).map(loss => loss.id.date)
+  survey.needing_dropped_files =
+    @find_losses(@catalog.ids_in_use(unretained)).map(loss => loss.id.date)
 
   var lost = @find_losses(suspects).map(loss => loss.id)
 
