@@ -217,7 +217,7 @@ These rules are about what the catalog lists. A table that it lists may since ha
 That `--drop-unused` never drops a sound revision and keeps a lost one is only tested.
 
 **The files**
-- Apart from `get`'s output, only `init` and one function, `Archive.commit`, change any file. Each
+- Apart from `get`'s output, only `init` and one function, `Editor.commit`, change any file. Each
   takes the exclusive lock before it reads the catalog. `init` never replaces a catalog that has a
   night or an official date.
 - The catalog is only replaced once each new file that it names has been written and synced. A file

@@ -24,12 +24,10 @@ const nights_folder: Str = "nights"
 const current_file: Str = "current.csv"
 
 // An open archive, which is locked until it's dropped.
-pub type Archive {
-  folder: io.Folder,
-  lock: io.Lock,
-  pub readonly catalog: Catalog,
-  pub readonly survey: Survey = Survey {},  // Readers don't take one.
-}
+pub type Archive { folder: io.Folder, lock: io.Lock, pub readonly catalog: Catalog }
+
+// An archive that's open to change, with a survey of the damage in it. Only this can commit.
+pub type Editor { pub readonly archive: Archive, pub readonly survey: Survey }
 
 pub data Table { id: RevisionId, contents: List<u8> }
 
@@ -93,19 +91,19 @@ pub fn open_to_read(path: Path) -> Archive {
   Archive { catalog: read_catalog(folder), folder, lock }
 }
 
-pub fn open_to_change(path: Path) -> Archive {
+pub fn open_to_change(path: Path) -> Editor {
   claim if succeeds { Archive.take_survey returned result.survey }
   claim before read_catalog { io.Folder.lock(shared: false) returned _ }
 
   folder = io.Folder.open_to_edit(path)
   lock = turns.wait_for_lock(folder, :change)
-  var opened = Archive { catalog: read_catalog(folder), folder, lock }
-  opened.survey = opened.take_survey()
-  opened
+  archive = Archive { catalog: read_catalog(folder), folder, lock }
+  Editor { survey: archive.take_survey(), archive }
 }
 
-// Releases the lock.
+// These release the lock.
 pub fn Archive.into_catalog(take self) -> Catalog { @catalog }
+pub fn Editor.into_catalog(take self) -> Catalog { @archive.into_catalog() }
 
 fn read_catalog(folder: io.Folder) -> Catalog {
   saved = folder.read(catalog_file) catch io.Error { reason: :missing, .. } {
@@ -227,8 +225,8 @@ pub fn Archive.has_current(self) -> Bool {
 
 // Puts `next` in force. `arriving` is the table of a revision that's being added or mended. If
 // this fails with Damaged, the history hasn't changed.
-pub fn Archive.commit(edit self, take next: Catalog, arriving: Table? = none) {
-  proved require keeps_essentials(@catalog, next) and keeps_tables(@catalog, next)
+pub fn Editor.commit(edit self, take next: Catalog, arriving: Table? = none) {
+  proved require keeps_essentials(@archive.catalog, next) and keeps_tables(@archive.catalog, next)
   proved require if arriving is some(given) { next.has_table(given.id, given.contents) }
 
   // The claims below see every change that it makes, and each is synced before the next.
@@ -254,15 +252,16 @@ pub fn Archive.commit(edit self, take next: Catalog, arriving: Table? = none) {
     if path == catalog_file {
       contents == catalog_format.encode(old next).bytes
         and every at in 0..(old next).revisions.size {
-          (old @catalog).file_names().has((old next).file_name(at)) or is_saved(old next, at)
+          (old @archive.catalog).file_names().has((old next).file_name(at))
+            or is_saved(old next, at)
         }
     }
   }
 
   // **Nothing is overwritten.** A file in force is only ever replaced by its own whole table.
   claim before io.Folder.save(_, path, contents, _, _) {
-    every at, revision in (old @catalog).revisions {
-      if path == night_path((old @catalog).file_name(at)) {
+    every at, revision in (old @archive.catalog).revisions {
+      if path == night_path((old @archive.catalog).file_name(at)) {
         revision.is_whole and checksum(contents) == revision.sha256
       }
     }
@@ -271,7 +270,7 @@ pub fn Archive.commit(edit self, take next: Catalog, arriving: Table? = none) {
   // **The right files.** What's saved under a revision's name gives that revision's table.
   claim before io.Folder.save(_, path, contents, _, _) {
     every at in 0..(old next).revisions.size {
-      if path == night_path((old next).file_name(at)) { gives_night(old next, at, contents) }
+      if path == night_path((old next).file_name(at)) { gives_table(old next, at, contents) }
     }
   }
 
@@ -280,7 +279,7 @@ pub fn Archive.commit(edit self, take next: Catalog, arriving: Table? = none) {
     if io.Folder.save(path: catalog_file) called {
       io.Folder.save(path: catalog_file) returned _ and not is_needed(old next, path)
     } else {
-      not is_needed(old @catalog, path)
+      not is_needed(old @archive.catalog, path)
     }
   }
 
@@ -299,36 +298,38 @@ pub fn Archive.commit(edit self, take next: Catalog, arriving: Table? = none) {
   // It only succeeds once the new catalog is in force, and current.csv is its newest night.
   // But a revision can be mended while the newest night is lost, and a spare is left alone.
   claim if succeeds {
-    io.Folder.save(path: catalog_file) returned _ and @catalog == old next
+    io.Folder.save(path: catalog_file) returned _ and @archive.catalog == old next
   }
 
-  claim if succeeds and @catalog.revisions.last() is some(newest) {
+  claim if succeeds and @archive.catalog.revisions.last() is some(newest) {
     any io.Folder.save(_, path, contents, _, _) returned _ {
       path == current_file and checksum(contents) == newest.sha256
     }
-      or (is_mending(old @catalog, arriving) and Archive.rebuild failed)
+      or (is_mending(old @archive.catalog, arriving) and Archive.rebuild failed)
       or @survey.spare is not none
   }
 
-  @check_catalog()
-  @check_nights_cut_down(next)
-  @folder.make_folders(nights_folder)
+  @archive.check_catalog()
+  @archive.check_nights_cut_down(next)
+  @archive.folder.make_folders(nights_folder)
 
   // What an interrupted run left behind may be taking the room that this one needs.
-  if @survey.spare is none { @remove_leftovers() }
+  if @survey.spare is none { @archive.remove_leftovers(@survey) }
 
   newest = @newest_table(next, arriving)
-  @note_pending_night(next)
-  @write_new_files(next, arriving)
-  write_catalog(@folder, next)
-  @catalog = next
+  @archive.note_pending_night(next)
+  @archive.write_new_files(next, arriving)
+  write_catalog(@archive.folder, next)
+  @archive.catalog = next
 
-  @record_amendments()
-  if @survey != Survey {} { @survey = @take_survey() }
+  @archive.record_amendments()
+
+  // A commit may cure damage but never causes any, so a clear survey needn't be taken again.
+  if not @survey.is_clear() { @survey = @archive.take_survey() }
   if @survey.spare is not none { return }
 
-  @remove_leftovers()
-  if newest is some(current) { @folder.save(current_file, current.contents) }
+  @archive.remove_leftovers(@survey)
+  if newest is some(current) { @archive.folder.save(current_file, current.contents) }
 }
 
 // Fails on the damage that would stop a commit of this thinning, but changes nothing.
@@ -371,7 +372,7 @@ spec fn is_saved(next: Catalog, at: Size) -> Bool {
   any io.Folder.save(_, path, _, _, _) returned _ { path == night_path(next.file_name(at)) }
 }
 
-spec fn gives_night(next: Catalog, at: Size, contents: [u8]) -> Bool {
+spec fn gives_table(next: Catalog, at: Size, contents: [u8]) -> Bool {
   if next.revisions[at].is_whole {
     checksum(contents) == next.revisions[at].sha256
   } else {
@@ -384,10 +385,10 @@ spec fn gives_night(next: Catalog, at: Size, contents: [u8]) -> Bool {
 }
 
 // Originals may be given back in any order, so a mend doesn't depend on the newest night.
-fn Archive.newest_table(self, next: Catalog, arriving: Table?) -> Table? {
+fn Editor.newest_table(self, next: Catalog, arriving: Table?) -> Table? {
   newest = try next.revisions.last()
-  @table_of(newest.id(), arriving) catch Damaged(cause) {
-    if not is_mending(@catalog, arriving) or not @survey.is_newest_lost { fail cause }
+  @archive.table_of(newest.id(), arriving) catch Damaged(cause) {
+    if not is_mending(@archive.catalog, arriving) or not @survey.is_newest_lost { fail cause }
     return none
   }
 }
@@ -509,7 +510,7 @@ fn Archive.night_files(self) -> List<Text> {
   @folder.list_names(nights_folder) catch io.Error { reason: :missing, .. } { [] }
 }
 
-fn Archive.remove_leftovers(self) {
+fn Archive.remove_leftovers(self, survey: Survey) {
   // A killed run may have replaced the catalog without syncing. A power cut would then bring back
   // the one that needs these files.
   @folder.sync()
@@ -517,7 +518,7 @@ fn Archive.remove_leftovers(self) {
   // It may also have removed a later night's file without syncing. If that came back without its
   // note, the catalog would seem to be behind.
   @folder.sync(nights_folder)
-  for name in @catalog.removable_leftovers(@night_files(), @survey.needing_dropped_files) {
+  for name in @catalog.removable_leftovers(@night_files(), survey.needing_dropped_files) {
     @remove_night_file(name)
   }
 }

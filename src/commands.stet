@@ -3,7 +3,7 @@ import file_details
 import io
 import system
 import time { Date }
-import ./archive { Archive, Damaged, Table }
+import ./archive { Archive, Damaged, Editor, Table }
 import ./catalog { Catalog, NotRetained, RevisionId, is_same_history, keeps_counted_tables }
 import ./chains { Limit }
 import ./deliveries
@@ -33,108 +33,120 @@ pub fn save(path: Path, date: Date, file: Path, may_be_late: Bool) {
   }
 
   // **What was counted from stays in use.**
-  claim before Archive.commit(opened, next, _) { keeps_counted_tables(opened.catalog, next) }
+  claim before Editor.commit(target, next, _) { keeps_counted_tables(target.archive.catalog, next) }
 
   // A mistyped year would otherwise shut out every night until then. No time zone is a whole day
   // ahead of UTC.
   if date > time.date(Clock.now() + 24h) { fail Refusal.in_the_future(date) }
 
   contents = deliveries.read(file)
-  var opened = archive.open_to_change(path)
-  if opened.catalog.find(date) is not none {
-    at = opened.catalog.find_table(date, contents) else fail Refusal.already_saved(date)
-    save_again(edit opened, at, contents)
-  } else if may_be_late and not opened.catalog.is_awaited(date) {
-    save_late(edit opened, date, contents)
+  var editor = archive.open_to_change(path)
+  if editor.archive.catalog.find(date) is not none {
+    at = editor.archive.catalog.find_table(date, contents) else fail Refusal.already_saved(date)
+    save_again(edit editor, at, contents)
+  } else if may_be_late and not editor.archive.catalog.is_awaited(date) {
+    save_late(edit editor, date, contents)
   } else {
-    save_newest(edit opened, date, contents)
+    save_newest(edit editor, date, contents)
   }
 }
 
 spec fn is_committed(date: Date, contents: [u8]) -> Bool {
-  any Archive.commit(_, next, _) returned _ {
+  any Editor.commit(_, next, _) returned _ {
     any revision in next.revisions {
       revision.date == date and revision.sha256 == catalog.checksum(contents)
     }
   }
 }
 
-fn save_again(edit opened: Archive, at: Size, take contents: List<u8>) {
-  proved require at < opened.catalog.revisions.size
-  proved require opened.catalog.revisions[at].sha256 == catalog.checksum(contents)
+fn save_again(edit editor: Editor, at: Size, take contents: List<u8>) {
+  proved require at < editor.archive.catalog.revisions.size
+  proved require editor.archive.catalog.revisions[at].sha256 == catalog.checksum(contents)
 
   // This comes first, since it may bring back the others without a whole copy of any.
-  mend(edit opened, at, contents)
-  mend_from_spares(edit opened)
-  if opened.catalog.revisions.last() is some(newest) and opened.survey.is_newest_lost {
+  mend(edit editor, at, contents)
+  mend_from_spares(edit editor)
+  if editor.archive.catalog.revisions.last() is some(newest) and editor.survey.is_newest_lost {
     Log.line("yesterday: {newest.date} can't be retrieved, so current.csv is left as it is")
   }
 }
 
 // Makes a revision whole if it's damaged.
-fn mend(edit opened: Archive, at: Size, take contents: List<u8>) {
-  proved require at < opened.catalog.revisions.size
-  proved require opened.catalog.revisions[at].sha256 == catalog.checksum(contents)
+fn mend(edit editor: Editor, at: Size, take contents: List<u8>) {
+  proved require at < editor.archive.catalog.revisions.size
+  proved require editor.archive.catalog.revisions[at].sha256 == catalog.checksum(contents)
   claim if succeeds {
-    is_committed((old opened.catalog).revisions[at].date, old contents)
+    is_committed((old editor.archive.catalog).revisions[at].date, old contents)
   }
 
-  claim if succeeds { is_same_history(old opened.catalog, opened.catalog) }
+  claim if succeeds {
+    is_same_history(old editor.archive.catalog, editor.archive.catalog)
+  }
 
-  var next = copy opened.catalog
-  if opened.find_loss(next.revisions[at].id()) is not none { next.make_whole(at) }
+  var next = copy editor.archive.catalog
+  if editor.archive.find_loss(next.revisions[at].id()) is not none { next.make_whole(at) }
   prove next.has_table(next.revisions[at].id(), contents)
-  opened.commit(next, Table { id: next.revisions[at].id(), contents })
+  editor.commit(next, Table { id: next.revisions[at].id(), contents })
 }
 
 // Damage to yesterday mustn't cost today's table too, so it's only reported afterward.
-fn save_newest(edit opened: Archive, date: Date, take contents: List<u8>) {
+fn save_newest(edit editor: Editor, date: Date, take contents: List<u8>) {
   claim if succeeds { is_committed(date, old contents) }
-  claim before Archive.commit { Archive.commit never failed }
-  claim before Archive.commit(target, next, _) { keeps_counted_tables(target.catalog, next) }
+  claim before Editor.commit { Editor.commit never failed }
+  claim before Editor.commit(target, next, _) { keeps_counted_tables(target.archive.catalog, next) }
 
-  mend_from_spares(edit opened)
-  lost = if opened.survey.is_newest_lost { opened.catalog.revisions.last()?.id() } else { none }
-  var next = copy opened.catalog
+  mend_from_spares(edit editor)
+  lost = if editor.survey.is_newest_lost {
+    editor.archive.catalog.revisions.last()?.id()
+  } else {
+    none
+  }
+
+  var next = copy editor.archive.catalog
   next.add(date, contents)
   if lost is none { next.fold_predecessor() }
-  opened.commit(next, Table { id: RevisionId { date, number: 1 }, contents })
+  editor.commit(next, Table { id: RevisionId { date, number: 1 }, contents })
 
   // A leftover difference may have been waiting for this table.
-  mend_from_spares(edit opened)
-  if lost is some(previous) and opened.find_loss(previous) is some(loss) {
+  mend_from_spares(edit editor)
+  if lost is some(previous) and editor.archive.find_loss(previous) is some(loss) {
     Log.line("yesterday: {date} was saved, but the night before it can't be retrieved")
     fail loss.cause
   }
 }
 
-fn save_late(edit opened: Archive, date: Date, take contents: List<u8>) {
-  proved require opened.catalog.find(date) is none and not opened.catalog.is_awaited(date)
+fn save_late(edit editor: Editor, date: Date, take contents: List<u8>) {
+  proved require editor.archive.catalog.find(date) is none
+    and not editor.archive.catalog.is_awaited(date)
   claim if succeeds { is_committed(date, old contents) }
-  claim before Archive.commit { Archive.commit never failed }
-  claim before Archive.commit(target, next, _) { keeps_counted_tables(target.catalog, next) }
+  claim before Editor.commit { Editor.commit never failed }
+  claim before Editor.commit(target, next, _) { keeps_counted_tables(target.archive.catalog, next) }
 
-  mend_from_spares(edit opened)
-  var next = copy opened.catalog
+  mend_from_spares(edit editor)
+  var next = copy editor.archive.catalog
   at = next.add_late(date, contents)
-  commit_insertion(edit opened, next, at, contents)
-  mend_from_spares(edit opened)
+  commit_insertion(edit editor, next, at, contents)
+  mend_from_spares(edit editor)
 }
 
 // Each change ends with this, since a commit that knows of a spare leaves the tidying undone. One
 // that adds a table or puts one into use also begins with it.
-fn mend_from_spares(edit opened: Archive) {
-  claim if succeeds { Archive.commit never failed }
-  claim if succeeds { is_same_history(old opened.catalog, opened.catalog) }
-  claim if succeeds { opened.survey.spare is none }
-  claim before Archive.commit { Archive.commit never failed }
-  claim before Archive.commit(target, next, _) { keeps_counted_tables(target.catalog, next) }
+fn mend_from_spares(edit editor: Editor) {
+  claim if succeeds { Editor.commit never failed }
+  claim if succeeds {
+    is_same_history(old editor.archive.catalog, editor.archive.catalog)
+  }
+
+  claim if succeeds { editor.survey.spare is none }
+  claim before Editor.commit { Editor.commit never failed }
+  claim before Editor.commit(target, next, _) { keeps_counted_tables(target.archive.catalog, next) }
 
   var mended = Set<RevisionId>()
-  while (copy opened.survey.spare) is some(spare) {
-    at = opened.catalog.find_table(spare.id.date, spare.contents) else panic("it's retained")
-    if not mended.add(spare.id) { fail opened.damage(at, "the disk can't read it") }
-    mend(edit opened, at, spare.contents)
+  while (copy editor.survey.spare) is some(spare) {
+    at = editor.archive.catalog.find_table(spare.id.date, spare.contents)
+      else panic("it's retained")
+    if not mended.add(spare.id) { fail editor.archive.damage(at, "the disk can't read it") }
+    mend(edit editor, at, spare.contents)
     Log.line("yesterday: {spare.id.date} was damaged, and has been mended from {spare.file}")
   }
 }
@@ -146,57 +158,57 @@ pub fn correct(path: Path, date: Date, file: Path, reason: Str) {
   }
 
   // **What was counted from stays in use.**
-  claim before Archive.commit(opened, next, _) { keeps_counted_tables(opened.catalog, next) }
+  claim before Editor.commit(target, next, _) { keeps_counted_tables(target.archive.catalog, next) }
 
   contents = deliveries.read(file)
-  var opened = archive.open_to_change(path)
-  at = if opened.catalog.find_table(date, contents) is some(known) {
-    save_again(edit opened, known, contents)
+  var editor = archive.open_to_change(path)
+  at = if editor.archive.catalog.find_table(date, contents) is some(known) {
+    save_again(edit editor, known, contents)
     known
   } else {
-    add_revision(edit opened, date, contents, reason)
+    add_revision(edit editor, date, contents, reason)
   }
 
-  now = opened.into_catalog()
+  now = editor.into_catalog()
   Console.print(
     "revision {now.revisions[at].number}{if now.is_in_use(at) { "" } else { ", not in use" }}"
   )
 }
 
 // Returns its position.
-fn add_revision(edit opened: Archive, date: Date, take contents: List<u8>, reason: Str) -> Size {
+fn add_revision(edit editor: Editor, date: Date, take contents: List<u8>, reason: Str) -> Size {
   claim if succeeds { is_committed(date, old contents) }
-  claim before Archive.commit { Archive.commit never failed }
-  claim before Archive.commit(target, next, _) { keeps_counted_tables(target.catalog, next) }
+  claim before Editor.commit { Editor.commit never failed }
+  claim before Editor.commit(target, next, _) { keeps_counted_tables(target.archive.catalog, next) }
 
-  if opened.catalog.find(date) is none { fail NotRetained { date } }
+  if editor.archive.catalog.find(date) is none { fail NotRetained { date } }
 
-  mend_from_spares(edit opened)
-  var next = copy opened.catalog
+  mend_from_spares(edit editor)
+  var next = copy editor.archive.catalog
   at = next.correct(date, contents, reason)
-  commit_insertion(edit opened, next, at, contents)
-  mend_from_spares(edit opened)
+  commit_insertion(edit editor, next, at, contents)
+  mend_from_spares(edit editor)
   at
 }
 
 // `next` is the archive's catalog with one more whole table, at `at`. That splits a chain, so this
 // folds whichever whole copies the limit doesn't call for, unless it would take a lost table.
-fn commit_insertion(edit opened: Archive, take next: Catalog, at: Size, take contents: List<u8>) {
-  require at < next.revisions.size == opened.catalog.revisions.size + 1
+fn commit_insertion(edit editor: Editor, take next: Catalog, at: Size, take contents: List<u8>) {
+  require at < next.revisions.size == editor.archive.catalog.revisions.size + 1
   proved require next.revisions[at].sha256 == catalog.checksum(contents)
-  proved require catalog.is_sound_change(opened.catalog, next)
+  proved require catalog.is_sound_change(editor.archive.catalog, next)
   claim if succeeds { is_committed((old next).revisions[at].date, old contents) }
 
   spec inserted = next
   for whole in next.whole_copies_around(at) {
     invariant is_same_history(inserted, next)
 
-    if next.can_fold(whole) and has_tables_to_fold(opened, next, whole) { next.fold(whole) }
+    if next.can_fold(whole) and has_tables_to_fold(editor.archive, next, whole) { next.fold(whole) }
   }
 
-  proof catalog.whole_copies_are_ignored(opened.catalog, inserted, next)
+  proof catalog.whole_copies_are_ignored(editor.archive.catalog, inserted, next)
   prove next.has_table(next.revisions[at].id(), contents)
-  opened.commit(next, Table { id: next.revisions[at].id(), contents })
+  editor.commit(next, Table { id: next.revisions[at].id(), contents })
 }
 
 // Folding a whole copy takes its own table and the next one. This fails on a read error, since
@@ -214,18 +226,18 @@ fn has_tables_to_fold(opened: Archive, next: Catalog, whole: Size) -> Bool {
 pub fn use_revision(path: Path, id: RevisionId) {
   // It only succeeds once a catalog is in force that has this revision in use.
   claim if succeeds {
-    any Archive.commit(_, next, _) returned _ {
+    any Editor.commit(_, next, _) returned _ {
       any at, revision in next.revisions { revision.id() == id and next.is_in_use(at) }
     }
   }
 
-  var opened = archive.open_to_change(path)
-  chosen = locate(opened.catalog, id.date, id.number)
-  mend_from_spares(edit opened)
-  var next = copy opened.catalog
+  var editor = archive.open_to_change(path)
+  chosen = locate(editor.archive.catalog, id.date, id.number)
+  mend_from_spares(edit editor)
+  var next = copy editor.archive.catalog
   next.put_in_use(chosen)
-  opened.commit(next)
-  mend_from_spares(edit opened)
+  editor.commit(next)
+  mend_from_spares(edit editor)
 }
 
 // With no number, this gives the revision in use.
@@ -359,7 +371,7 @@ pub fn verify(path: Path) {
 pub fn mark_official(path: Path, dates: [Date]) {
   // **Marks are made.** It only succeeds once a catalog is in force that has each of these dates.
   claim if succeeds {
-    any Archive.commit(_, next, _) returned _ {
+    any Editor.commit(_, next, _) returned _ {
       every date in dates { next.official.has(date) }
     }
   }
@@ -376,14 +388,14 @@ pub fn mark_official(path: Path, dates: [Date]) {
 
 pub fn set_limit(path: Path, limit: Limit) {
   claim if succeeds {
-    any Archive.commit(_, next, _) returned _ { next.limit == limit }
+    any Editor.commit(_, next, _) returned _ { next.limit == limit }
   }
 
   change(path, (edit next) => next.set_limit(limit))
 }
 
 pub fn thin(path: Path, policy: Policy, is_dry_run: Bool) {
-  claim if is_dry_run { archive.Archive.commit never called }
+  claim if is_dry_run { archive.Editor.commit never called }
 
   var dropped = List<Text>()
   if is_dry_run {
@@ -424,9 +436,9 @@ fn drop_unneeded(edit next: Catalog, policy: Policy) -> List<Text> {
 }
 
 fn change<E>(path: Path, revise: fn(edit Catalog) fails E) {
-  var opened = archive.open_to_change(path)
-  var next = copy opened.catalog
+  var editor = archive.open_to_change(path)
+  var next = copy editor.archive.catalog
   revise(edit next)
-  opened.commit(next)
-  mend_from_spares(edit opened)
+  editor.commit(next)
+  mend_from_spares(edit editor)
 }

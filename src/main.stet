@@ -76,7 +76,7 @@ const exit_refused: u8 = 1
 const exit_damaged: u8 = 3
 const exit_io_error: u8 = 4
 
-// **Two ways in.** Apart from `get`'s output, only `create` and `Archive.commit` change any file.
+// **Two ways in.** Apart from `get`'s output, only `create` and `Editor.commit` change any file.
 // So no other code can call their helpers and get around their claims.
 claim never uses files except [
   files.read,
@@ -85,7 +85,7 @@ claim never uses files except [
   system.Disk.lock,
   io.save_or_print,
   archive.create,
-  archive.Archive.commit,
+  archive.Editor.commit,
 ]
 
 claim never uses io.save_or_print except [commands.get]
@@ -99,15 +99,15 @@ claim never uses catalog.Catalog.thin except [commands.thin]
 // No other command changes the table in use on a night that may have been counted from.
 claim never uses catalog.Catalog.put_in_use except [commands.use_revision]
 
-// Nothing removes a file except the step that `Archive.commit`'s claims are about.
+// Nothing removes a file except the step that `Editor.commit`'s claims are about.
 claim never uses io.Folder.remove except [archive.Archive.remove_night_file]
 
 // A commit trusts its archive's catalog to be the one on disk. That needs the exclusive lock, and
 // may not be so once a commit has failed.
-claim before archive.Archive.commit {
+claim before archive.Editor.commit {
   archive.open_to_change returned _
     and archive.open_to_read never called
-    and archive.Archive.commit never failed
+    and archive.Editor.commit never failed
 }
 
 fn run(path: Path, command: Command) {

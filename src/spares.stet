@@ -14,6 +14,9 @@ pub data Survey {
   needing_dropped_files: List<Date> = [],
 }
 
+// Whether it found nothing wrong.
+fn Survey.is_clear(self) -> Bool { self == Survey {} }
+
 // A file that may give a revision's table. The catalog doesn't name current.csv, so here that's a
 // leftover too.
 data Source { path: Text, form: Form, is_leftover: Bool }
