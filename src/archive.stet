@@ -337,15 +337,8 @@ pub fn Archive.rehearse(self, next: Catalog) {
   @check_catalog()
   @check_nights_cut_down(next)
 
-  // A commit needs the newest table, and those on both sides of each file that it writes.
-  in_force = Set.of(@catalog.file_names())
-  var needed = List<RevisionId>()
-  for at, revision in next.revisions {
-    if in_force.has(next.file_name(at)) and at + 1 < next.revisions.size { continue }
-    needed.push(revision.id())
-    if not revision.is_whole { needed.push(next.revisions[at + 1].id()) }
-  }
-
+  var needed = @files_to_write(next, arriving: none).flat_map(at => next.form(at).made_from())
+  if next.newest() is some(newest) { needed.push(newest) }
   if @find_losses(needed).last() is some(loss) { fail copy loss.cause }
 }
 
@@ -386,8 +379,8 @@ spec fn gives_table(next: Catalog, at: Size, contents: [u8]) -> Bool {
 
 // Originals may be given back in any order, so a mend doesn't depend on the newest night.
 fn Editor.newest_table(self, next: Catalog, arriving: Table?) -> Table? {
-  newest = try next.revisions.last()
-  @archive.table_of(newest.id(), arriving) catch Damaged(cause) {
+  newest = try next.newest()
+  @archive.table_of(newest, arriving) catch Damaged(cause) {
     if not is_mending(@archive.catalog, arriving) or not @survey.is_newest_lost { fail cause }
     return none
   }
@@ -400,7 +393,7 @@ fn is_mending(in_force: Catalog, arriving: Table?) -> Bool {
 // Without this note, a save that's then interrupted would look like a catalog from an old backup.
 // It's removed as a leftover, whether or not the night comes into force.
 fn Archive.note_pending_night(self, next: Catalog) {
-  newest = next.revisions.last() else return
+  newest = next.newest() else return
   if not @catalog.is_awaited(newest.date) { return }
   @folder.save(night_path(file_names.pending_note(newest.date)), "")
 }
@@ -411,23 +404,39 @@ fn Archive.record_amendments(self) {
   if @catalog.amendments > 0 and not @folder.exists(path) { @folder.save(path, "") }
 }
 
+// Returns positions in `next`. A file that's in force is only written again if it's the whole copy
+// of the arriving table, which may need mending.
+fn Archive.files_to_write(self, next: Catalog, arriving: Table?) -> List<Size> {
+  claim every at in 0..next.revisions.size {
+    result.has(at) or @catalog.file_names().has(next.file_name(at))
+  }
+
+  claim every at in result {
+    at < next.revisions.size and every was_at in 0..@catalog.revisions.size {
+      next.revisions[at].is_whole or next.file_name(at) != @catalog.file_name(was_at)
+    }
+  }
+
+  in_force = Set.of(@catalog.file_names())
+  List.filled_by(next.revisions.size, at => Size(at)).filter(at => {
+    may_need_mending = next.revisions[at].is_whole and arriving?.id == next.revisions[at].id()
+    may_need_mending or not in_force.has(next.file_name(at))
+  })
+}
+
 fn Archive.write_new_files(self, next: Catalog, arriving: Table?) {
   proved require keeps_tables(@catalog, next)
   proved require if arriving is some(given) { next.has_table(given.id, given.contents) }
 
-  in_force = Set.of(@catalog.file_names())
+  positions = @files_to_write(next, arriving)
 
   // Going from the newest night back, each table can be rebuilt from the one just written.
   var at_hand: Table? = none
-  for at, revision in reverse next.revisions {
+  for step, at in reverse positions {
     invariant if at_hand is some(known) { next.has_table(known.id, known.contents) }
-    invariant every done in at..next.revisions.size {
-      in_force.has(next.file_name(done)) or is_saved(next, done)
-    }
+    invariant every done in positions[step..] { is_saved(next, done) }
 
-    name = next.file_name(at)
-    may_need_mending = revision.is_whole and arriving?.id == revision.id()
-    if in_force.has(name) and not may_need_mending { continue }
+    (form, name) = (next.form(at), next.file_name(at))
 
     prove every other in 0..next.revisions.size {
       if night_path(name) == night_path(next.file_name(other)) { other == at }
@@ -438,24 +447,24 @@ fn Archive.write_new_files(self, next: Catalog, arriving: Table?) {
 
     prove every was_at, was in @catalog.revisions {
       if night_path(name) == night_path(@catalog.file_name(was_at)) {
-        revision.is_whole and was == revision
+        was.is_whole and was == next.revisions[at]
       }
     } by {
       same_path_same_name(name, @catalog.file_name(was_at))
       catalog.same_name_same_tables(@catalog, was_at, next, at)
     }
 
-    if revision.is_whole {
-      own = @table_of(revision.id(), arriving, at_hand)
-      proof catalog.same_id_same_table(@catalog, next, at, own.contents)
-      @folder.save(night_path(name), own.contents)
-      at_hand = own
-    } else {
-      newer = @table_of(next.revisions[at + 1].id(), arriving, at_hand)
-      own = @table_of(revision.id(), arriving, newer)
+    if form.base is some(base) {
+      newer = @table_of(base, arriving, at_hand)
+      own = @table_of(form.id, arriving, newer)
       proof catalog.same_id_same_table(@catalog, next, at + 1, newer.contents)
       proof catalog.same_id_same_table(@catalog, next, at, own.contents)
       @folder.save(night_path(name), difference_file(newer.contents, own.contents))
+      at_hand = own
+    } else {
+      own = @table_of(form.id, arriving, at_hand)
+      proof catalog.same_id_same_table(@catalog, next, at, own.contents)
+      @folder.save(night_path(name), own.contents)
       at_hand = own
     }
   }

@@ -237,6 +237,9 @@ pub fn Catalog.dates(self) -> List<Date> {
 
 pub fn Catalog.ids(self) -> List<RevisionId> { @revisions.map(revision => revision.id()) }
 
+// Returns the newest night's revision in use, which is the table in current.csv.
+pub fn Catalog.newest(self) -> RevisionId? { @revisions.last()?.id() }
+
 // Returns the revision in use on each retained night that one of these belongs to.
 pub fn Catalog.ids_in_use(self, ids: [RevisionId]) -> List<RevisionId> {
   ids.filter_map(id => @revisions[try @find(id.date)].id())

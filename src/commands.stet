@@ -66,7 +66,7 @@ fn save_again(edit editor: Editor, at: Size, take contents: List<u8>) {
   // This comes first, since it may bring back the others without a whole copy of any.
   mend(edit editor, at, contents)
   mend_from_spares(edit editor)
-  if editor.archive.catalog.revisions.last() is some(newest) and editor.survey.is_newest_lost {
+  if editor.archive.catalog.newest() is some(newest) and editor.survey.is_newest_lost {
     Log.line("yesterday: {newest.date} can't be retrieved, so current.csv is left as it is")
   }
 }
@@ -96,11 +96,7 @@ fn save_newest(edit editor: Editor, date: Date, take contents: List<u8>) {
   claim before Editor.commit(target, next, _) { keeps_counted_tables(target.archive.catalog, next) }
 
   mend_from_spares(edit editor)
-  lost = if editor.survey.is_newest_lost {
-    editor.archive.catalog.revisions.last()?.id()
-  } else {
-    none
-  }
+  lost = if editor.survey.is_newest_lost { editor.archive.catalog.newest() } else { none }
 
   var next = copy editor.archive.catalog
   next.add(date, contents)

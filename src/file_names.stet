@@ -5,6 +5,11 @@ import ./catalog { RevisionId }
 // How a revision is stored. `base` is the revision that it's a difference from, unless it's whole.
 pub data Form { id: RevisionId, base: RevisionId? }
 
+// Returns the revisions whose tables it takes to write this file.
+pub fn Form.made_from(self) -> List<RevisionId> {
+  if @base is some(base) { [@id, base] } else { [@id] }
+}
+
 pub fn Form.name(self) -> Text {
   if @base is some(base) { "{stem(@id)}.from-{stem(base)}.diff" } else { "{stem(@id)}.csv" }
 }
