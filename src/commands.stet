@@ -3,9 +3,10 @@ import file_details
 import io
 import system
 import time { Date }
-import ./archive { Archive, Damaged, Editor, Table }
-import ./catalog { Catalog, NotRetained, RevisionId, is_same_history, keeps_counted_tables }
+import ./archive { Archive, Damaged, Editor }
+import ./catalog { Catalog, NotRetained, RevisionId, keeps_counted_tables }
 import ./chains { Limit }
+import ./changes { is_committed }
 import ./deliveries
 import ./retention { Policy }
 
@@ -43,107 +44,11 @@ pub fn save(path: Path, date: Date, file: Path, may_be_late: Bool) {
   var editor = archive.open_to_change(path)
   if editor.archive.catalog.find(date) is not none {
     at = editor.archive.catalog.find_table(date, contents) else fail Refusal.already_saved(date)
-    save_again(edit editor, at, contents)
+    changes.repeat_table(edit editor, at, contents)
   } else if may_be_late and not editor.archive.catalog.is_awaited(date) {
-    save_late(edit editor, date, contents)
+    _ = changes.add_table(edit editor, :late_night, date, contents)
   } else {
-    save_newest(edit editor, date, contents)
-  }
-}
-
-spec fn is_committed(date: Date, contents: [u8]) -> Bool {
-  any Editor.commit(_, next, _) returned _ {
-    any revision in next.revisions {
-      revision.date == date and revision.sha256 == catalog.checksum(contents)
-    }
-  }
-}
-
-fn save_again(edit editor: Editor, at: Size, take contents: List<u8>) {
-  proved require at < editor.archive.catalog.revisions.size
-  proved require editor.archive.catalog.revisions[at].sha256 == catalog.checksum(contents)
-
-  // This comes first, since it may bring back the others without a whole copy of any.
-  mend(edit editor, at, contents)
-  mend_from_spares(edit editor)
-  if editor.archive.catalog.newest() is some(newest) and editor.survey.is_newest_lost {
-    Log.line("yesterday: {newest.date} can't be retrieved, so current.csv is left as it is")
-  }
-}
-
-// Makes a revision whole if it's damaged.
-fn mend(edit editor: Editor, at: Size, take contents: List<u8>) {
-  proved require at < editor.archive.catalog.revisions.size
-  proved require editor.archive.catalog.revisions[at].sha256 == catalog.checksum(contents)
-  claim if succeeds {
-    is_committed((old editor.archive.catalog).revisions[at].date, old contents)
-  }
-
-  claim if succeeds {
-    is_same_history(old editor.archive.catalog, editor.archive.catalog)
-  }
-
-  var next = copy editor.archive.catalog
-  if editor.archive.find_loss(next.revisions[at].id()) is not none { next.make_whole(at) }
-  prove next.has_table(next.revisions[at].id(), contents)
-  editor.commit(next, Table { id: next.revisions[at].id(), contents })
-}
-
-// Damage to yesterday mustn't cost today's table too, so it's only reported afterward.
-fn save_newest(edit editor: Editor, date: Date, take contents: List<u8>) {
-  claim if succeeds { is_committed(date, old contents) }
-  claim before Editor.commit { Editor.commit never failed }
-  claim before Editor.commit(target, next, _) { keeps_counted_tables(target.archive.catalog, next) }
-
-  mend_from_spares(edit editor)
-  lost = if editor.survey.is_newest_lost { editor.archive.catalog.newest() } else { none }
-
-  var next = copy editor.archive.catalog
-  next.add(date, contents)
-  if lost is none { next.fold_predecessor() }
-  editor.commit(next, Table { id: RevisionId { date, number: 1 }, contents })
-
-  // A leftover difference may have been waiting for this table.
-  mend_from_spares(edit editor)
-  if lost is some(previous) and editor.archive.find_loss(previous) is some(loss) {
-    Log.line("yesterday: {date} was saved, but the night before it can't be retrieved")
-    fail loss.cause
-  }
-}
-
-fn save_late(edit editor: Editor, date: Date, take contents: List<u8>) {
-  proved require editor.archive.catalog.find(date) is none
-    and not editor.archive.catalog.is_awaited(date)
-  claim if succeeds { is_committed(date, old contents) }
-  claim before Editor.commit { Editor.commit never failed }
-  claim before Editor.commit(target, next, _) { keeps_counted_tables(target.archive.catalog, next) }
-
-  mend_from_spares(edit editor)
-  var next = copy editor.archive.catalog
-  at = next.add_late(date, contents)
-  commit_insertion(edit editor, next, at, contents)
-  mend_from_spares(edit editor)
-}
-
-// Each change ends with this, since a commit that knows of a spare leaves the tidying undone. One
-// that adds a table or puts one into use also begins with it.
-fn mend_from_spares(edit editor: Editor) {
-  claim if succeeds { Editor.commit never failed }
-  claim if succeeds {
-    is_same_history(old editor.archive.catalog, editor.archive.catalog)
-  }
-
-  claim if succeeds { editor.survey.spare is none }
-  claim before Editor.commit { Editor.commit never failed }
-  claim before Editor.commit(target, next, _) { keeps_counted_tables(target.archive.catalog, next) }
-
-  var mended = Set<RevisionId>()
-  while (copy editor.survey.spare) is some(spare) {
-    at = editor.archive.catalog.find_table(spare.id.date, spare.contents)
-      else panic("it's retained")
-    if not mended.add(spare.id) { fail editor.archive.damage(at, "the disk can't read it") }
-    mend(edit editor, at, spare.contents)
-    Log.line("yesterday: {spare.id.date} was damaged, and has been mended from {spare.file}")
+    _ = changes.add_table(edit editor, :newest_night, date, contents)
   }
 }
 
@@ -159,64 +64,17 @@ pub fn correct(path: Path, date: Date, file: Path, reason: Str) {
   contents = deliveries.read(file)
   var editor = archive.open_to_change(path)
   at = if editor.archive.catalog.find_table(date, contents) is some(known) {
-    save_again(edit editor, known, contents)
+    changes.repeat_table(edit editor, known, contents)
     known
   } else {
-    add_revision(edit editor, date, contents, reason)
+    if editor.archive.catalog.find(date) is none { fail NotRetained { date } }
+    changes.add_table(edit editor, :correction(reason), date, contents)
   }
 
   now = editor.into_catalog()
   Console.print(
     "revision {now.revisions[at].number}{if now.is_in_use(at) { "" } else { ", not in use" }}"
   )
-}
-
-// Returns its position.
-fn add_revision(edit editor: Editor, date: Date, take contents: List<u8>, reason: Str) -> Size {
-  claim if succeeds { is_committed(date, old contents) }
-  claim before Editor.commit { Editor.commit never failed }
-  claim before Editor.commit(target, next, _) { keeps_counted_tables(target.archive.catalog, next) }
-
-  if editor.archive.catalog.find(date) is none { fail NotRetained { date } }
-
-  mend_from_spares(edit editor)
-  var next = copy editor.archive.catalog
-  at = next.correct(date, contents, reason)
-  commit_insertion(edit editor, next, at, contents)
-  mend_from_spares(edit editor)
-  at
-}
-
-// `next` is the archive's catalog with one more whole table, at `at`. That splits a chain, so this
-// folds whichever whole copies the limit doesn't call for, unless it would take a lost table.
-fn commit_insertion(edit editor: Editor, take next: Catalog, at: Size, take contents: List<u8>) {
-  require at < next.revisions.size == editor.archive.catalog.revisions.size + 1
-  proved require next.revisions[at].sha256 == catalog.checksum(contents)
-  proved require catalog.is_sound_change(editor.archive.catalog, next)
-  claim if succeeds { is_committed((old next).revisions[at].date, old contents) }
-
-  spec inserted = next
-  for whole in next.whole_copies_around(at) {
-    invariant is_same_history(inserted, next)
-
-    if next.can_fold(whole) and has_tables_to_fold(editor.archive, next, whole) { next.fold(whole) }
-  }
-
-  proof catalog.whole_copies_are_ignored(editor.archive.catalog, inserted, next)
-  prove next.has_table(next.revisions[at].id(), contents)
-  editor.commit(next, Table { id: next.revisions[at].id(), contents })
-}
-
-// Folding a whole copy takes its own table and the next one. This fails on a read error, since
-// that may pass, and working around it would cost a whole copy.
-fn has_tables_to_fold(opened: Archive, next: Catalog, whole: Size) -> Bool {
-  for revision in next.revisions[whole..whole + 2] {
-    loss = opened.find_loss(revision.id()) else continue
-    if loss.cause.is_read_error { fail loss.cause }
-    return false
-  }
-
-  true
 }
 
 pub fn use_revision(path: Path, id: RevisionId) {
@@ -229,11 +87,7 @@ pub fn use_revision(path: Path, id: RevisionId) {
 
   var editor = archive.open_to_change(path)
   chosen = locate(editor.archive.catalog, id.date, id.number)
-  mend_from_spares(edit editor)
-  var next = copy editor.archive.catalog
-  next.put_in_use(chosen)
-  editor.commit(next)
-  mend_from_spares(edit editor)
+  changes.revise(edit editor, (edit next) => next.put_in_use(chosen), mends_first: true)
 }
 
 // With no number, this gives the revision in use.
@@ -372,8 +226,9 @@ pub fn mark_official(path: Path, dates: [Date]) {
     }
   }
 
-  change(
-    path,
+  var editor = archive.open_to_change(path)
+  changes.revise(
+    edit editor,
     (edit next) => for at, date in dates {
       invariant every done in dates[..at] { next.official.has(done) }
 
@@ -387,7 +242,8 @@ pub fn set_limit(path: Path, limit: Limit) {
     any Editor.commit(_, next, _) returned _ { next.limit == limit }
   }
 
-  change(path, (edit next) => next.set_limit(limit))
+  var editor = archive.open_to_change(path)
+  changes.revise(edit editor, (edit next) => next.set_limit(limit))
 }
 
 pub fn thin(path: Path, policy: Policy, is_dry_run: Bool) {
@@ -400,7 +256,8 @@ pub fn thin(path: Path, policy: Policy, is_dry_run: Bool) {
     dropped = drop_unneeded(edit trial, policy)
     opened.rehearse(trial)
   } else {
-    change(path, (edit next) => dropped = drop_unneeded(edit next, policy))
+    var editor = archive.open_to_change(path)
+    changes.revise(edit editor, (edit next) => dropped = drop_unneeded(edit next, policy))
   }
 
   for name in dropped {
@@ -429,12 +286,4 @@ fn drop_unneeded(edit next: Catalog, policy: Policy) -> List<Text> {
 
   names.dedup()
   names
-}
-
-fn change<E>(path: Path, revise: fn(edit Catalog) fails E) {
-  var editor = archive.open_to_change(path)
-  var next = copy editor.archive.catalog
-  revise(edit next)
-  editor.commit(next)
-  mend_from_spares(edit editor)
 }

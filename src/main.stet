@@ -8,6 +8,7 @@ import time { Date }
 import ./archive
 import ./catalog
 import ./chains { Limit }
+import ./changes
 import ./commands
 import ./deliveries
 import ./retention
@@ -89,6 +90,13 @@ claim never uses files except [
 ]
 
 claim never uses io.save_or_print except [commands.get]
+
+// No command can commit without mending from spares.
+claim never uses archive.Editor.commit except [
+  changes.add_table,
+  changes.repeat_table,
+  changes.revise,
+]
 
 // Nothing jumps the queue.
 claim never uses io.Folder.lock except [turns.wait_for_lock]
