@@ -1,17 +1,9 @@
 // Runs the real main on nights that have several revisions.
 import server/scenarios { CommandResult, read_file, remove_file, run_command, write_file }
 import ./catalog { checksum }
-import ./main
 import ./helpers {
-  archive_files, date, deliver, expect_days, expect_failure, expect_revisions, reissue, revision_of,
-  save_days, succeed, table_files, table_of,
-}
-
-fn with_days(last_day: Int, limit: Int, scene: fn()) {
-  scenarios.run(main.main, autostart: false, () => {
-    save_days(last_day, limit)
-    scene()
-  })
+  archive_files, damage, date, deliver, expect_days, expect_failure, expect_revisions, reissue,
+  revision_of, succeed, table_files, table_of, with_days,
 }
 
 test "a correction goes into use, and the earlier revisions still come back" with scenarios {
@@ -195,7 +187,7 @@ test "each revision is mended by its own table, in any order" with scenarios {
   with_days(2, limit: 9, () => {
     for day in [1, 2] { _ = succeed(reissue(day, 2)) }
     listed = [1, 2].map(day => succeed("revisions {date(day)}"))
-    for name in table_files() { write_file("a/nights/{name}", "scribbled on") }
+    for name in table_files() { damage("a/nights/{name}") }
 
     originals: List<(Int, Int)> = [(1, 1), (1, 2), (2, 1), (2, 2)]
     for (day, number) in if is_newest_first { originals.reversed() } else { originals } {
@@ -223,7 +215,7 @@ test "any other change is refused while the newest night is lost" with scenarios
 
 test "a correction mends the newest night before it replaces current.csv" with scenarios {
   with_days(2, limit: each(0, 9), () => {
-    write_file("a/nights/2020-03-02.csv", "scribbled on")
+    damage("a/nights/2020-03-02.csv")
     expect run_command("a {reissue(2, 2)}") == CommandResult {
       stdout: "revision 2\n",
       stderr: "yesterday: 2020-03-02 was damaged, and has been mended from current.csv\n",

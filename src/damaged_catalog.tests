@@ -1,17 +1,9 @@
 // Damages catalog.json, and runs the real main on it.
 import json
 import server/scenarios { CommandResult, main_host, read_file, run_command, write_file }
-import ./main
 import ./helpers {
   archive_files, date, deliver, deliver_late, expect_days, expect_failure, night_files, reissue,
-  remove_checksum, save_days, saved_catalog, succeed, table_of,
-}
-
-fn with_days(last_day: Int, limit: Int, scene: fn()) {
-  scenarios.run(main.main, autostart: false, () => {
-    save_days(last_day, limit)
-    scene()
-  })
+  remove_checksum, saved_catalog, succeed, table_of, with_days,
 }
 
 // Replaces the first mention of something.

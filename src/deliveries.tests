@@ -3,8 +3,7 @@ import file_details
 import io
 import sim
 import server/scenarios { CommandResult, main_host, run_command, write_file }
-import ./main
-import ./helpers { archive_files, date, save_days, succeed }
+import ./helpers { archive_files, date, succeed, with_days }
 
 // Each takes more than one read, and they differ in every row.
 fn export(term: Str) -> Text {
@@ -48,8 +47,7 @@ test "whenever a writer comes, a finished table is kept or nothing changes" with
   }
 
   (before, after) = (export("fall"), export("next"))
-  scenarios.run(main.main, autostart: false, () => {
-    save_days(1, limit: 0)
+  with_days(1, limit: 0, () => {
     write_file("in", before)
     files = archive_files()
     (outcome, _still_open) = sim.pause_at_file_operation(
@@ -80,8 +78,7 @@ test "whenever a writer comes, a finished table is kept or nothing changes" with
 test "a table that's replaced by a rename is never refused" with scenarios {
   operation = each(1..=last_operation)
   (before, after) = (export("fall"), export("next"))
-  scenarios.run(main.main, autostart: false, () => {
-    save_days(1, limit: 0)
+  with_days(1, limit: 0, () => {
     write_file("in", before)
     _ = sim.pause_at_file_operation(
       operation,

@@ -2,8 +2,7 @@
 import json
 import server/scenarios { run_command, write_file }
 import ./catalog
-import ./main
-import ./helpers { archive_files, expect_failure, saved_catalog, succeed }
+import ./helpers { archive_files, expect_failure, saved_catalog, succeed, with_machine }
 
 const first: Str = "id,credits\n101,12\n102,9\n"
 const second: Str = "id,credits\n101,12\n102,15\n"
@@ -26,7 +25,7 @@ fn entries(nights: [(Int, Str, Bool)]) -> Text {
 }
 
 fn with_three_nights(scene: fn()) {
-  scenarios.run(main.main, autostart: false, () => {
+  with_machine(() => {
     write_catalog([(1, first, true), (2, second, true), (3, third, true)])
     for at, contents in [first, second, third] {
       write_file("a/nights/2025-03-0{at + 1}.csv", contents)
@@ -49,7 +48,7 @@ test "an earlier version's archive is verified, saved to and thinned" with scena
 }
 
 test "a thinning that would rewrite a lost official night is refused" with scenarios {
-  scenarios.run(main.main, autostart: false, () => {
+  with_machine(() => {
     write_catalog([(2, second, false), (3, third, true), (4, fourth, true)])
     write_file("a/nights/2025-03-03.csv", third)
     for path in ["a/nights/2025-03-04.csv", "a/current.csv"] { write_file(path, fourth) }
@@ -110,7 +109,7 @@ fn write_protected_archive() {
 }
 
 test "an archive from before revisions takes corrections and a late night" with scenarios {
-  scenarios.run(main.main, autostart: false, () => {
+  with_machine(() => {
     write_protected_archive()
     write_file("reissued.csv", "id,credits\n101,12\n102,9\n103,6\n")
     write_file("full.csv", "id,credits\n101,15\n102,6\n104,6\n")
@@ -166,7 +165,7 @@ fn expect_damage(command: Str, mention: Str) {
 }
 
 test "an official night outlives a killed save and damage to the next night" with scenarios {
-  scenarios.run(main.main, autostart: false, () => {
+  with_machine(() => {
     sum = "0ec1f1e4b57d58e7fe3f7624e133749440e30c5cf33c9d4be2ebf94c3c861ab8"
     write_protected_catalog(sum, 30, `"2026-10-15"`, [whole("2026-10-15", first)])
     copies: List<(Str, Str)> = [("a/current.csv", first), ("a/nights/2026-10-15.csv", first)]
@@ -182,7 +181,7 @@ test "an official night outlives a killed save and damage to the next night" wit
 }
 
 test "a month's last night keeps its only sound revision" with scenarios {
-  scenarios.run(main.main, autostart: false, () => {
+  with_machine(() => {
     sum = "b3154f8c1c0790e2fe150d95c54f75f274994f66165e529ded382ac70f3994cf"
     nights: List<Text> = [
       whole("2026-08-31", first),
@@ -206,7 +205,7 @@ test "a month's last night keeps its only sound revision" with scenarios {
 }
 
 test "a restored catalog only gives a replaced table by its number" with scenarios {
-  scenarios.run(main.main, autostart: false, () => {
+  with_machine(() => {
     sum = "9a35753abc3e857af82eb94307b43fa66315c59a484a822450e7eb002cdd984f"
     nights: List<Text> = [whole("2026-10-15", first), whole("2026-10-16", raised)]
     write_protected_catalog(sum, 0, `"2026-10-15"`, nights)

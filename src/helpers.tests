@@ -1,8 +1,12 @@
 // For tests that run the real main on a simulated machine. The archive is the folder "a".
 import json
 import system { FakeDisk }
-import server/scenarios { CommandResult, main_host, read_file, run_command, write_file }
+import server/scenarios {
+  CommandResult, main_host, read_file, remove_file, run_command, write_file,
+}
+import ./catalog { Catalog }
 import ./catalog_format
+import ./main
 
 // These tables change rows, add a column, drop one, and change their line endings.
 pub const tables: List<Text> = [
@@ -40,6 +44,17 @@ pub fn save_days(last_day: Int, limit: Int) {
   for day in 1..=last_day { _ = succeed(deliver(day)) }
 }
 
+// Runs a scene on a machine that has no archive yet.
+pub fn with_machine(scene: fn()) { scenarios.run(main.main, autostart: false, scene) }
+
+// Runs a scene on an archive that has each night from the 1st to `last_day`.
+pub fn with_days(last_day: Int, limit: Int, scene: fn()) {
+  with_machine(() => {
+    save_days(last_day, limit)
+    scene()
+  })
+}
+
 // Revision 1 is the table first saved, and each later one has another row.
 pub fn revision_of(day: Int, number: Int) -> Text {
   if number == 1 { table_of(day) } else { "{table_of(day)}\n{number},reissued\n" }
@@ -69,12 +84,11 @@ pub fn expect_days(days: [Int]) {
 
 pub fn saved_catalog() -> Text { read_file("a/catalog.json") else panic("there's a catalog") }
 
+pub fn read_catalog() -> Catalog { catalog_format.decode(saved_catalog()) }
+
 // Leaves the catalog as an earlier version would have written it.
 pub fn remove_checksum() {
-  write_file(
-    "a/catalog.json",
-    json.pretty(json.encode(catalog_format.decode(saved_catalog()))) + "\n",
-  )
+  write_file("a/catalog.json", json.pretty(json.encode(read_catalog())) + "\n")
 }
 
 pub fn archive_files() -> Map<Text, List<u8>> {
@@ -94,6 +108,11 @@ pub fn night_files() -> List<Text> {
 
 pub fn table_files() -> List<Text> {
   night_files().filter(name => not name.ends_with(".amendments"))
+}
+
+// Scribbles on a file, or removes it.
+pub fn damage(path: Str, is_removed: Bool = false) {
+  if is_removed { remove_file(path) } else { write_file(path, "scribbled on") }
 }
 
 // Leaves the disk as if the command had been killed after this many writes, syncs, renames and
@@ -137,6 +156,32 @@ pub fn after_each_power_cut(seeds: Int = 4, check: fn()) {
   }
 
   restore(start)
+}
+
+// Runs a command with each of its calls to the disk failing in turn, and last with none failing.
+// Stops at the first outcome that's wanted, and leaves the disk as that run did.
+pub fn find_with_failing_call(
+  command: Str,
+  is_wanted: fn(CommandResult) -> Bool,
+) -> CommandResult? {
+  start = copy_disk()
+  for calls in 0..400 {
+    restore(start)
+    main_host().edit_disk(disk => disk.failing_calls = [calls])
+    outcome = run_command("a {command}")
+    was_reached = main_host().edit_disk(disk => replace(edit disk.failing_calls, []).is_empty())
+    if is_wanted(outcome) { return outcome }
+    if not was_reached { return none }
+  }
+
+  panic("a command makes fewer calls than that")
+}
+
+pub fn after_each_failing_call(command: Str, check: fn(CommandResult)) {
+  _ = find_with_failing_call(command, outcome => {
+    check(outcome)
+    false
+  })
 }
 
 // Most interruptions leave the same files as some other one, and these tell them apart. Unfinished

@@ -1,18 +1,14 @@
 // Interrupts changes that begin on an archive that isn't clean.
-import server/scenarios {
-  CommandResult, check_all_or_nothing, main_host, read_file, remove_file, run_command, write_file,
-}
-import ./main
+import server/scenarios { CommandResult, check_all_or_nothing, read_file, remove_file, run_command }
 import ./helpers {
-  Files, after_each_kill, after_each_power_cut, copy_disk, date, deliver, expect_days,
-  finished_files, kill_during, night_files, reissue, remove_checksum, restore, save_days, succeed,
-  table_of,
+  Files, after_each_failing_call, after_each_kill, after_each_power_cut, copy_disk, damage, date,
+  deliver, expect_days, find_with_failing_call, finished_files, kill_during, night_files, reissue,
+  remove_checksum, restore, save_days, succeed, table_of, with_days, with_machine,
 }
 
 // Nights 3 and 4 are whole, and night 1 is official. Tables 5 and 6 have been delivered.
 fn with_four_nights(scene: fn()) {
-  scenarios.run(main.main, autostart: false, () => {
-    save_days(4, limit: 2)
+  with_days(4, limit: 2, () => {
     _ = succeed("official 2020-03-01")
     for day in [5, 6] { _ = deliver(day) }
     scene()
@@ -163,8 +159,7 @@ const thin_unused: Str = "thin --days 2 --weeks 2 --months 2 --drop-unused"
 
 // February 29 ends its month and March 1 its week, and each has two revisions.
 fn with_unused_revisions(scene: fn()) {
-  scenarios.run(main.main, autostart: false, () => {
-    save_days(4, limit: 2)
+  with_days(4, limit: 2, () => {
     for command in [
       "save 2020-02-29 in3 --late",
       "correct 2020-02-29 in4 --reason why",
@@ -247,9 +242,8 @@ fn kill_once_written(command: Str, name: Str) {
 }
 
 // Damages a night's file, which also costs the nights whose chains lead through it.
-fn damage(day: Int, is_removed: Bool) {
-  path = "a/nights/{night_files()[day - 1]}"
-  if is_removed { remove_file(path) } else { write_file(path, "scribbled on") }
+fn damage_night(day: Int, is_removed: Bool) {
+  damage("a/nights/{night_files()[day - 1]}", is_removed)
 }
 
 // Kills a command twice over at each of its steps, and checks what's left with and without a power
@@ -274,7 +268,7 @@ test "a save that's mending a night can be interrupted, and run again" with scen
   set_time_limit(120s)
   (mending, is_removed) = (each(Mending.all), each(false, true))
   with_four_nights(() => {
-    damage(mending.damaged, is_removed)
+    damage_night(mending.damaged, is_removed)
     command = deliver(mending.saved)
     after_interrupting_twice(command, () => {
       expect_days(mending.sound)
@@ -294,7 +288,7 @@ test "a save that's mending a night can be interrupted, and run again" with scen
 test "whatever fails, a night is mended or it isn't" with scenarios {
   (mending, is_removed) = (each(Mending.all), each(false, true))
   with_four_nights(() => {
-    damage(mending.damaged, is_removed)
+    damage_night(mending.damaged, is_removed)
     days = [1, 2, 3, 4, 5].filter(day => mending != :predecessor or day != 4)
     reads = days.map(day => "a get {date(day)}") + ["a list"]
     check_all_or_nothing("a {deliver(mending.saved)}", reads: reads)
@@ -304,7 +298,7 @@ test "whatever fails, a night is mended or it isn't" with scenarios {
 test "an interrupted save after a lost night doesn't shut out the next" with scenarios {
   (is_removed, next_day) = (each(false, true), each(5, 6))
   with_four_nights(() => {
-    damage(4, is_removed)
+    damage_night(4, is_removed)
     remove_file("a/current.csv")
     after_interrupting_twice(deliver(5), () => {
       is_lost_night_newest = not succeed("list").contains(date(5))
@@ -330,7 +324,7 @@ test "a night that's lost just after an interrupted save is mended by the next" 
 
 test "an init that's killed and run again gives an archive that outlasts a power cut"
     with scenarios {
-  scenarios.run(main.main, autostart: false, () => after_each_kill("init --limit 2", _ => {
+  with_machine(() => after_each_kill("init --limit 2", _ => {
     save_days(1, limit: 2)
     after_each_power_cut(() => expect_days([1]))
   }))
@@ -339,15 +333,8 @@ test "an init that's killed and run again gives an archive that outlasts a power
 // Runs a command on a disk that reports an error when it's first asked for a file. That's taken to
 // be the earliest call whose failure makes the command mention `name`.
 fn run_with_read_error(command: Str, name: Str) -> CommandResult {
-  start = copy_disk()
-  for calls in 0..100 {
-    restore(start)
-    main_host().edit_disk(disk => disk.failing_calls = [calls])
-    outcome = run_command("a {command}")
-    if outcome.stdout.contains(name) or outcome.stderr.contains(name) { return outcome }
-  }
-
-  panic("the command reads that file")
+  find_with_failing_call(command, run => run.stdout.contains(name) or run.stderr.contains(name))
+    else panic("the command reads that file")
 }
 
 test "a predecessor that the disk can't read is mended from current.csv" with scenarios {
@@ -382,7 +369,7 @@ test "any table or difference that the disk can't read counts as a missing one" 
 
 test "a passing read error in current.csv doesn't cost the last spare" with scenarios {
   with_four_nights(() => {
-    damage(4, is_removed: false)
+    damage_night(4, is_removed: false)
     expect run_with_read_error(deliver(5), "a/current.csv").exit_code == 4
     expect run_command("a {deliver(5)}").exit_code == 0
     expect_days([4, 5])
@@ -391,15 +378,9 @@ test "a passing read error in current.csv doesn't cost the last spare" with scen
 
 test "a passing read error just after a mend doesn't get that night called lost" with scenarios {
   with_four_nights(() => {
-    damage(4, is_removed: true)
-    (fifth, start) = (deliver(5), copy_disk())
-    for calls in 0..400 {
-      restore(start)
-      main_host().edit_disk(disk => disk.failing_calls = [calls])
-      expect not run_command("a {fifth}").stderr.contains("can't be retrieved")
-      if main_host().edit_disk(disk => not disk.failing_calls.is_empty()) { return }
-    }
-
-    panic("a save makes fewer calls than that")
+    damage_night(4, is_removed: true)
+    after_each_failing_call(deliver(5), outcome => {
+      expect not outcome.stderr.contains("can't be retrieved")
+    })
   })
 }

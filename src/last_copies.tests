@@ -4,18 +4,13 @@ import bytes
 import file_details
 import sim
 import server/scenarios { main_host, read_file, remove_file, run_command, write_file }
-import ./catalog { Catalog, checksum }
+import ./catalog { checksum }
 import ./catalog_format
 import ./difference { Difference }
-import ./main
 import ./helpers {
-  Files, after_each_kill, after_each_power_cut, archive_files, copy_disk, date, deliver,
-  expect_days, finished_files, kill_during, night_files, restore, save_days, saved_catalog, succeed,
-  table_files, table_of,
-}
-
-fn damage(path: Str, is_removed: Bool) {
-  if is_removed { remove_file(path) } else { write_file(path, "scribbled on") }
+  Files, after_each_failing_call, after_each_kill, after_each_power_cut, archive_files, copy_disk,
+  damage, date, deliver, expect_days, finished_files, kill_during, night_files, read_catalog,
+  restore, saved_catalog, succeed, table_files, table_of, with_days, with_machine,
 }
 
 const copies: List<Text> = ["a/nights/2020-03-03.csv", "a/current.csv"]
@@ -23,8 +18,7 @@ const copies: List<Text> = ["a/nights/2020-03-03.csv", "a/current.csv"]
 // The 3rd is official. The save of the 4th was killed just after it replaced the catalog, and the
 // 4th's file was then cut short.
 fn with_lost_fourth(scene: fn()) {
-  scenarios.run(main.main, autostart: false, () => {
-    save_days(3, limit: 30)
+  with_days(3, limit: 30, () => {
     for command in ["official {date(3)}", deliver(4)] { _ = succeed(command) }
     for path in copies { write_file(path, table_of(3)) }
     write_file("a/nights/2020-03-04.pending", "")
@@ -59,7 +53,7 @@ const deliveries: List<Text> = List.filled_by(12, number => "id,credits\n1,12\n2
 
 // The 1st ends its week, and the 2nd is official. The 1st and the 5th have two revisions.
 fn with_history(limit: Int, scene: fn()) {
-  scenarios.run(main.main, autostart: false, () => {
+  with_machine(() => {
     for number, contents in deliveries { write_file("{number}", contents) }
     _ = succeed("init --limit {limit}")
     for day in [1, 2, 3, 5] { _ = succeed("save {date(day)} {day}") }
@@ -90,8 +84,6 @@ table Change     | command: Str {
   thin           | "thin --days 1 --weeks 2"
   thin_unused    | "thin --days 1 --weeks 2 --drop-unused"
 }
-
-fn read_catalog() -> Catalog { catalog_format.decode(saved_catalog()) }
 
 // The checksum of each table that someone could get out of the archive by hand, whether or not the
 // catalog names the files that it takes.
@@ -224,19 +216,11 @@ test "a passing read error doesn't cost the only copy" with scenarios {
   removed = each(0..2)
   with_lost_fourth(() => {
     remove_file(copies[removed])
-    (fifth, sixth, start) = (deliver(5), deliver(6), copy_disk())
-    for calls in 0..400 {
-      restore(start)
-      main_host().edit_disk(disk => disk.failing_calls = [calls])
-      _ = run_command("a {fifth}")
-      was_reached = main_host().edit_disk(disk => replace(edit disk.failing_calls, []).is_empty())
-      if not was_reached { return }
-
+    (fifth, sixth) = (deliver(5), deliver(6))
+    after_each_failing_call(fifth, _ => {
       _ = run_command("a {sixth}")
       expect_days([1, 2, 3, 6])
-    }
-
-    panic("a save makes fewer calls than that")
+    })
   })
 }
 
@@ -250,8 +234,7 @@ test "the lost night's original brings them all back, with no whole copy" with s
 }
 
 test "a current.csv that can't be read doesn't stop a change while nothing is lost" with scenarios {
-  scenarios.run(main.main, autostart: false, () => {
-    save_days(2, limit: 30)
+  with_days(2, limit: 30, () => {
     main_host().run_function(() => file_details.chmod("a/current.csv", 0o200))
     _ = succeed(deliver(3))
     expect_days([1, 2, 3])
@@ -317,8 +300,7 @@ test "and with a catalog from an old backup" with scenarios {
 
 // The leftover is a difference from the very table that's being saved.
 test "a night that only the new one can bring back is mended too" with scenarios {
-  scenarios.run(main.main, autostart: false, () => {
-    save_days(1, limit: 30)
+  with_days(1, limit: 30, () => {
     leftover = bytes.encode(difference.between(table_of(2), table_of(1)))
     write_file("a/nights/2020-03-01.from-2020-03-02.diff", leftover)
     for path in ["a/nights/2020-03-01.csv", "a/current.csv"] { remove_file(path) }
@@ -331,17 +313,14 @@ test "a night that only the new one can bring back is mended too" with scenarios
 
 // The 2nd was thinned away, so nothing says which of its two files is sound.
 test "a dropped night's damaged file doesn't hide its sound one" with scenarios {
-  scenarios.run(main.main, autostart: false, () => {
-    save_days(3, limit: 30)
+  with_days(3, limit: 30, () => {
     leftovers = archive_files()
     for command in ["official {date(1)}", "thin --days 1"] { _ = succeed(command) }
     for path, contents in leftovers {
       if path.ends_with(".diff") { write_file(path, contents) }
     }
 
-    for name in ["2020-03-01.from-2020-03-03.diff", "2020-03-02.csv"] {
-      damage("a/nights/{name}", is_removed: false)
-    }
+    for name in ["2020-03-01.from-2020-03-03.diff", "2020-03-02.csv"] { damage("a/nights/{name}") }
 
     expect run_command("a {deliver(4)}").exit_code == 0
     expect_days([1, 3, 4])

@@ -1,14 +1,13 @@
 // Runs the real main on nights that arrive after a later one.
 import server/scenarios { read_file, run_command, write_file }
-import ./main
 import ./helpers {
   archive_files, date, deliver, deliver_late, expect_days, expect_failure, night_files, reissue,
-  succeed, table_of,
+  succeed, table_of, with_machine,
 }
 
 // The official dates are marked ahead of time.
 fn with_nights(days: [Int], official: [Int], limit: Int, scene: fn()) {
-  scenarios.run(main.main, autostart: false, () => {
+  with_machine(() => {
     _ = succeed("init --limit {limit}")
     for day in official { _ = succeed("official {date(day)}") }
     for day in days { _ = succeed(deliver(day)) }

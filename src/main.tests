@@ -1,21 +1,13 @@
 import sim
 import server/scenarios {
-  CommandResult, check_all_or_nothing, read_file_bytes, check_concurrent, read_file, remove_file,
-  run_command, write_file, move_clock, main_host,
+  CommandResult, check_all_or_nothing, check_concurrent, main_host, move_clock, read_file,
+  read_file_bytes, remove_file, run_command, write_file,
 }
 import ./catalog { RevisionId }
-import ./catalog_format
 import ./helpers {
-  archive_files, date, deliver, deliver_late, expect_days, expect_failure, expect_revisions,
-  kill_during, night_files, reissue, revision_of, save_days, saved_catalog, succeed, table_files,
-  table_of,
-}
-
-fn with_days(last_day: Int, limit: Int, scene: fn()) {
-  scenarios.run(main, autostart: false, () => {
-    save_days(last_day, limit)
-    scene()
-  })
+  archive_files, damage, date, deliver, deliver_late, expect_days, expect_failure, expect_revisions,
+  kill_during, night_files, read_catalog, reissue, revision_of, saved_catalog, succeed, table_files,
+  table_of, with_days,
 }
 
 test "the newest night is an ordinary file, and older ones are differences" with scenarios {
@@ -285,10 +277,7 @@ test "verify names just the nights that damage has cost, and get gives the rest"
   damaged = [1, 2, 3, 4, 5].filter(day => (damaged_set >> (day - 1)) % 2 == 1)
   with_days(5, limit: 2, () => {
     files = night_files().map(name => "nights/{name}")
-    for day in damaged {
-      path = "a/{files[day - 1]}"
-      if is_removed { remove_file(path) } else { write_file(path, "scribbled on") }
-    }
+    for day in damaged { damage("a/{files[day - 1]}", is_removed) }
 
     var lost = List<Text>()
     for day in 1..=5 {
@@ -336,7 +325,7 @@ test "a file that this user may not read isn't called damaged" with scenarios {
 
 test "a damaged predecessor is mended from current.csv" with scenarios {
   with_days(2, limit: 9, () => {
-    write_file("a/nights/2020-03-02.csv", "scribbled on")
+    damage("a/nights/2020-03-02.csv")
     expect run_command("a {deliver(3)}") == CommandResult {
       stderr: "yesterday: 2020-03-02 was damaged, and has been mended from current.csv\n",
     }
@@ -347,7 +336,7 @@ test "a damaged predecessor is mended from current.csv" with scenarios {
 
 test "a predecessor that's lost doesn't stop later nights" with scenarios {
   with_days(2, limit: 9, () => {
-    for path in ["a/nights/2020-03-02.csv", "a/current.csv"] { write_file(path, "scribbled on") }
+    for path in ["a/nights/2020-03-02.csv", "a/current.csv"] { damage(path) }
     expect run_command("a verify").stderr.contains("current.csv isn't the newest night")
     expect run_command("a {deliver(3)}").exit_code == 3
     _ = succeed(deliver(4))
@@ -369,7 +358,7 @@ test "a missing predecessor can be mended after the next night" with scenarios {
 test "a catalog from an old backup doesn't get the later nights removed" with scenarios {
   (days, last_day) = each((1, 2), (1, 5), (2, 5))
   with_days(days, limit: 1, () => {
-    backup = read_file("a/catalog.json") else panic("there's a catalog")
+    backup = saved_catalog()
     for day in days + 1..=last_day { _ = succeed(deliver(day)) }
     files = night_files()
 
@@ -382,7 +371,7 @@ test "a catalog from an old backup doesn't get the later nights removed" with sc
 // Night 3 stays whole, so the backup still has all of its files.
 test "a catalog that's one night behind doesn't cost an official night" with scenarios {
   with_days(3, limit: 2, () => {
-    backup = read_file("a/catalog.json") else panic("there's a catalog")
+    backup = saved_catalog()
     for command in [deliver(4), "official 2020-03-04"] { _ = succeed(command) }
 
     write_file("a/catalog.json", backup)
@@ -394,7 +383,7 @@ test "a catalog that's one night behind doesn't cost an official night" with sce
 
 test "verify doesn't pass a catalog from an old backup" with scenarios {
   with_days(3, limit: 2, () => {
-    backup = read_file("a/catalog.json") else panic("there's a catalog")
+    backup = saved_catalog()
     for day in [4, 5] { _ = succeed(deliver(day)) }
 
     write_file("a/catalog.json", backup)
@@ -706,7 +695,7 @@ test "with a backup's catalog, readers are told of any amendment that it lacks" 
 
 // What the archive's catalog says now.
 fn saved_model() -> Model {
-  saved = catalog_format.decode(read_file("a/catalog.json") else panic("there's a catalog"))
+  saved = read_catalog()
   var model = Model {
     limit: saved.limit,
     days: saved.dates().map(night => Int(night.day)),

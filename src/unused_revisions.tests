@@ -1,14 +1,13 @@
 // Runs the real main's `thin --drop-unused`.
 import server/scenarios { CommandResult, read_file, remove_file, run_command, write_file }
-import ./main
 import ./helpers {
-  archive_files, date, deliver, deliver_late, expect_failure, expect_revisions, reissue,
-  revision_of, save_days, succeed, table_files,
+  archive_files, damage, date, deliver, deliver_late, expect_failure, expect_revisions, reissue,
+  revision_of, succeed, table_files, with_days, with_machine,
 }
 
 // The ticket's archive. A table is written here as its rows.
 fn with_tickets_archive(limit: Int, scene: fn()) {
-  scenarios.run(main.main, autostart: false, () => {
+  with_machine(() => {
     _ = succeed("init --limit {limit}")
     for (command, rows) in [
       ("save 2025-01-31 in", "1,12"),
@@ -77,8 +76,7 @@ const thin_unused: Str = "thin --days 1 --weeks 2 --drop-unused"
 
 // Of two nights, the first has this many revisions.
 fn with_revisions(count: Int, in_use: Int, limit: Int, scene: fn()) {
-  scenarios.run(main.main, autostart: false, () => {
-    save_days(2, limit)
+  with_days(2, limit, () => {
     for number in 2..=count { _ = succeed(reissue(1, number)) }
     _ = succeed("use {date(1)} {in_use}")
     scene()
@@ -115,9 +113,7 @@ test "a dropped revision is refused by get, use and save" with scenarios {
 }
 
 test "a night that may have been counted from keeps every revision" with scenarios {
-  scenarios.run(main.main, autostart: false, () => {
-    save_days(1, limit: 2)
-
+  with_days(1, limit: 2, () => {
     // The 1st is official, the 3rd was kept for the 6th, and the 5th is now.
     for command in ["official {date(1)} {date(6)}", deliver(3), deliver(9), deliver_late(5)] {
       _ = succeed(command)
@@ -178,8 +174,7 @@ test "a lost revision can be dropped, unless a night that stays is lost with it"
 test "a night isn't cut down while its revision in use is lost" with scenarios {
   (option, is_removed) = (each("", "--dry-run"), each(false, true))
   with_revisions(2, in_use: 2, limit: 0, () => {
-    path = "a/nights/2020-03-01.revision-2.csv"
-    if is_removed { remove_file(path) } else { write_file(path, "scribbled on") }
+    damage("a/nights/2020-03-01.revision-2.csv", is_removed)
     files = archive_files()
     outcome = run_command("a {thin_unused} {option}")
     expect outcome.exit_code == 3 and outcome.stdout == "" and outcome.stderr.contains(date(1))
@@ -189,7 +184,7 @@ test "a night isn't cut down while its revision in use is lost" with scenarios {
 }
 
 test "the refusal names each such night, even if the damage is in another's file" with scenarios {
-  scenarios.run(main.main, autostart: false, () => {
+  with_machine(() => {
     _ = succeed("init")
     _ = deliver(1)
     for night in ["2020-01-31", "2020-02-29"] {
@@ -214,7 +209,7 @@ test "a dropped revision's leftover file stays just while the one in use is lost
   with_revisions(2, in_use: 2, limit: 0, () => {
     _ = succeed(thin_unused)
     write_file("a/nights/2020-03-01.csv", revision_of(1, 1))
-    write_file("a/nights/2020-03-01.revision-2.csv", "scribbled on")
+    damage("a/nights/2020-03-01.revision-2.csv")
     for command in [deliver(3), "limit 0"] { _ = succeed(command) }
     expect read_file("a/nights/2020-03-01.csv") == revision_of(1, 1)
 

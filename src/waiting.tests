@@ -3,10 +3,10 @@ import file_details
 import system
 import server/scenarios { HostProcess, main_host, run_command, start_command, wait }
 import ./archive
-import ./main
 import ./helpers {
   archive_files, date, deliver, expect_days, remove_checksum, save_days, succeed, table_of,
 }
+import ./main
 
 // Stands for a retrieval that has begun to read, and goes on until it's killed.
 fn read_slowly() -> u8 {
@@ -15,7 +15,8 @@ fn read_slowly() -> u8 {
   loop { _ = Timer.sleep(1h) }
 }
 
-fn with_days(last_day: Int, scene: fn()) {
+// Like `with_days`, on a machine that can also run `read_slowly`.
+fn with_slow_readers(last_day: Int, scene: fn()) {
   scenarios.run(main.main, autostart: false, other_programs: _ => read_slowly(), () => {
     save_days(last_day, limit: 9)
     scene()
@@ -37,7 +38,7 @@ fn kill(process: HostProcess) {
 }
 
 test "a retrieval that begins while a save is waiting goes after it" with scenarios {
-  with_days(2, () => {
+  with_slow_readers(2, () => {
     (earlier, save, later) = (start_slow_reader(), start(deliver(3)), start_slow_reader())
     kill(earlier)
     expect save.exit_code() == 0 and later.stdout() == "reading\n"
@@ -46,7 +47,7 @@ test "a retrieval that begins while a save is waiting goes after it" with scenar
 }
 
 test "a long wait is mentioned once, and never given up" with scenarios {
-  with_days(2, () => {
+  with_slow_readers(2, () => {
     (reader, save, get) = (start_slow_reader(), start(deliver(3)), start("get {date(3)}"))
     wait(5s)
     expect save.stderr() == "" and get.stderr() == ""
@@ -64,7 +65,7 @@ test "a long wait is mentioned once, and never given up" with scenarios {
 
 test "readers only need permission to read" with scenarios {
   is_protected = each(false, true)
-  with_days(2, () => {
+  with_slow_readers(2, () => {
     if not is_protected { remove_checksum() }
     files = archive_files()
     main_host().run_function(() => {
@@ -115,7 +116,7 @@ test "commands take their turns in the order that they came" (
   is_protected: Bool,
   events: Events,
 ) with scenarios {
-  with_days(if has_nights { 2 } else { 0 }, () => {
+  with_slow_readers(if has_nights { 2 } else { 0 }, () => {
     if not is_protected { remove_checksum() }
     var present = List<Visitor>(), marks = succeed("list")
     for at, event in [Event.arrives(:slow_reader)] + events {
