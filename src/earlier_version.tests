@@ -1,38 +1,30 @@
 // Begins from archives that earlier versions wrote. Most have a catalog with no checksum.
-import json
-import server/scenarios { run_command, write_file }
-import ./catalog
-import ./helpers { archive_files, expect_failure, saved_catalog, succeed, with_machine }
-
-const first: Str = "id,credits\n101,12\n102,9\n"
-const second: Str = "id,credits\n101,12\n102,15\n"
-const third: Str = "id,credits\n101,12\n102,15\n103,6\n"
-const fourth: Str = "id,credits,aid\n101,12,Y\n102,15,N\n103,6,N\n"
-
-// The second night is official.
-fn write_catalog(nights: [(Int, Str, Bool)]) {
-  bare = "\{\"limit\":3,\"official\":[\"2025-03-02\"],\"nights\":[{entries(nights)}]}"
-  write_file("a/catalog.json", json.pretty(bare) + "\n")
+import server/scenarios { write_file }
+import ./handwritten {
+  entry, fifth_table, first_table, fourth_table, second_table, third_table, write_catalog,
+  write_files,
+}
+import ./helpers {
+  archive_files, expect_damage, expect_failure, saved_catalog, succeed, with_machine,
 }
 
-fn entries(nights: [(Int, Str, Bool)]) -> Text {
-  each_night = nights.map(((day, contents, is_whole)) => {
-    sha256 = catalog.checksum(contents)
-    "\{\"date\":\"2025-03-0{day}\",\"sha256\":\"{sha256}\",\"is_whole\":{is_whole}}"
-  })
-
-  each_night.join(",")
+// Returns their entries for the catalog.
+fn write_whole_copies(nights: [(Str, Str)]) -> List<Text> {
+  for (night, contents) in nights { write_file("a/nights/{night}.csv", contents) }
+  nights.map(((night, contents)) => entry(night, contents))
 }
 
+// The catalog has no checksum.
 fn with_three_nights(scene: fn()) {
   with_machine(() => {
-    write_catalog([(1, first, true), (2, second, true), (3, third, true)])
-    for at, contents in [first, second, third] {
-      write_file("a/nights/2025-03-0{at + 1}.csv", contents)
-    }
-
-    write_file("a/current.csv", third)
-    write_file("new.csv", fourth)
+    nights: List<(Str, Str)> = [
+      ("2025-03-01", first_table),
+      ("2025-03-02", second_table),
+      ("2025-03-03", third_table),
+    ]
+    write_catalog(limit: 3, official: ["2025-03-02"], write_whole_copies(nights))
+    write_file("a/current.csv", third_table)
+    write_file("new.csv", fourth_table)
     scene()
   })
 }
@@ -42,23 +34,28 @@ test "an earlier version's archive is verified, saved to and thinned" with scena
     expect succeed("verify") == "3 nights rebuilt exactly\n"
     expect succeed("save 2025-03-04 new.csv") == ""
     expect succeed("thin --days 1") == "dropped 2025-03-01\ndropped 2025-03-03\n"
-    expect succeed("get 2025-03-02") == second
+    expect succeed("get 2025-03-02") == second_table
     expect succeed("verify") == "2 nights rebuilt exactly\n"
   })
 }
 
 test "a thinning that would rewrite a lost official night is refused" with scenarios {
   with_machine(() => {
-    write_catalog([(2, second, false), (3, third, true), (4, fourth, true)])
-    write_file("a/nights/2025-03-03.csv", third)
-    for path in ["a/nights/2025-03-04.csv", "a/current.csv"] { write_file(path, fourth) }
+    entries = [
+      entry("2025-03-02", second_table, is_whole: false),
+      entry("2025-03-03", third_table),
+      entry("2025-03-04", fourth_table),
+    ]
+    write_catalog(limit: 3, official: ["2025-03-02"], entries)
+    write_file("a/nights/2025-03-03.csv", third_table)
+    for path in ["a/nights/2025-03-04.csv", "a/current.csv"] { write_file(path, fourth_table) }
 
     lost = "nights/2025-03-02.from-2025-03-03.diff"
     for command in ["thin --days 1 --dry-run", "thin --days 1"] {
       expect_failure(command, 3, "{lost} is damaged: it's missing")
     }
 
-    expect succeed("get 2025-03-03") == third
+    expect succeed("get 2025-03-03") == third_table
   })
 }
 
@@ -91,21 +88,17 @@ test "any change protects it, even one that has nothing else to do" with scenari
 
 // The 2nd is official, and so is the 4th, which has no table. The 6th was cut short.
 fn write_protected_archive() {
-  nights: List<(Int, Str, Bool)> = [
-    (1, "id,credits\n101,12\n", true),
-    (2, first, true),
-    (3, "id,credits\n101,15\n102,9\n", true),
-    (5, "id,credits\n101,15\n102,6\n104,3\n", true),
-    (6, "id,credits\n101,1", true),
-  ]
-  for (day, contents, _) in nights { write_file("a/nights/2025-03-0{day}.csv", contents) }
+  entries = write_whole_copies([
+    ("2025-03-01", "id,credits\n101,12\n"),
+    ("2025-03-02", first_table),
+    ("2025-03-03", "id,credits\n101,15\n102,9\n"),
+    ("2025-03-05", "id,credits\n101,15\n102,6\n104,3\n"),
+    ("2025-03-06", "id,credits\n101,1"),
+  ])
   write_file("a/current.csv", "id,credits\n101,1")
 
-  saved = `{"checksum":"b3c83c843822c76714dc8dcd6b4c504fa302eee252804c391277efd127cdf41e",`
-    + `"catalog":{"limit":0,"official":["2025-03-02","2025-03-04"],"nights":[`
-    + entries(nights)
-    + "]}}"
-  write_file("a/catalog.json", json.pretty(saved) + "\n")
+  checksum = "b3c83c843822c76714dc8dcd6b4c504fa302eee252804c391277efd127cdf41e"
+  write_catalog(limit: 0, official: ["2025-03-02", "2025-03-04"], entries, checksum)
 }
 
 test "an archive from before revisions takes corrections and a late night" with scenarios {
@@ -130,94 +123,67 @@ test "an archive from before revisions takes corrections and a late night" with 
     expect succeed("use 2025-03-02 2") == ""
     expect succeed("revisions 2025-03-02")
       == "1  b1cbc59081f7  not in use\n2  87291f55bc56  in use  Registrar added a student\n"
-    expect succeed("get 2025-03-02 --revision 1") == first
+    expect succeed("get 2025-03-02 --revision 1") == first_table
   })
-}
-
-// The rest begin from the damaged archives that their owner reported.
-const raised: Str = "id,credits\n101,15\n102,15\n103,6\n"
-
-fn write_protected_catalog(
-  checksum: Str,
-  limit: Int,
-  official: Str,
-  nights: [Text],
-  rest: Str = "",
-) {
-  saved = `{"checksum":"`
-    + checksum
-    + `","catalog":`
-    + "\{\"limit\":{limit},\"official\":[{official}],\"nights\":[{nights.join(",")}]{rest}}}"
-  write_file("a/catalog.json", json.pretty(saved) + "\n")
-}
-
-fn whole(night: Str, contents: Str, rest: Str = "") -> Text {
-  "\{\"date\":\"{night}\",\"sha256\":\"{catalog.checksum(contents)}\",\"is_whole\":true{rest}}"
-}
-
-fn write_files(files: [(Str, Str)]) {
-  for (path, contents) in files { write_file(path, contents) }
-}
-
-fn expect_damage(command: Str, mention: Str) {
-  outcome = run_command("a {command}")
-  expect outcome.exit_code == 3 and outcome.stdout == "" and outcome.stderr.contains(mention)
 }
 
 test "an official night outlives a killed save and damage to the next night" with scenarios {
   with_machine(() => {
-    sum = "0ec1f1e4b57d58e7fe3f7624e133749440e30c5cf33c9d4be2ebf94c3c861ab8"
-    write_protected_catalog(sum, 30, `"2026-10-15"`, [whole("2026-10-15", first)])
-    copies: List<(Str, Str)> = [("a/current.csv", first), ("a/nights/2026-10-15.csv", first)]
-    write_files(copies + [("16.csv", third), ("17.csv", raised)])
+    checksum = "0ec1f1e4b57d58e7fe3f7624e133749440e30c5cf33c9d4be2ebf94c3c861ab8"
+    write_catalog(limit: 30, official: ["2026-10-15"], [entry("2026-10-15", first_table)], checksum)
+    copies: List<(Str, Str)> = [
+      ("a/current.csv", first_table),
+      ("a/nights/2026-10-15.csv", first_table),
+    ]
+    write_files(copies + [("16.csv", third_table), ("17.csv", fifth_table)])
     expect succeed("save 2026-10-16 16.csv") == ""
 
     write_files(copies)
     write_file("a/nights/2026-10-16.pending", "")
     write_file("a/nights/2026-10-16.csv", "id,credits\n101")
     expect_damage("save 2026-10-17 17.csv", "2026-10-16")
-    expect succeed("get 2026-10-15") == first
+    expect succeed("get 2026-10-15") == first_table
   })
 }
 
 test "a month's last night keeps its only sound revision" with scenarios {
   with_machine(() => {
-    sum = "b3154f8c1c0790e2fe150d95c54f75f274994f66165e529ded382ac70f3994cf"
-    nights: List<Text> = [
-      whole("2026-08-31", first),
-      whole("2026-08-31", third, `,"number":2,"reason":"Reissued"`),
-      whole("2026-09-30", raised),
+    checksum = "b3154f8c1c0790e2fe150d95c54f75f274994f66165e529ded382ac70f3994cf"
+    entries = [
+      entry("2026-08-31", first_table),
+      entry("2026-08-31", third_table, more: `,"number":2,"reason":"Reissued"`),
+      entry("2026-09-30", fifth_table),
     ]
-    write_protected_catalog(sum, 0, "", nights, `,"amendments":1`)
+    write_catalog(limit: 0, official: [], entries, checksum, more: `,"amendments":1`)
     write_files([
-      ("a/current.csv", raised),
+      ("a/current.csv", fifth_table),
       ("a/nights/1.amendments", ""),
-      ("a/nights/2026-08-31.csv", first),
-      ("a/nights/2026-09-30.csv", raised),
+      ("a/nights/2026-08-31.csv", first_table),
+      ("a/nights/2026-09-30.csv", fifth_table),
     ])
 
     for option in ["--dry-run", ""] {
       expect_damage("thin --days 1 --months 3 --drop-unused {option}", "2026-08-31")
     }
 
-    expect succeed("get 2026-08-31 --revision 1") == first
+    expect succeed("get 2026-08-31 --revision 1") == first_table
   })
 }
 
 test "a restored catalog only gives a replaced table by its number" with scenarios {
   with_machine(() => {
-    sum = "9a35753abc3e857af82eb94307b43fa66315c59a484a822450e7eb002cdd984f"
-    nights: List<Text> = [whole("2026-10-15", first), whole("2026-10-16", raised)]
-    write_protected_catalog(sum, 0, `"2026-10-15"`, nights)
+    checksum = "9a35753abc3e857af82eb94307b43fa66315c59a484a822450e7eb002cdd984f"
+    entries = [entry("2026-10-15", first_table), entry("2026-10-16", fifth_table)]
+    write_catalog(limit: 0, official: ["2026-10-15"], entries, checksum)
     write_files([
-      ("a/current.csv", raised),
+      ("a/current.csv", fifth_table),
       ("a/nights/2.amendments", ""),
-      ("a/nights/2026-10-15.csv", first),
-      ("a/nights/2026-10-15.revision-2.csv", third),
-      ("a/nights/2026-10-16.csv", raised),
+      ("a/nights/2026-10-15.csv", first_table),
+      ("a/nights/2026-10-15.revision-2.csv", third_table),
+      ("a/nights/2026-10-16.csv", fifth_table),
     ])
 
     expect_damage("get 2026-10-15", "older")
-    expect succeed("get 2026-10-15 --revision 1") == first
+    expect succeed("get 2026-10-15 --revision 1") == first_table
   })
 }

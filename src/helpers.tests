@@ -31,6 +31,11 @@ pub fn expect_failure(command: Str, exit_code: Int, message: Str) {
   expect run_command("a {command}") == CommandResult { exit_code, stderr: "yesterday: {message}\n" }
 }
 
+pub fn expect_damage(command: Str, mention: Str) {
+  outcome = run_command("a {command}")
+  expect outcome.exit_code == 3 and outcome.stdout == "" and outcome.stderr.contains(mention)
+}
+
 // Delivers a day's table, and returns the command that saves it.
 pub fn deliver(day: Int) -> Text {
   write_file("in{day}", table_of(day))
