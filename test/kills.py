@@ -25,24 +25,29 @@ def retained():
     return [line.split()[0] for line in run("list").decode().splitlines()]
 
 
-def finish_despite_kills(arguments, after):
-    """Kills a command later each time until it finishes, and checks the history after each try."""
-    before, delay = retained(), 0.004
+def tries(arguments, delay):
+    """Kills a command later each time until it finishes. After each try, yields whether it has."""
     while True:
         process = subprocess.Popen([*COMMAND, *arguments], stdout=subprocess.DEVNULL)
         time.sleep(delay * rng.uniform(1, 2))
         process.kill()
         exit_code = process.wait()
+        assert exit_code in (0, -9), f"{arguments} exited with {exit_code}"
+        yield exit_code == 0
+        if exit_code == 0:
+            return
+        delay *= 2
 
+
+def finish_despite_kills(arguments, after):
+    """Checks the history after each try. `after` has the nights that the command should leave."""
+    before = retained()
+    for has_finished in tries(arguments, delay=0.004):
         dates = retained()
         with ThreadPoolExecutor(4) as analysts:
             for date, rebuilt in zip(dates, analysts.map(lambda date: run("get", date), dates)):
                 assert rebuilt == tables[date], f"{date} changed during {arguments}"
-        if exit_code == 0:
-            assert dates == after
-            return
-        assert exit_code == -9 and dates in (before, after)
-        delay *= 2
+        assert dates == after or (not has_finished and dates == before)
 
 
 def make_table(date, credits, has_aid_column):
@@ -88,22 +93,10 @@ def room():
 
 
 def amend_despite_kills(*arguments):
-    """Kills an amendment later each time until it finishes. It has to take little room."""
-    before, room_before, delay, seen = read_history(), room(), 0.02, []
-    while True:
-        process = subprocess.Popen([*COMMAND, *arguments], stdout=subprocess.DEVNULL)
-        time.sleep(delay * rng.uniform(1, 2))
-        process.kill()
-        exit_code = process.wait()
-        history = read_history()
-        if exit_code == 0:
-            break
-        assert exit_code == -9
-        if history != before:
-            seen.append(history)
-        delay *= 2
-
-    assert all(earlier == history for earlier in seen)
+    """Each try leaves the history as it was or as it ends. The amendment takes little room."""
+    before, room_before = read_history(), room()
+    *after_kills, history = [read_history() for _ in tries(arguments, delay=0.02)]
+    assert all(earlier in (before, history) for earlier in after_kills)
     assert set(history.values()) == {*before.values(), Path("in.csv").read_bytes()}
     assert room() - room_before < len(tables[kept[-1]]) / 20, f"{arguments} took too much room"
 
