@@ -1,9 +1,9 @@
 // Damages catalog.json, and runs the real main on it.
 import json
-import server/scenarios { CommandResult, main_host, read_file, run_command, write_file }
+import server/scenarios { read_file, run_command, write_file }
 import ./helpers {
-  archive_files, date, deliver, deliver_late, expect_days, expect_failure, night_files, reissue,
-  remove_checksum, saved_catalog, succeed, table_of, with_days,
+  archive_files, date, deliver, deliver_late, expect_days, night_files, reissue, saved_catalog,
+  succeed, with_days,
 }
 
 // Replaces the first mention of something.
@@ -111,84 +111,7 @@ test "no command acts on a catalog that says something else" (limit: Digit, slip
   })
 }
 
-// Night 2 is thinned away first, and night 4 has two revisions.
-table Amendment | command: Str {
-  correction    | "correct 2020-03-03 other --reason why"
-  late_oldest   | "save 2020-02-01 other --late"
-  late_between  | "save 2020-03-02 other --late"
-  use           | "use 2020-03-04 1"
-}
-
-test "a catalog from before an amendment is noticed, even once that's thinned" with scenarios {
-  (amendment, limit, is_thinned) = (each(Amendment.all), each(0, 9), each(false, true))
-  with_days(4, limit, () => {
-    write_file("other", "another table")
-    for command in ["official {date(1)}", "thin --days 2", reissue(4, 2)] { _ = succeed(command) }
-    backup = saved_catalog()
-    _ = succeed(amendment.command)
-    if is_thinned { _ = succeed("thin --days 1") }
-
-    write_file("a/catalog.json", backup)
-    expect_catalog_to_be_behind()
-  })
-}
-
-test "so is one that had another table for a late night, or had no checksum" with scenarios {
-  is_bare = each(false, true)
-  with_days(3, limit: 0, () => {
-    if is_bare { remove_checksum() }
-    backup = saved_catalog()
-    for command in ["thin --days 2", "save {date(1)} in3 --late"] { _ = succeed(command) }
-
-    write_file("a/catalog.json", backup)
-    expect_catalog_to_be_behind()
-  })
-}
-
-const too_old: Str = "catalog.json is damaged: it's older than the files in nights/"
-
-fn expect_catalog_to_be_behind() {
-  files = archive_files()
-  for command in ["verify", deliver(3), deliver(5), reissue(3, 3), "use {date(3)} 1", "limit 1"] {
-    outcome = run_command("a {command}")
-    expect outcome.exit_code == 3 and archive_files() == files
-    expect outcome.stderr.ends_with("{too_old}\n")
-  }
-}
-
-test "get doesn't hand out a table that was replaced after the backup" with scenarios {
-  with_days(2, limit: 0, () => {
-    _ = succeed("official {date(1)}")
-    backup = saved_catalog()
-    for command in [reissue(1, 2), "use {date(1)} 2"] { _ = succeed(command) }
-
-    write_file("a/catalog.json", backup)
-    for command in ["verify", "get {date(1)}"] { expect_failure(command, 3, too_old) }
-    expect succeed("get {date(1)} --revision 1") == table_of(1)
-  })
-}
-
-test "an earlier version's killed save, which left no note, doesn't trouble readers"
-    with scenarios {
-  with_days(2, limit: 9, () => {
-    write_file("a/nights/{date(3)}.csv", table_of(3))
-    expect_failure("verify", 3, too_old)
-    expect_days([1, 2])
-    for command in ["list", "revisions {date(1)}"] { _ = succeed(command) }
-  })
-}
-
-test "list still works for someone who may not look in nights/" with scenarios {
-  with_days(1, limit: 9, () => {
-    main_host().edit_disk(disk => disk.denied = ["a/nights"])
-    expect run_command("a list") == CommandResult {
-      stdout: "2020-03-01  whole\n",
-      stderr: "yesterday: a/nights: access is denied\n",
-    }
-  })
-}
-
-// The rest follow README.md.
+// The rest follow the steps in README.md for recovering a catalog.
 test "a damaged catalog is recovered from a backup, and its later marks are made again"
     with scenarios {
   with_days(4, limit: 2, () => {

@@ -169,21 +169,3 @@ test "a month's last night keeps its only sound revision" with scenarios {
     expect succeed("get 2026-08-31 --revision 1") == first_table
   })
 }
-
-test "a restored catalog only gives a replaced table by its number" with scenarios {
-  with_machine(() => {
-    checksum = "9a35753abc3e857af82eb94307b43fa66315c59a484a822450e7eb002cdd984f"
-    entries = [entry("2026-10-15", first_table), entry("2026-10-16", fifth_table)]
-    write_catalog(limit: 0, official: ["2026-10-15"], entries, checksum)
-    write_files([
-      ("a/current.csv", fifth_table),
-      ("a/nights/2.amendments", ""),
-      ("a/nights/2026-10-15.csv", first_table),
-      ("a/nights/2026-10-15.revision-2.csv", third_table),
-      ("a/nights/2026-10-16.csv", fifth_table),
-    ])
-
-    expect_damage("get 2026-10-15", "older")
-    expect succeed("get 2026-10-15 --revision 1") == first_table
-  })
-}

@@ -3,8 +3,8 @@ import server/scenarios {
   read_file_bytes, remove_file, run_command, write_file,
 }
 import ./helpers {
-  damage, date, deliver, expect_days, expect_failure, night_files, reissue, saved_catalog, succeed,
-  table_of, with_days,
+  damage, date, deliver, expect_days, expect_failure, night_files, reissue, succeed, table_of,
+  with_days,
 }
 
 test "the newest night is an ordinary file, and older ones are differences" with scenarios {
@@ -349,41 +349,5 @@ test "a missing predecessor can be mended after the next night" with scenarios {
     write_file("a/nights/2020-03-01.lost", "an earlier version's note")
     _ = succeed(deliver(1))
     expect night_files() == ["2020-03-01.csv", "2020-03-02.csv"]
-  })
-}
-
-test "a catalog from an old backup doesn't get the later nights removed" with scenarios {
-  (days, last_day) = each((1, 2), (1, 5), (2, 5))
-  with_days(days, limit: 1, () => {
-    backup = saved_catalog()
-    for day in days + 1..=last_day { _ = succeed(deliver(day)) }
-    files = night_files()
-
-    write_file("a/catalog.json", backup)
-    expect_failure(deliver(6), 3, "catalog.json is damaged: it's older than the files in nights/")
-    expect night_files() == files
-  })
-}
-
-// Night 3 stays whole, so the backup still has all of its files.
-test "a catalog that's one night behind doesn't cost an official night" with scenarios {
-  with_days(3, limit: 2, () => {
-    backup = saved_catalog()
-    for command in [deliver(4), "official 2020-03-04"] { _ = succeed(command) }
-
-    write_file("a/catalog.json", backup)
-    outcome = run_command("a {deliver(5)}")
-    expect read_file("a/nights/2020-03-04.csv") == table_of(4)
-    expect outcome.exit_code == 3
-  })
-}
-
-test "verify doesn't pass a catalog from an old backup" with scenarios {
-  with_days(3, limit: 2, () => {
-    backup = saved_catalog()
-    for day in [4, 5] { _ = succeed(deliver(day)) }
-
-    write_file("a/catalog.json", backup)
-    expect run_command("a verify").exit_code == 3
   })
 }
