@@ -1,11 +1,28 @@
 // Begins from archives that earlier versions wrote. Most have a catalog with no checksum.
-import server/scenarios { write_file }
-import ./handwritten {
-  entry, fifth_table, first_table, fourth_table, second_table, third_table, write_catalog,
-  write_files,
-}
-import ./helpers {
-  archive_files, expect_damage, expect_failure, saved_catalog, succeed, with_machine,
+import server/scenarios { read_file_bytes, run_command, write_file }
+import ./handwritten { entry, first_table, fourth_table, second_table, third_table, write_catalog }
+import ./helpers { archive_files, expect_failure, saved_catalog, succeed, with_days, with_machine }
+
+// Never write these files again. A difference names rows and cells by position, so a change to how
+// tables are cut up could keep every proof true, and yet lose the nights that are already saved.
+// Their tables have quoted line breaks, stray quotes, short rows and changing columns.
+const golden = embed "golden/"
+
+test "an archive that an earlier version wrote still rebuilds" with scenarios {
+  with_days(0, limit: 2, () => {
+    for (name, contents) in golden {
+      write_file(if name == "catalog.json" { "a/{name}" } else { "a/nights/{name}" }, contents)
+    }
+
+    _ = succeed("get 2020-03-01 --out copy")
+    expect read_file_bytes("copy") == concat([
+      "id,name,aid,day\r\n1,\"Ng, \"\"Al\"\"\nJr\",y,Mon\r\n2,5'10\",n,Mon\r\n3,Ren",
+      [0xe9],
+      "e,y,Mon\r\n4,gone,n,Mon\r\ntotal\r\n",
+    ])
+    expect run_command("a verify").stdout == "3 nights rebuilt exactly\n"
+    expect succeed("list").starts_with("2020-03-01  2 differences  official\n")
+  })
 }
 
 // Returns their entries for the catalog.
@@ -124,48 +141,5 @@ test "an archive from before revisions takes corrections and a late night" with 
     expect succeed("revisions 2025-03-02")
       == "1  b1cbc59081f7  not in use\n2  87291f55bc56  in use  Registrar added a student\n"
     expect succeed("get 2025-03-02 --revision 1") == first_table
-  })
-}
-
-test "an official night outlives a killed save and damage to the next night" with scenarios {
-  with_machine(() => {
-    checksum = "0ec1f1e4b57d58e7fe3f7624e133749440e30c5cf33c9d4be2ebf94c3c861ab8"
-    write_catalog(limit: 30, official: ["2026-10-15"], [entry("2026-10-15", first_table)], checksum)
-    copies: List<(Str, Str)> = [
-      ("a/current.csv", first_table),
-      ("a/nights/2026-10-15.csv", first_table),
-    ]
-    write_files(copies + [("16.csv", third_table), ("17.csv", fifth_table)])
-    expect succeed("save 2026-10-16 16.csv") == ""
-
-    write_files(copies)
-    write_file("a/nights/2026-10-16.pending", "")
-    write_file("a/nights/2026-10-16.csv", "id,credits\n101")
-    expect_damage("save 2026-10-17 17.csv", "2026-10-16")
-    expect succeed("get 2026-10-15") == first_table
-  })
-}
-
-test "a month's last night keeps its only sound revision" with scenarios {
-  with_machine(() => {
-    checksum = "b3154f8c1c0790e2fe150d95c54f75f274994f66165e529ded382ac70f3994cf"
-    entries = [
-      entry("2026-08-31", first_table),
-      entry("2026-08-31", third_table, more: `,"number":2,"reason":"Reissued"`),
-      entry("2026-09-30", fifth_table),
-    ]
-    write_catalog(limit: 0, official: [], entries, checksum, more: `,"amendments":1`)
-    write_files([
-      ("a/current.csv", fifth_table),
-      ("a/nights/1.amendments", ""),
-      ("a/nights/2026-08-31.csv", first_table),
-      ("a/nights/2026-09-30.csv", fifth_table),
-    ])
-
-    for option in ["--dry-run", ""] {
-      expect_damage("thin --days 1 --months 3 --drop-unused {option}", "2026-08-31")
-    }
-
-    expect succeed("get 2026-08-31 --revision 1") == first_table
   })
 }

@@ -60,6 +60,15 @@ pub fn with_days(last_day: Int, limit: Int, scene: fn()) {
   })
 }
 
+// Nights 3 and 4 are whole, and night 1 is official. Tables 5 and 6 have been delivered.
+pub fn with_four_nights(scene: fn()) {
+  with_days(4, limit: 2, () => {
+    _ = succeed("official 2020-03-01")
+    for day in [5, 6] { _ = deliver(day) }
+    scene()
+  })
+}
+
 // Revision 1 is the table first saved, and each later one has another row.
 pub fn revision_of(day: Int, number: Int) -> Text {
   if number == 1 { table_of(day) } else { "{table_of(day)}\n{number},reissued\n" }
@@ -85,6 +94,11 @@ pub fn expect_revisions(day: Int, count: Int, in_use: Int, dropped: [Int] = []) 
 
 pub fn expect_days(days: [Int]) {
   for day in days { expect succeed("get {date(day)}") == table_of(day) }
+}
+
+// Returns commands that print the whole history.
+pub fn reads_of_days(last_day: Int) -> List<Text> {
+  List.filled_by(last_day, at => "a get {date(at + 1)}") + ["a list"]
 }
 
 pub fn saved_catalog() -> Text { read_file("a/catalog.json") else panic("there's a catalog") }
@@ -118,6 +132,11 @@ pub fn table_files() -> List<Text> {
 // Scribbles on a file, or removes it.
 pub fn damage(path: Str, is_removed: Bool = false) {
   if is_removed { remove_file(path) } else { write_file(path, "scribbled on") }
+}
+
+// Damages a night's file, which also costs the nights whose chains lead through it.
+pub fn damage_night(day: Int, is_removed: Bool) {
+  damage("a/nights/{night_files()[day - 1]}", is_removed)
 }
 
 // Leaves the disk as if the command had been killed after this many writes, syncs, renames and

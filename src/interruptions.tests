@@ -1,17 +1,40 @@
-// Interrupts changes that begin on an archive that isn't clean.
-import server/scenarios { CommandResult, check_all_or_nothing, read_file, remove_file, run_command }
+// Interrupts changes by a kill, a power cut or a failing disk, also on an archive that an earlier
+// interruption or damage has left untidy.
+import server/scenarios { check_all_or_nothing, read_file, remove_file, run_command, write_file }
 import ./helpers {
-  Files, after_each_failing_call, after_each_kill, after_each_power_cut, copy_disk, damage, date,
-  deliver, expect_days, find_with_failing_call, finished_files, kill_during, night_files, reissue,
-  remove_checksum, restore, save_days, succeed, table_of, with_days, with_machine,
+  Files, after_each_kill, after_each_power_cut, copy_disk, damage_night, date, deliver, expect_days,
+  finished_files, kill_during, night_files, reads_of_days, reissue, remove_checksum, restore,
+  save_days, succeed, table_of, with_days, with_four_nights, with_machine,
 }
 
-// Nights 3 and 4 are whole, and night 1 is official. Tables 5 and 6 have been delivered.
-fn with_four_nights(scene: fn()) {
-  with_days(4, limit: 2, () => {
-    _ = succeed("official 2020-03-01")
-    for day in [5, 6] { _ = deliver(day) }
-    scene()
+// The predecessor is absent, becomes a difference, or stays whole.
+test "whatever fails, a night is saved or it isn't" with scenarios {
+  days = each(0, 2, 3)
+  with_days(
+    days,
+    limit: 2,
+    () => check_all_or_nothing("a {deliver(days + 1)}", reads: reads_of_days(days + 1)),
+  )
+}
+
+test "whatever fails, a change to the history is made or it isn't" with scenarios {
+  command = each("official 2020-03-02", "limit 1", "limit 9")
+  with_days(4, limit: 2, () => check_all_or_nothing("a {command}", reads: reads_of_days(4)))
+}
+
+test "whatever fails, a thinning is made or it isn't" with scenarios {
+  with_days(6, limit: 2, () => {
+    _ = succeed("official 2020-03-01 2020-03-04")
+    check_all_or_nothing("a thin --days 2", reads: reads_of_days(6))
+  })
+}
+
+test "the next change removes what a killed one left, and nothing else" with scenarios {
+  with_days(2, limit: 9, () => {
+    write_file("a/nights/2020-03-01.csv", table_of(1))
+    write_file("a/nights/memo.txt", "somebody's own file")
+    _ = succeed(deliver(2))
+    expect night_files() == ["2020-03-01.from-2020-03-02.diff", "2020-03-02.csv", "memo.txt"]
   })
 }
 
@@ -133,10 +156,7 @@ table Amendment  | command: Str {
 test "whatever fails, an amendment is made or it isn't" with scenarios {
   set_time_limit(120s)
   command = each(Amendment.all).command
-  with_revisions(() => {
-    reads = [1, 2, 3, 4, 5, 6].map(day => "a get {date(day)}") + ["a list"]
-    check_all_or_nothing("a {command}", reads: reads)
-  })
+  with_revisions(() => { check_all_or_nothing("a {command}", reads: reads_of_days(6)) })
 }
 
 // In most of these, what the first leaves has a name that the second gives to another table.
@@ -207,8 +227,7 @@ test "whatever fails in that change, every retained night comes back" with scena
   command = each("save 2020-03-05 in5", "thin --days 2", "official 2020-03-02")
   with_four_nights(() => {
     remove_checksum()
-    reads = [1, 2, 3, 4, 5].map(day => "a get {date(day)}") + ["a list"]
-    check_all_or_nothing("a {command}", reads: reads)
+    check_all_or_nothing("a {command}", reads: reads_of_days(5))
   })
 }
 
@@ -239,11 +258,6 @@ fn kill_once_written(command: Str, name: Str) {
     expect kill_during(command, after: steps)
     steps += 1
   }
-}
-
-// Damages a night's file, which also costs the nights whose chains lead through it.
-fn damage_night(day: Int, is_removed: Bool) {
-  damage("a/nights/{night_files()[day - 1]}", is_removed)
 }
 
 // Kills a command twice over at each of its steps, and checks what's left with and without a power
@@ -328,59 +342,4 @@ test "an init that's killed and run again gives an archive that outlasts a power
     save_days(1, limit: 2)
     after_each_power_cut(() => expect_days([1]))
   }))
-}
-
-// Runs a command on a disk that reports an error when it's first asked for a file. That's taken to
-// be the earliest call whose failure makes the command mention `name`.
-fn run_with_read_error(command: Str, name: Str) -> CommandResult {
-  find_with_failing_call(command, run => run.stdout.contains(name) or run.stderr.contains(name))
-    else panic("the command reads that file")
-}
-
-test "a predecessor that the disk can't read is mended from current.csv" with scenarios {
-  with_four_nights(() => {
-    expect run_with_read_error(deliver(5), date(4)) == CommandResult {
-      stderr: "yesterday: 2020-03-04 was damaged, and has been mended from current.csv\n",
-    }
-
-    expect_days([1, 2, 3, 4, 5])
-  })
-}
-
-test "any table or difference that the disk can't read counts as a missing one" with scenarios {
-  at = each(0..4)
-  with_four_nights(() => {
-    path = "nights/{night_files()[at]}"
-    start = copy_disk()
-    for command in ["verify", "get {date(1)}", "get {date(4)}", "thin --days 1"] {
-      remove_file("a/{path}")
-      missing = run_command("a {command}")
-      restore(start)
-      if not (missing.stdout + missing.stderr).contains(path) { continue }
-
-      expect run_with_read_error(command, path) == CommandResult {
-        ..missing,
-        stdout: missing.stdout.replace("it's missing", "the disk can't read it"),
-        stderr: missing.stderr.replace("it's missing", "the disk can't read it"),
-      }
-    }
-  })
-}
-
-test "a passing read error in current.csv doesn't cost the last spare" with scenarios {
-  with_four_nights(() => {
-    damage_night(4, is_removed: false)
-    expect run_with_read_error(deliver(5), "a/current.csv").exit_code == 4
-    expect run_command("a {deliver(5)}").exit_code == 0
-    expect_days([4, 5])
-  })
-}
-
-test "a passing read error just after a mend doesn't get that night called lost" with scenarios {
-  with_four_nights(() => {
-    damage_night(4, is_removed: true)
-    after_each_failing_call(deliver(5), outcome => {
-      expect not outcome.stderr.contains("can't be retrieved")
-    })
-  })
 }

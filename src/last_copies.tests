@@ -7,10 +7,11 @@ import server/scenarios { main_host, read_file, remove_file, run_command, write_
 import ./catalog { checksum }
 import ./catalog_format
 import ./difference { Difference }
+import ./handwritten { entry, fifth_table, first_table, third_table, write_catalog, write_files }
 import ./helpers {
   Files, after_each_failing_call, after_each_kill, after_each_power_cut, archive_files, copy_disk,
-  damage, date, deliver, expect_days, finished_files, kill_during, night_files, read_catalog,
-  restore, saved_catalog, succeed, table_files, table_of, with_days, with_machine,
+  damage, date, deliver, expect_damage, expect_days, finished_files, kill_during, night_files,
+  read_catalog, restore, saved_catalog, succeed, table_files, table_of, with_days, with_machine,
 }
 
 const copies: List<Text> = ["a/nights/2020-03-03.csv", "a/current.csv"]
@@ -45,6 +46,25 @@ test "a change that's refused leaves those copies alone" with scenarios {
     files = archive_files()
     expect run_command("a {command}").exit_code == 3
     expect archive_files() == files
+  })
+}
+
+test "an official night outlives a killed save and damage to the next night" with scenarios {
+  with_machine(() => {
+    checksum = "0ec1f1e4b57d58e7fe3f7624e133749440e30c5cf33c9d4be2ebf94c3c861ab8"
+    write_catalog(limit: 30, official: ["2026-10-15"], [entry("2026-10-15", first_table)], checksum)
+    last_copies: List<(Str, Str)> = [
+      ("a/current.csv", first_table),
+      ("a/nights/2026-10-15.csv", first_table),
+    ]
+    write_files(last_copies + [("16.csv", third_table), ("17.csv", fifth_table)])
+    expect succeed("save 2026-10-16 16.csv") == ""
+
+    write_files(last_copies)
+    write_file("a/nights/2026-10-16.pending", "")
+    write_file("a/nights/2026-10-16.csv", "id,credits\n101")
+    expect_damage("save 2026-10-17 17.csv", "2026-10-16")
+    expect succeed("get 2026-10-15") == first_table
   })
 }
 

@@ -1,8 +1,9 @@
 // Runs the real main's `thin --drop-unused`.
 import server/scenarios { CommandResult, read_file, remove_file, run_command, write_file }
+import ./handwritten { entry, fifth_table, first_table, third_table, write_catalog, write_files }
 import ./helpers {
-  archive_files, damage, date, deliver, deliver_late, expect_failure, expect_revisions, reissue,
-  revision_of, succeed, table_files, with_days, with_machine,
+  archive_files, damage, date, deliver, deliver_late, expect_damage, expect_failure,
+  expect_revisions, reissue, revision_of, succeed, table_files, with_days, with_machine,
 }
 
 // The ticket's archive. A table is written here as its rows.
@@ -180,6 +181,30 @@ test "a night isn't cut down while its revision in use is lost" with scenarios {
     expect outcome.exit_code == 3 and outcome.stdout == "" and outcome.stderr.contains(date(1))
     expect archive_files() == files
     expect succeed("get {date(1)} --revision 1") == revision_of(1, 1)
+  })
+}
+
+test "a month's last night keeps its only sound revision" with scenarios {
+  with_machine(() => {
+    checksum = "b3154f8c1c0790e2fe150d95c54f75f274994f66165e529ded382ac70f3994cf"
+    entries = [
+      entry("2026-08-31", first_table),
+      entry("2026-08-31", third_table, more: `,"number":2,"reason":"Reissued"`),
+      entry("2026-09-30", fifth_table),
+    ]
+    write_catalog(limit: 0, official: [], entries, checksum, more: `,"amendments":1`)
+    write_files([
+      ("a/current.csv", fifth_table),
+      ("a/nights/1.amendments", ""),
+      ("a/nights/2026-08-31.csv", first_table),
+      ("a/nights/2026-09-30.csv", fifth_table),
+    ])
+
+    for option in ["--dry-run", ""] {
+      expect_damage("thin --days 1 --months 3 --drop-unused {option}", "2026-08-31")
+    }
+
+    expect succeed("get 2026-08-31 --revision 1") == first_table
   })
 }
 

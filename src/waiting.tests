@@ -1,10 +1,13 @@
 // Starts commands while others are still running or waiting.
 import file_details
 import system
-import server/scenarios { HostProcess, main_host, run_command, start_command, wait }
+import server/scenarios {
+  HostProcess, check_concurrent, main_host, run_command, start_command, wait,
+}
 import ./archive
 import ./helpers {
-  archive_files, date, deliver, expect_days, remove_checksum, save_days, succeed, table_of,
+  archive_files, date, deliver, expect_days, reads_of_days, reissue, remove_checksum, save_days,
+  succeed, table_of, with_days,
 }
 import ./main
 
@@ -144,5 +147,31 @@ test "commands take their turns in the order that they came" (
     }
 
     expect succeed("list") == marks
+  })
+}
+
+table Concurrent | arguments: Str {
+  save           | "a save 2020-03-04 in1"
+  save_another   | "a save 2020-03-04 in2"
+  official       | "a official 2020-03-02"
+  limit          | "a limit 1"
+  thin           | "a thin --days 1"
+  thin_unused    | "a thin --days 1 --weeks 2 --drop-unused"
+  use_oldest     | "a use 2020-03-01 1"
+  get            | "a get 2020-03-01"
+  late           | "a save 2020-02-01 in1 --late"
+  correct        | "a correct 2020-03-02 in1 --reason one"
+  correct_again  | "a correct 2020-03-02 in3 --reason another"
+  use            | "a use 2020-03-02 1"
+}
+
+test "two commands at once act as if one ran after the other" (
+  first: Concurrent,
+  second: Concurrent,
+) with scenarios {
+  with_days(3, limit: 9, () => {
+    for day in [1, 2] { _ = succeed(reissue(day, 2)) }
+    listings = [1, 2].map(day => "a revisions {date(day)}")
+    check_concurrent(first.arguments, second.arguments, reads: reads_of_days(4) + listings)
   })
 }
