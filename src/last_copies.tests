@@ -5,13 +5,16 @@ import file_details
 import sim
 import server/scenarios { main_host, read_file, remove_file, run_command, write_file }
 import ./catalog { checksum }
-import ./catalog_format
-import ./difference { Difference }
+import ./difference
 import ./handwritten { entry, fifth_table, first_table, third_table, write_catalog, write_files }
 import ./helpers {
   Files, after_each_failing_call, after_each_kill, after_each_power_cut, archive_files, copy_disk,
   damage, date, deliver, expect_damage, expect_days, finished_files, kill_during, night_files,
-  read_catalog, restore, saved_catalog, succeed, table_files, table_of, with_days, with_machine,
+  read_catalog, restore, succeed, table_files, table_of, with_days, with_machine,
+}
+import ./sound_tables {
+  Change, after_each_kill_and_loss, expect_none_destroyed, numbered_tables, sound_tables,
+  with_history,
 }
 
 const copies: List<Text> = ["a/nights/2020-03-03.csv", "a/current.csv"]
@@ -68,116 +71,18 @@ test "an official night outlives a killed save and damage to the next night" wit
   })
 }
 
-// These all differ, and each is delivered as the file with its number.
-const deliveries: List<Text> = List.filled_by(12, number => "id,credits\n1,12\n2,{number}\n")
-
-// The 1st ends its week, and the 2nd is official. The 1st and the 5th have two revisions.
-fn with_history(limit: Int, scene: fn()) {
-  with_machine(() => {
-    for number, contents in deliveries { write_file("{number}", contents) }
-    _ = succeed("init --limit {limit}")
-    for day in [1, 2, 3, 5] { _ = succeed("save {date(day)} {day}") }
-    for command in [
-      "official {date(2)}",
-      "correct {date(1)} 8 --reason why",
-      "correct {date(5)} 9 --reason why",
-    ] {
-      _ = succeed(command)
-    }
-
-    scene()
-  })
-}
-
-table Change     | command: Str {
-  save           | "save 2020-03-06 6"
-  save_later     | "save 2020-03-07 7"
-  save_again     | "save 2020-03-01 1"
-  late           | "save 2020-03-04 4 --late"
-  correct        | "correct 2020-03-02 10 --reason why"
-  correct_newest | "correct 2020-03-05 11 --reason why"
-  use            | "use 2020-03-01 1"
-  use_newest     | "use 2020-03-05 1"
-  official       | "official 2020-03-09"
-  shorten        | "limit 0"
-  lengthen       | "limit 9"
-  thin           | "thin --days 1 --weeks 2"
-  thin_unused    | "thin --days 1 --weeks 2 --drop-unused"
-}
-
-// The checksum of each table that someone could get out of the archive by hand, whether or not the
-// catalog names the files that it takes.
-fn sound_tables() -> Set<Text> {
-  files = archive_files()
-  var found = List<(Text, List<u8>)>()
-  for path, contents in files {
-    if path.strip_prefix("a/nights/")?.strip_suffix(".csv") is some(stem) {
-      found.push((copy stem, contents))
-    }
-  }
-
-  retained = read_catalog()
-  current = files.get("a/current.csv") else []
-  for at, revision in retained.revisions {
-    stem = retained.file_name(at).cut_text(".from-").0.trim_suffix(".csv")
-    if revision.sha256 == checksum(current) { found.push((copy stem, current)) }
-  }
-
-  var done = 0
-  while done < found.size {
-    (base, newer) = copy found[done]
-    for path, contents in files {
-      stem = path.strip_prefix("a/nights/")?.strip_suffix(".from-{base}.diff") else continue
-      older = bytes.try_decode<Difference>(contents)?.apply(newer) else continue
-      if deliveries.any(given => given.bytes == older) { found.push_unique((copy stem, older)) }
-    }
-
-    done += 1
-  }
-
-  Set.of(found.map(((_, contents)) => checksum(contents)))
-}
-
-fn expect_none_destroyed(were_sound: Set<Text>) {
-  are_sound = sound_tables()
-  for revision in read_catalog().revisions {
-    expect are_sound.has(revision.sha256) or not were_sound.has(revision.sha256)
-  }
-
-  // The 1st always stays, but may be cut down.
-  first_night = Set.of([1, 8].map(number => checksum(deliveries[number])))
-  expect are_sound.has_any(first_night) or not were_sound.has_any(first_night)
-}
-
 // A change that's made also brings back every table that it could.
 fn expect_safe(change: Change, were_sound: Set<Text>) {
   outcome = run_command("a {change.command}")
   expect outcome.exit_code is 0 | 1 | 3
   expect_none_destroyed(were_sound)
-  if change == :save_later { expect read_file("a/current.csv") == deliveries[7] }
+  if change == :save_later { expect read_file("a/current.csv") == numbered_tables[7] }
   if outcome.exit_code != 0 and change != :save_later { return }
 
   for revision in read_catalog().revisions {
     if not were_sound.has(revision.sha256) { continue }
     expect checksum(succeed("get {revision.date} --revision {revision.number}")) == revision.sha256
   }
-}
-
-// Kills a command at each step, and calls `check` with each file in turn damaged or removed. It
-// passes the tables that are still sound.
-fn after_each_kill_and_loss(command: Str, check: fn(Set<Text>)) {
-  var seen = Set<Files>()
-  after_each_kill(command, _ => {
-    if not seen.add(finished_files()) { return }
-    left = copy_disk()
-    for name in read_catalog().file_names() {
-      for is_removed in [false, true] {
-        damage("a/nights/{name}", is_removed)
-        check(sound_tables())
-        restore(left)
-      }
-    }
-  })
 }
 
 test "no change destroys a last sound table, whatever was killed and then damaged" with scenarios {
@@ -258,63 +163,6 @@ test "a current.csv that can't be read doesn't stop a change while nothing is lo
     main_host().run_function(() => file_details.chmod("a/current.csv", 0o200))
     _ = succeed(deliver(3))
     expect_days([1, 2, 3])
-  })
-}
-
-// Returns the real thinning's exit code.
-fn thin_as_rehearsed(command: Str) -> Int {
-  (files, were_sound) = (archive_files(), sound_tables())
-  rehearsal = run_command("a {command} --dry-run")
-  expect archive_files() == files
-
-  outcome = run_command("a {command}")
-  expect_none_destroyed(were_sound)
-  expect rehearsal.exit_code == outcome.exit_code
-  expect rehearsal.stdout == outcome.stdout.replace("dropped", "would drop")
-  if outcome.exit_code != 0 {
-    expect outcome.exit_code == 3 and outcome.stdout == "" and outcome.stderr == rehearsal.stderr
-    expect read_catalog() == catalog_format.decode(files.get("a/catalog.json") else [])
-  }
-
-  outcome.exit_code
-}
-
-// Every set of the six files is damaged in turn.
-test "a dry run ends as the thinning does, whatever is damaged" with scenarios {
-  set_time_limit(120s)
-  (limit, change) = (each(0, 1, 2, 9), each(Change.thin, :thin_unused))
-  with_history(limit, () => {
-    (start, names) = (copy_disk(), read_catalog().file_names())
-    for damaged_set in 0..64 {
-      restore(start)
-      damaged = [0, 1, 2, 3, 4, 5].filter(at => (damaged_set >> at) % 2 == 1)
-      for at in damaged { damage("a/nights/{names[at]}", is_removed: at % 2 == 0) }
-      exit_code = thin_as_rehearsed(change.command)
-
-      // Here only the newest table matters, and the one in use on a night that's cut down.
-      is_stopped = damaged.has(5) or (change == :thin_unused and damaged.has(1))
-      if limit == 0 {
-        expect exit_code == if is_stopped { 3 } else { 0 }
-      }
-    }
-  })
-}
-
-test "it also does after a killed change" with scenarios {
-  set_time_limit(120s)
-  first = each(Change.all)
-  with_history(limit: 3, () => after_each_kill_and_loss(first.command, _ => {
-    _ = thin_as_rehearsed(Change.thin_unused.command)
-  }))
-}
-
-test "and with a catalog from an old backup" with scenarios {
-  change = each(Change.save, :use)
-  with_history(limit: 0, () => {
-    backup = saved_catalog()
-    _ = succeed(change.command)
-    write_file("a/catalog.json", backup)
-    expect thin_as_rehearsed(Change.thin.command) == 3
   })
 }
 

@@ -156,11 +156,3 @@ test "thinning keeps as many days, weeks and months as it's told to" with scenar
     for night in kept.words() { expect succeed("get {night}") == night }
   })
 }
-
-test "a dry run drops nothing" with scenarios {
-  with_days(3, limit: 9, () => {
-    // March 1 was a Sunday.
-    expect succeed("thin --days 1 --weeks 2 --dry-run") == "would drop 2020-03-02\n"
-    expect_days([1, 2, 3])
-  })
-}
