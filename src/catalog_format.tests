@@ -38,11 +38,11 @@ test "a catalog that has lost its checksum isn't taken for an earlier version's"
   expect decode(lines.join("\n")) fails Unreadable { .. }
 }
 
-test "a catalog that's cut down for recovery reads, whatever its reasons say" {
+test "a catalog that's stripped of its checksum reads, whatever its reasons say" {
   expect decode(json.encode(sample())) == sample()
 }
 
-test "spacing and line endings don't matter" {
+test "a catalog's spacing and line endings don't affect its checksum" {
   expect decode(encode(sample()).replace("\n", "\r\n\t")) == sample()
 }
 
@@ -55,7 +55,7 @@ test "a catalog that's already protected still reads" {
   expect decode(concat(["\{\"checksum\": \"{sum}\", \"catalog\": ", bare, "}"])) == decode(bare)
 }
 
-// This checksum was also worked out by another program.
+// Never change this checksum, which another program worked out.
 test "a catalog with amendments still reads" {
   amended = `{"limit":1,"official":["2020-03-02"],"nights":[`
     + `{"date":"2020-03-01","sha256":"a","is_whole":true},`
@@ -66,7 +66,7 @@ test "a catalog with amendments still reads" {
   expect decode("\{\"checksum\": \"{sum}\", \"catalog\": {amended}}") == decode(amended)
 }
 
-// And so was this one.
+// Never change this checksum, which another program worked out.
 test "a catalog with dropped revisions still reads" {
   thinned = `{"limit":1,"official":[],`
     + `"nights":[{"date":"2020-03-01","sha256":"a","is_whole":true}],`

@@ -59,7 +59,7 @@ test "a correction only takes a whole copy if its chain is full" with scenarios 
   })
 }
 
-test "a whole copy moves, if the next chain has room" with scenarios {
+test "a correction moves a whole copy, if the next chain has room" with scenarios {
   with_days(4, limit: 2, () => {
     _ = succeed(reissue(1, 2))
     expect table_files().filter(name => name.ends_with(".csv"))
@@ -119,7 +119,7 @@ test "use puts any revision into use, even on an official night" with scenarios 
   })
 }
 
-test "revisions lists them by number, with their reasons" with scenarios {
+test "revisions lists a night's revisions by number, with their reasons" with scenarios {
   with_days(2, limit: 9, () => {
     for command in [reissue(1, 2), reissue(1, 3), "use {date(1)} 2"] { _ = succeed(command) }
     sums = [1, 2, 3].map(number => copy checksum(revision_of(1, number))[..12])
@@ -203,7 +203,7 @@ test "each revision is mended by its own table, in any order" with scenarios {
   })
 }
 
-test "any other change is refused while the newest night is lost" with scenarios {
+test "amendments and a new limit are refused while the newest night is lost" with scenarios {
   with_days(2, limit: 0, () => {
     _ = succeed(reissue(1, 2))
     for path in ["a/nights/2020-03-02.csv", "a/current.csv"] { remove_file(path) }

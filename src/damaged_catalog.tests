@@ -170,7 +170,7 @@ fn with_amendments(scene: fn()) {
   })
 }
 
-test "a catalog with amendments is cut down, and protected again" with scenarios {
+test "a catalog with amendments is stripped of its checksum, and gets it back" with scenarios {
   with_amendments(() => {
     files = archive_files()
     write_file("a/catalog.json", json.parse(saved_catalog()).at("catalog").json())

@@ -2,10 +2,11 @@
 import server/scenarios {
   CommandResult, main_host, read_file_bytes, remove_file, run_command, write_file,
 }
+import ./handwritten { entry, fourth_table, second_table, third_table, write_catalog }
 import ./helpers {
   after_each_failing_call, copy_disk, damage, damage_night, date, deliver, expect_days,
   expect_failure, find_with_failing_call, night_files, restore, succeed, table_of, with_days,
-  with_four_nights,
+  with_four_nights, with_machine,
 }
 
 test "a damaged file never gives a wrong table" (file: u8, position: u16, new_byte: u8?)
@@ -66,6 +67,26 @@ test "a broken chain is reported, stops a thinning, and is mended by the origina
     _ = succeed(deliver(2))
     expect succeed("verify") == "4 nights rebuilt exactly\n"
     expect_days([1, 2, 3, 4])
+  })
+}
+
+test "a thinning that would rewrite a lost official night is refused" with scenarios {
+  with_machine(() => {
+    entries = [
+      entry("2025-03-02", second_table, is_whole: false),
+      entry("2025-03-03", third_table),
+      entry("2025-03-04", fourth_table),
+    ]
+    write_catalog(limit: 3, official: ["2025-03-02"], entries)
+    write_file("a/nights/2025-03-03.csv", third_table)
+    for path in ["a/nights/2025-03-04.csv", "a/current.csv"] { write_file(path, fourth_table) }
+
+    lost = "nights/2025-03-02.from-2025-03-03.diff"
+    for command in ["thin --days 1 --dry-run", "thin --days 1"] {
+      expect_failure(command, 3, "{lost} is damaged: it's missing")
+    }
+
+    expect succeed("get 2025-03-03") == third_table
   })
 }
 

@@ -6,7 +6,7 @@ import server/scenarios { CommandResult, main_host, run_command, write_file }
 import ./helpers { archive_files, date, succeed, with_days }
 
 // Each takes more than one read, and they differ in every row.
-fn export(term: Str) -> Text {
+fn enrollment(term: Str) -> Text {
   "id,term\n" + List.filled_by(1000, id => "{id.zero_pad(5)},{term}\n").join("")
 }
 
@@ -46,7 +46,7 @@ test "whenever a writer comes, a finished table is kept or nothing changes" with
     finishes: each(false, true),
   }
 
-  (before, after) = (export("fall"), export("next"))
+  (before, after) = (enrollment("fall"), enrollment("next"))
   with_days(1, limit: 0, () => {
     write_file("in", before)
     files = archive_files()
@@ -77,7 +77,7 @@ test "whenever a writer comes, a finished table is kept or nothing changes" with
 
 test "a table that's replaced by a rename is never refused" with scenarios {
   operation = each(1..=last_operation)
-  (before, after) = (export("fall"), export("next"))
+  (before, after) = (enrollment("fall"), enrollment("next"))
   with_days(1, limit: 0, () => {
     write_file("in", before)
     _ = sim.pause_at_file_operation(

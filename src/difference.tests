@@ -1,12 +1,12 @@
 import codec
 
-fn restore(row: Str) -> Step { :restore(copy row.bytes) }
+fn restored(row: Str) -> Step { :restore(copy row.bytes) }
 
 test "only the rows that were changed or removed are stored" {
   older = "id,credits\n1,12\n2,15\n3,9\n4,6\n"
   newer = "id,credits\n1,12\n2,18\n4,6\n5,3\n"
   expect between(newer, older).steps
-    == [:keep(0, 2), restore("2,15\n"), restore("3,9\n"), :keep(3, 4)]
+    == [:keep(0, 2), restored("2,15\n"), restored("3,9\n"), :keep(3, 4)]
 }
 
 test "rows that moved or repeat aren't stored" {
@@ -18,7 +18,7 @@ test "a difference doesn't apply to a table that lacks its rows" {
   expect between("id\n1\n2\n", "id\n2\n1\n").apply("id\n") is none
 }
 
-test "any bytes come back" (newer: List<u8>, older: List<u8>) {
+test "any bytes come back from a difference" (newer: List<u8>, older: List<u8>) {
   expect between(newer, older).apply(newer) == older
 }
 
@@ -31,7 +31,7 @@ test "an added column or a new line ending stores no rows" {
 test "a title line that changes stores no other rows" {
   body = "id,name\n1,Ada\n2,Bo\n"
   expect between("As of Tuesday\n{body}", "As of Monday\n{body}").steps
-    == [restore("As of Monday\n"), :keep(1, 4)]
+    == [restored("As of Monday\n"), :keep(1, 4)]
 }
 
 test "a dropped column stores only its own cells" {
@@ -52,23 +52,23 @@ table Value | text: Str {
   stray     | "\""
 }
 
-table Ending | text: Str {
-  lf         | "\n"
-  crlf       | "\r\n"
-  missing    | ""
+table LineEnding | text: Str {
+  lf             | "\n"
+  crlf           | "\r\n"
+  missing        | ""
 }
 
-fn table_of(lines: [(List<Value>, Ending)]) -> Text {
+fn text_of(lines: [(List<Value>, LineEnding)]) -> Text {
   lines.map(((cells, ending)) => cells.map(cell => cell.text).join(",") + ending.text).join("")
 }
 
 test "ragged and oddly quoted tables come back from a saved difference" (
-  newer: List<(List<Value>, Ending)>,
-  older: List<(List<Value>, Ending)>,
+  newer: List<(List<Value>, LineEnding)>,
+  older: List<(List<Value>, LineEnding)>,
 ) {
-  saved = bytes.encode(between(table_of(newer), table_of(older)))
+  saved = bytes.encode(between(text_of(newer), text_of(older)))
   expect bytes.try_decode<Difference>(saved) is some(found)
-    and found.apply(table_of(newer)) == table_of(older).bytes
+    and found.apply(text_of(newer)) == text_of(older).bytes
 }
 
 test "unchanged rows take no space, whatever the first lines say" (
@@ -96,7 +96,8 @@ type Cells = List<[Value; 3]>
 
 // Takes the same columns from each row, and adds a stamp to it.
 fn export(cells: Cells, columns: [u8], stamp: Str) -> Text {
-  table_of(cells.map(row => (columns.map(at => row[at % 3]), Ending.lf))).replace("\n", "{stamp}\n")
+  text_of(cells.map(row => (columns.map(at => row[at % 3]), LineEnding.lf)))
+    .replace("\n", "{stamp}\n")
 }
 
 test "a byte-order mark on either table costs a few bytes at most" (
@@ -139,7 +140,7 @@ test "an earlier version's differences between marked tables still apply" {
   expect found?.apply("{mark}{newer}") == "{mark}{older}".bytes
 }
 
-// Never make this again either.
+// Never make this again. It stands for the differences that archives already have.
 test "a stored difference that sets the marks aside still applies" {
   saved = "82019d3eb662c1da2343efbbbfc2337a00028205108f90410a62c138af00c138af01"
   found = bytes.try_decode<Difference>(codec.from_hex(saved) else [])

@@ -56,7 +56,7 @@ test "a dry run ends as the thinning does, whatever is damaged" with scenarios {
   })
 }
 
-test "it also does after a killed change" with scenarios {
+test "a dry run ends as the thinning does, after a killed change and damage" with scenarios {
   set_time_limit(120s)
   first = each(Change.all)
   with_history(limit: 3, () => after_each_kill_and_loss(first.command, _ => {
@@ -64,7 +64,7 @@ test "it also does after a killed change" with scenarios {
   }))
 }
 
-test "and with a catalog from an old backup" with scenarios {
+test "a dry run ends as the thinning does, with a catalog from an old backup" with scenarios {
   change = each(Change.save, :use)
   with_history(limit: 0, () => {
     backup = saved_catalog()

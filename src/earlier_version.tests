@@ -56,27 +56,7 @@ test "an earlier version's archive is verified, saved to and thinned" with scena
   })
 }
 
-test "a thinning that would rewrite a lost official night is refused" with scenarios {
-  with_machine(() => {
-    entries = [
-      entry("2025-03-02", second_table, is_whole: false),
-      entry("2025-03-03", third_table),
-      entry("2025-03-04", fourth_table),
-    ]
-    write_catalog(limit: 3, official: ["2025-03-02"], entries)
-    write_file("a/nights/2025-03-03.csv", third_table)
-    for path in ["a/nights/2025-03-04.csv", "a/current.csv"] { write_file(path, fourth_table) }
-
-    lost = "nights/2025-03-02.from-2025-03-03.diff"
-    for command in ["thin --days 1 --dry-run", "thin --days 1"] {
-      expect_failure(command, 3, "{lost} is damaged: it's missing")
-    }
-
-    expect succeed("get 2025-03-03") == third_table
-  })
-}
-
-test "reading it, or a change that's refused, leaves it as it was" with scenarios {
+test "reads and refused changes leave an earlier version's archive as it was" with scenarios {
   with_three_nights(() => {
     files = archive_files()
     for command in ["verify", "list", "get 2025-03-01", "thin --days 1 --dry-run"] {
@@ -88,7 +68,7 @@ test "reading it, or a change that's refused, leaves it as it was" with scenario
   })
 }
 
-test "any change protects it, even one that has nothing else to do" with scenarios {
+test "any change gives an earlier version's catalog a checksum, even an idle one" with scenarios {
   command = each(
     "save 2025-03-04 new.csv",
     "save 2025-03-03 a/current.csv",

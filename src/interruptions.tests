@@ -69,13 +69,13 @@ fn finish(command: Str) -> Ending {
   }
 }
 
-table Change   | command: Str {
-  save         | "save 2020-03-05 in5"
-  save_another | "save 2020-03-05 in6"
-  save_later   | "save 2020-03-06 in6"
-  thin         | "thin --days 2"
-  shorten      | "limit 1"
-  lengthen     | "limit 9"
+table RoutineChange | command: Str {
+  save              | "save 2020-03-05 in5"
+  save_another      | "save 2020-03-05 in6"
+  save_later        | "save 2020-03-06 in6"
+  thin              | "thin --days 2"
+  shorten           | "limit 1"
+  lengthen          | "limit 9"
 }
 
 // Returns the history. The first time that it meets these files, it also checks that running the
@@ -93,7 +93,7 @@ fn recover(command: Str, endings: Map<History, Ending>, edit seen: Map<Files, Hi
 
 test "a change is made or it isn't, whatever a killed one left" with scenarios {
   set_time_limit(120s)
-  (first, second) = (each(Change.all).command, each(Change.all).command)
+  (first, second) = (each(RoutineChange.all).command, each(RoutineChange.all).command)
   with_four_nights(() => interrupt_in_turn(first, second))
 }
 
@@ -133,7 +133,7 @@ fn interrupt_in_turn(first: Str, second: Str) {
 }
 
 // The 4th is kept for the 5th, which had no table. Nights 2 and 6 have two revisions.
-fn with_revisions(scene: fn()) {
+fn with_two_corrected_nights(scene: fn()) {
   with_four_nights(() => {
     for command in ["official {date(5)}", deliver(6), reissue(2, 2), reissue(6, 2)] {
       _ = succeed(command)
@@ -156,7 +156,7 @@ table Amendment  | command: Str {
 test "whatever fails, an amendment is made or it isn't" with scenarios {
   set_time_limit(120s)
   command = each(Amendment.all).command
-  with_revisions(() => { check_all_or_nothing("a {command}", reads: reads_of_days(6)) })
+  with_two_corrected_nights(() => { check_all_or_nothing("a {command}", reads: reads_of_days(6)) })
 }
 
 // In most of these, what the first leaves has a name that the second gives to another table.
@@ -171,11 +171,11 @@ test "an amendment is made or it isn't, whatever a killed change left" with scen
     (Amendment.use.command, "save 2020-03-07 in5"),
     ("thin --days 1", "save 2020-03-02 in5 --late"),
   )
-  with_revisions(() => interrupt_in_turn(first, second))
+  with_two_corrected_nights(() => interrupt_in_turn(first, second))
 }
 
 // This drops February 29's first revision, March 1's second, and all of March 2.
-const thin_unused: Str = "thin --days 2 --weeks 2 --months 2 --drop-unused"
+const cut_down_two_nights: Str = "thin --days 2 --weeks 2 --months 2 --drop-unused"
 
 // February 29 ends its month and March 1 its week, and each has two revisions.
 fn with_unused_revisions(scene: fn()) {
@@ -199,18 +199,18 @@ test "whatever fails, unused revisions are dropped or they aren't" with scenario
       ["a get {night}", "a get {night} --revision 1", "a get {night} --revision 2"]
     })
 
-    check_all_or_nothing("a {thin_unused}", reads: reads + ["a list"])
+    check_all_or_nothing("a {cut_down_two_nights}", reads: reads + ["a list"])
   })
 }
 
 test "a change is made or it isn't, whatever a killed --drop-unused left" with scenarios {
   set_time_limit(120s)
-  second = each(thin_unused, "correct 2020-03-01 in2 --reason why", "use 2020-03-01 2")
-  with_unused_revisions(() => interrupt_in_turn(thin_unused, second))
+  second = each(cut_down_two_nights, "correct 2020-03-01 in2 --reason why", "use 2020-03-01 2")
+  with_unused_revisions(() => interrupt_in_turn(cut_down_two_nights, second))
 }
 
-test "the change that first protects a catalog is made or it isn't" with scenarios {
-  command = each(Change.all).command
+test "the change that first gives a catalog a checksum is made or it isn't" with scenarios {
+  command = each(RoutineChange.all).command
   with_four_nights(() => {
     remove_checksum()
     (start, untouched) = (copy_disk(), read_history())
@@ -223,7 +223,7 @@ test "the change that first protects a catalog is made or it isn't" with scenari
   })
 }
 
-test "whatever fails in that change, every retained night comes back" with scenarios {
+test "whatever fails as a catalog first gets a checksum, every night comes back" with scenarios {
   command = each("save 2020-03-05 in5", "thin --days 2", "official 2020-03-02")
   with_four_nights(() => {
     remove_checksum()

@@ -43,7 +43,7 @@ test "a save brings back the nights before a lost one, from either copy" with sc
   })
 }
 
-test "a change that's refused leaves those copies alone" with scenarios {
+test "a change that's refused leaves a lost night's last copies alone" with scenarios {
   command = each("thin --days 30", "limit 0", "official {date(2)}")
   with_lost_fourth(() => {
     files = archive_files()
@@ -98,10 +98,12 @@ test "no change destroys a last sound table, whatever was killed and then damage
 }
 
 type Changes = List<Change> where it.size <= 6
-type Few = Int where 0 <= it <= 4
+type SmallLimit = Int where 0 <= it <= 4
 
-test "nor does a run of killed changes, with damage after each" (limit: Few, changes: Changes)
-    with scenarios {
+test "no run of killed changes, with damage after each, destroys a last sound table" (
+  limit: SmallLimit,
+  changes: Changes,
+) with scenarios {
   with_history(limit, () => {
     for change in changes {
       were_sound = sound_tables()
@@ -123,7 +125,7 @@ test "nor does a run of killed changes, with damage after each" (limit: Few, cha
   })
 }
 
-test "if the save that brings them back is interrupted, the next one does" with scenarios {
+test "if a save is interrupted as it brings back lost nights, the next one does it" with scenarios {
   set_time_limit(120s)
   with_lost_fourth(() => {
     (fifth, sixth) = (deliver(5), deliver(6))
@@ -137,7 +139,7 @@ test "if the save that brings them back is interrupted, the next one does" with 
   })
 }
 
-test "a passing read error doesn't cost the only copy" with scenarios {
+test "a passing read error doesn't cost a lost night's only copy" with scenarios {
   removed = each(0..2)
   with_lost_fourth(() => {
     remove_file(copies[removed])
@@ -149,7 +151,7 @@ test "a passing read error doesn't cost the only copy" with scenarios {
   })
 }
 
-test "the lost night's original brings them all back, with no whole copy" with scenarios {
+test "a lost night's original brings back those before it, with no whole copy" with scenarios {
   with_lost_fourth(() => {
     _ = succeed(deliver(4))
     expect_days([1, 2, 3, 4])
@@ -167,7 +169,7 @@ test "a current.csv that can't be read doesn't stop a change while nothing is lo
 }
 
 // The leftover is a difference from the very table that's being saved.
-test "a night that only the new one can bring back is mended too" with scenarios {
+test "a save mends a lost night that only the new table can bring back" with scenarios {
   with_days(1, limit: 30, () => {
     leftover = bytes.encode(difference.between(table_of(2), table_of(1)))
     write_file("a/nights/2020-03-01.from-2020-03-02.diff", leftover)

@@ -41,7 +41,7 @@ test "a late night is whole if its chain is full" with scenarios {
   })
 }
 
-test "for any other date, --late changes nothing" with scenarios {
+test "--late makes no difference for a date that's retained or after the newest" with scenarios {
   with_nights([], official: [], limit: 9, () => {
     for day in [1, 3, 2] { _ = succeed(deliver_late(day)) }
     files = archive_files()

@@ -214,8 +214,10 @@ test "the archive matches a simple model" (limit: Few, actions: Actions) with sc
 }
 
 // The 4th is official, and has passed without a table. Drawn actions would seldom get that far.
-test "it also matches once a night is kept for an official date" (limit: Few, actions: Actions)
-    with scenarios {
+test "the archive matches the model once a night is kept for an official date" (
+  limit: Few,
+  actions: Actions,
+) with scenarios {
   with_days(1, limit, () => {
     _ = succeed("official {date(4)}")
     var model = Model { limit, days: [1], official: [4] }
@@ -224,8 +226,10 @@ test "it also matches once a night is kept for an official date" (limit: Few, ac
 }
 
 // The 1st ends its week, and loses both its first revision and its highest.
-test "it also matches once unused revisions are dropped" (limit: Few, actions: Actions)
-    with scenarios {
+test "the archive matches the model once unused revisions are dropped" (
+  limit: Few,
+  actions: Actions,
+) with scenarios {
   with_days(3, limit, () => {
     var model = Model { limit, days: [1, 2, 3] }
     for action in [Action.correct(0, false), :correct(0, false), :use(0, 1), :thin_unused(1, 2)] {
@@ -266,7 +270,7 @@ fn saved_model() -> Model {
 type Fate = finishes | killed | loses_power
 type Fates = List<(Action, Fate)> where it.size <= 7
 
-test "the archive matches that model when commands are interrupted" (limit: Few, fates: Fates)
+test "the archive matches the model when commands are interrupted" (limit: Few, fates: Fates)
     with scenarios {
   with_days(3, limit, () => {
     // A power cut may go back to any history since the last change that finished.

@@ -55,15 +55,15 @@ test "verify doesn't pass a catalog from an old backup" with scenarios {
 }
 
 // Night 2 is thinned away first, and night 4 has two revisions.
-table Amendment | command: Str {
-  correction    | "correct 2020-03-03 other --reason why"
-  late_oldest   | "save 2020-02-01 other --late"
-  late_between  | "save 2020-03-02 other --late"
-  use           | "use 2020-03-04 1"
+table LaterAmendment | command: Str {
+  correction         | "correct 2020-03-03 other --reason why"
+  late_oldest        | "save 2020-02-01 other --late"
+  late_between       | "save 2020-03-02 other --late"
+  use                | "use 2020-03-04 1"
 }
 
 test "a catalog from before an amendment is noticed, even once that's thinned" with scenarios {
-  (amendment, limit, is_thinned) = (each(Amendment.all), each(0, 9), each(false, true))
+  (amendment, limit, is_thinned) = (each(LaterAmendment.all), each(0, 9), each(false, true))
   with_days(4, limit, () => {
     write_file("other", "another table")
     for command in ["official {date(1)}", "thin --days 2", reissue(4, 2)] { _ = succeed(command) }
@@ -76,7 +76,8 @@ test "a catalog from before an amendment is noticed, even once that's thinned" w
   })
 }
 
-test "so is one that had another table for a late night, or had no checksum" with scenarios {
+test "a catalog that had another table for a late night is noticed, checksum or not"
+    with scenarios {
   is_bare = each(false, true)
   with_days(3, limit: 0, () => {
     if is_bare { remove_checksum() }

@@ -27,9 +27,13 @@ test "the first week of the calendar is a week of its own" {
   expect Policy { days: 1, weeks: 1 }.wanted(dates) == dates[1..]
 }
 
-type Few = Int where 0 <= it <= 9
+type Periods = Int where 0 <= it <= 9
 
-test "thinning every night keeps what thinning once would" (recent: Few, weeks: Few, months: Few) {
+test "thinning every night keeps what thinning once would" (
+  recent: Periods,
+  weeks: Periods,
+  months: Periods,
+) {
   policy = Policy { days: recent + 1, weeks, months }
   var kept = List<Date>()
   for date in winter() { kept = policy.wanted(kept + [date]) }

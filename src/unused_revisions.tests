@@ -6,8 +6,8 @@ import ./helpers {
   expect_revisions, reissue, revision_of, succeed, table_files, with_days, with_machine,
 }
 
-// The ticket's archive. A table is written here as its rows.
-fn with_tickets_archive(limit: Int, scene: fn()) {
+// Every night but the newest has been corrected. A table is written here as its rows.
+fn with_three_months(limit: Int, scene: fn()) {
   with_machine(() => {
     _ = succeed("init --limit {limit}")
     for (command, rows) in [
@@ -33,9 +33,9 @@ fn with_tickets_archive(limit: Int, scene: fn()) {
   })
 }
 
-test "the ticket's cases" with scenarios {
+test "--drop-unused cuts down the last nights of earlier weeks and months" with scenarios {
   limit = each(0, 2, 30)
-  with_tickets_archive(limit, () => {
+  with_three_months(limit, () => {
     (thin, files) = ("thin --days 2 --weeks 2 --months 3", archive_files())
     names: List<Text> = [
       "2025-01-31 revision 1",
@@ -73,10 +73,10 @@ test "the ticket's cases" with scenarios {
 }
 
 // March 1 was a Sunday, so this keeps it for its week.
-const thin_unused: Str = "thin --days 1 --weeks 2 --drop-unused"
+const cut_down_the_first: Str = "thin --days 1 --weeks 2 --drop-unused"
 
 // Of two nights, the first has this many revisions.
-fn with_revisions(count: Int, in_use: Int, limit: Int, scene: fn()) {
+fn with_revised_night(count: Int, in_use: Int, limit: Int, scene: fn()) {
   with_days(2, limit, () => {
     for number in 2..=count { _ = succeed(reissue(1, number)) }
     _ = succeed("use {date(1)} {in_use}")
@@ -84,19 +84,19 @@ fn with_revisions(count: Int, in_use: Int, limit: Int, scene: fn()) {
   })
 }
 
-test "the lines are in order of number, whatever order the revisions are kept in" with scenarios {
-  with_revisions(11, in_use: 3, limit: 4, () => {
-    expect succeed(thin_unused)
+test "dropped revisions are listed by number, whatever order they're kept in" with scenarios {
+  with_revised_night(11, in_use: 3, limit: 4, () => {
+    expect succeed(cut_down_the_first)
       == [1, 2, 4, 5, 6, 7, 8, 9, 10, 11].map(n => "dropped {date(1)} revision {n}\n").join("")
-    expect succeed(thin_unused) == ""
+    expect succeed(cut_down_the_first) == ""
     expect table_files() == ["2020-03-01.revision-3.from-2020-03-02.diff", "2020-03-02.csv"]
     expect succeed("get {date(1)}") == revision_of(1, 3)
   })
 }
 
 test "a dropped revision is refused by get, use and save" with scenarios {
-  with_revisions(3, in_use: 2, limit: 9, () => {
-    _ = succeed(thin_unused)
+  with_revised_night(3, in_use: 2, limit: 9, () => {
+    _ = succeed(cut_down_the_first)
     files = archive_files()
     for (number, file) in [(1, "in1"), (3, "in1.3")] {
       for command in ["get {date(1)} --revision {number}", "use {date(1)} {number}"] {
@@ -132,8 +132,8 @@ test "a night that may have been counted from keeps every revision" with scenari
 }
 
 test "a night that's later thinned away has one line, and starts again from 1" with scenarios {
-  with_revisions(3, in_use: 2, limit: 9, () => {
-    _ = succeed(thin_unused)
+  with_revised_night(3, in_use: 2, limit: 9, () => {
+    _ = succeed(cut_down_the_first)
     expect succeed(reissue(1, 3)) == "revision 4\n"
     expect succeed("thin --days 1 --drop-unused") == "dropped 2020-03-01\n"
 
@@ -145,8 +145,8 @@ test "a night that's later thinned away has one line, and starts again from 1" w
 
 test "verify goes on naming a night's only revision by its number" with scenarios {
   in_use = each(1, 2)
-  with_revisions(2, in_use, limit: 9, () => {
-    _ = succeed(thin_unused)
+  with_revised_night(2, in_use, limit: 9, () => {
+    _ = succeed(cut_down_the_first)
     expect succeed("verify") == "2 nights rebuilt exactly\n"
     path = "nights/{table_files()[0]}"
     remove_file("a/{path}")
@@ -159,25 +159,25 @@ test "verify goes on naming a night's only revision by its number" with scenario
 }
 
 test "a lost revision can be dropped, unless a night that stays is lost with it" with scenarios {
-  with_revisions(2, in_use: 2, limit: 9, () => {
+  with_revised_night(2, in_use: 2, limit: 9, () => {
     path = "nights/2020-03-01.from-2020-03-01.revision-2.diff"
     _ = succeed("save 2020-02-29 in2 --late")
     remove_file("a/{path}")
     files = archive_files()
-    expect_failure("{thin_unused} --months 2", 3, "{path} is damaged: it's missing")
+    expect_failure("{cut_down_the_first} --months 2", 3, "{path} is damaged: it's missing")
     expect archive_files() == files
 
-    expect succeed(thin_unused) == "dropped 2020-02-29\ndropped 2020-03-01 revision 1\n"
+    expect succeed(cut_down_the_first) == "dropped 2020-02-29\ndropped 2020-03-01 revision 1\n"
     expect succeed("verify") == "2 nights rebuilt exactly\n"
   })
 }
 
 test "a night isn't cut down while its revision in use is lost" with scenarios {
   (option, is_removed) = (each("", "--dry-run"), each(false, true))
-  with_revisions(2, in_use: 2, limit: 0, () => {
+  with_revised_night(2, in_use: 2, limit: 0, () => {
     damage("a/nights/2020-03-01.revision-2.csv", is_removed)
     files = archive_files()
-    outcome = run_command("a {thin_unused} {option}")
+    outcome = run_command("a {cut_down_the_first} {option}")
     expect outcome.exit_code == 3 and outcome.stdout == "" and outcome.stderr.contains(date(1))
     expect archive_files() == files
     expect succeed("get {date(1)} --revision 1") == revision_of(1, 1)
@@ -208,7 +208,7 @@ test "a month's last night keeps its only sound revision" with scenarios {
   })
 }
 
-test "the refusal names each such night, even if the damage is in another's file" with scenarios {
+test "thin names each night that it can't cut down, wherever the damage is" with scenarios {
   with_machine(() => {
     _ = succeed("init")
     _ = deliver(1)
@@ -231,8 +231,8 @@ test "the refusal names each such night, even if the damage is in another's file
 }
 
 test "a dropped revision's leftover file stays just while the one in use is lost" with scenarios {
-  with_revisions(2, in_use: 2, limit: 0, () => {
-    _ = succeed(thin_unused)
+  with_revised_night(2, in_use: 2, limit: 0, () => {
+    _ = succeed(cut_down_the_first)
     write_file("a/nights/2020-03-01.csv", revision_of(1, 1))
     damage("a/nights/2020-03-01.revision-2.csv")
     for command in [deliver(3), "limit 0"] { _ = succeed(command) }
