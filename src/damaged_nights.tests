@@ -183,3 +183,39 @@ test "a passing read error just after a mend doesn't get that night called lost"
     })
   })
 }
+
+test "tables with byte-order marks are saved around official dates, and mended" with scenarios {
+  with_days(0, limit: 1, () => {
+    header = "\u{feff}\"Name, full\",id"
+    write_file("sat.csv", "{header},credits\r\n\"Ng, Al\",101,12\r\n\"Doe, Bo\",102,9\r\n")
+    write_file("mon.csv", "{header},aid,credits\r\n\"Ng, Al\",101,Y,12\r\n\"Doe, Bo\",102,N,15\r\n")
+    write_file("tue.csv", "{header},aid,credits\r\n\"Ng, Al\",101,Y,12\r\n")
+    for command in [
+      "official 2025-03-09 2025-03-02",
+      "save 2025-03-01 sat.csv",
+      "save 2025-03-03 mon.csv",
+    ] {
+      expect succeed(command) == ""
+    }
+
+    expect succeed("list").lines() == [
+      "2025-03-01  1 difference  kept for 2025-03-02",
+      "2025-03-02  no table  official",
+      "2025-03-03  whole",
+      "2025-03-09  awaited  official",
+    ]
+    expect succeed("limit 0") == ""
+
+    damage("a/nights/2025-03-03.csv")
+    cause = "nights/2025-03-03.csv is damaged: it doesn't give the table that was saved"
+    expect run_command("a verify") == CommandResult {
+      exit_code: 3,
+      stdout: "2025-03-03  {cause}\n",
+      stderr: "yesterday: 1 night can't be retrieved\n",
+    }
+
+    expect run_command("a save 2025-03-04 tue.csv") == CommandResult {
+      stderr: "yesterday: 2025-03-03 was damaged, and has been mended from current.csv\n",
+    }
+  })
+}
