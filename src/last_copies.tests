@@ -97,6 +97,25 @@ test "no change destroys a last sound table, whatever was killed and then damage
   }))
 }
 
+// Without its note, a killed save's file shows a catalog from an old backup, and stops the next.
+fn expect_safe_save() {
+  if read_catalog().is_behind(night_files()) {
+    files = archive_files()
+    expect run_command("a {Change.save_later.command}").exit_code == 3
+    expect archive_files() == files
+  } else {
+    expect_safe(:save_later, sound_tables())
+  }
+}
+
+test "a killed save that has lost its note costs no sound table" with scenarios {
+  with_history(limit: 3, () => after_each_kill(Change.save.command, _ => {
+    note = "{date(6)}.pending"
+    if night_files().has(note) { remove_file("a/nights/{note}") }
+    expect_safe_save()
+  }))
+}
+
 type Changes = List<Change> where it.size <= 6
 type SmallLimit = Int where 0 <= it <= 4
 
@@ -114,14 +133,7 @@ test "no run of killed changes, with damage after each, destroys a last sound ta
       for _ in 0..Sim.below(3) { damage(sim.one_of(paths), is_removed: Sim.below(2) == 0) }
     }
 
-    // Without its note, a killed save's file shows a catalog from an old backup.
-    if read_catalog().is_behind(night_files()) {
-      files = archive_files()
-      expect run_command("a {Change.save_later.command}").exit_code == 3
-      expect archive_files() == files
-    } else {
-      expect_safe(:save_later, sound_tables())
-    }
+    expect_safe_save()
   })
 }
 
