@@ -23,8 +23,9 @@
 ## Other rules
 
 ### Saving
-- Any bytes are kept, in any encoding, even with ragged rows. Only a file that's empty or all ASCII
-  white space is refused, so one of just a byte-order mark, or just NUL bytes, is saved.
+- Any bytes are kept, in any encoding, even with ragged rows. Only a blank file is refused, which is
+  one with nothing but spaces, tabs, line endings and form feeds. One of just a byte-order mark, or
+  just NUL bytes, is saved.
 - A table that's replaced by a rename while it's read is taken as it was when it was opened.
 - A night can't be dated after tomorrow in UTC.
 - Saving the table of any of a night's retained revisions again succeeds. Any other table needs
@@ -36,16 +37,13 @@
 - A save joins the queue once it has read its table, and `get` leaves it before writing one out.
 
 ### Official dates, chains and thinning
-- The limit is 30 unless it's given. With 0, every night is whole. Until a night is saved or marked,
-  `init` can be run again, and sets the limit anew.
-- An official mark can't be taken back. A date up to the newest night can only be marked if it's
-  retained or already marked. If one of several dates is refused, none is marked.
-- An official date with no table keeps the last night before it, which is retrieved by its own date.
-  That begins once a later night is saved. While the date is awaited, a correction of the newest
-  night still goes into use.
+- Until a night is saved or marked, `init` can be run again, and sets the limit anew.
+- A date up to the newest night can only be marked if it's retained or already marked. If one of
+  several dates is refused, none is marked.
+- While an official date is still awaited, a correction of the newest night goes into use, unless
+  that night is itself official.
 - The newest night's revision in use is always whole. When a correction or a late night splits a
   chain, the whole copies on either side become differences if they now can.
-- Saving never thins. Weeks run from Monday to Sunday.
 - Until its night is thinned away, a dropped revision still counts in whether `verify` names a
   revision by its number.
 

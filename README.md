@@ -1,54 +1,94 @@
 # yesterday
 
-Keeps a history of a nightly CSV table. The newest night is an ordinary file. Older ones are the
-row changes that lead back from the next night, with an extra whole copy wherever a chain of them
-would pass your limit. Any retained night comes back byte for byte, even if columns were added,
-moved or dropped since.
+`yesterday` keeps the history of a CSV table that arrives in full every night, such as a
+university's enrollment. It can give back any night that it has retained, byte for byte, so you can
+reproduce the table that an official count was made from.
 
-## Using it
-`stet build` writes the program to tmp/main. Install that as `yesterday`.
+The history is in one folder, the *archive*. The newest night is stored *whole*, as an ordinary
+file. An older night is stored as a *difference*, which has just the row changes that lead back to
+it from the next night, even if columns were added, moved or dropped. Retrieving an old night means
+applying a *chain* of differences. You set a limit on its length, and the program keeps an extra
+whole copy wherever a chain would pass that limit.
 
-    yesterday enrollment init --limit 30          # at most 30 difference files for a retrieval
-    yesterday enrollment official 2026-10-15      # before or after that night arrives
-    yesterday enrollment save 2026-10-15 thursday.csv
-    yesterday enrollment save 2026-10-16 friday.csv
-    yesterday enrollment thin --days 30 --weeks 12 --months 24
-    yesterday enrollment list
-    yesterday enrollment get 2026-10-15 --out census.csv
-    yesterday enrollment limit 10
-    yesterday enrollment verify
+## A first example
+Run `stet build`, and install the program that it writes, tmp/main, as `yesterday`. Then try this in
+an empty folder. It makes four small tables, marks October 15 as the date of an official count, and
+saves each table as one night.
 
-- `thin` keeps every night of the last `--days`, and the last night of each of the last `--weeks`
-  and `--months`, all counted from the newest night. Official dates always stay. `--dry-run` shows
-  what would go. It reads the tables that the thinning would, and if damage would stop that, it also
-  exits with 3 and lists nothing.
-- `thin` is refused if it would have to rewrite a lost night, since the nights around it may be
-  needed to bring that back. So a lost official night can stop all thinning. Saving goes on.
-- After an interruption, every night can be retrieved at once. Run the command again to finish it.
-- Commands take turns in the order that they came, and readers run side by side. So a change waits
-  for the readers that had already begun, and later readers wait for it.
-- Nothing gives up after a time, so **a suspended command can hold up the others** until it's
-  resumed or killed. After 10 s, a command says on standard error that it's waiting.
-- The lock is an flock on the folder. Other programs that take it, such as earlier versions, are
-  kept apart from changes too, but don't wait their turn.
+    $ printf 'id,credits\n101,12\n102,9\n' > tuesday.csv
+    $ printf 'id,credits\n101,12\n102,15\n' > wednesday.csv
+    $ printf 'id,credits\n101,12\n102,15\n103,6\n' > thursday.csv
+    $ printf 'id,credits,aid\n101,12,Y\n102,15,N\n103,6,N\n' > friday.csv
+    $ yesterday enrollment init
+    $ yesterday enrollment official 2026-10-15
+    $ yesterday enrollment save 2026-10-13 tuesday.csv
+    $ yesterday enrollment save 2026-10-14 wednesday.csv
+    $ yesterday enrollment save 2026-10-15 thursday.csv
+    $ yesterday enrollment save 2026-10-16 friday.csv
+    $ yesterday enrollment list
+    2026-10-13  3 differences
+    2026-10-14  2 differences
+    2026-10-15  1 difference  official
+    2026-10-16  whole
+
+*Thinning* drops the nights that you no longer need. Here it's asked to keep only one day, but the
+official night stays too, and comes back as it was saved.
+
+    $ yesterday enrollment thin --days 1
+    dropped 2026-10-13
+    dropped 2026-10-14
+    $ yesterday enrollment get 2026-10-15
+    id,credits
+    101,12
+    102,15
+    103,6
+    $ yesterday enrollment verify
+    2 nights rebuilt exactly
+
+## The nightly work
+Every command has the form `yesterday ARCHIVE COMMAND`. A nightly job usually runs `save`, and then
+something like `thin --days 30 --weeks 12 --months 24`, since saving never thins.
+
+| Command | What it does |
+|-|-|
+| `init [--limit N]` | Starts an archive in a new or empty folder. |
+| `save DATE FILE` | Saves a night's table, and copies it to current.csv in the archive. |
+| `official DATE...` | Marks the dates of official counts, before or after their tables arrive. |
+| `thin --days N` | Drops the nights that you no longer need, and combines their differences. |
+| `list` | Shows each retained night, and how many differences it takes to retrieve. |
+| `get DATE [--out FILE]` | Prints a night's table, or writes it to a file. |
+| `limit N` | Changes the most differences that a retrieval may need. |
+| `verify` | Rebuilds every table, and checks it against the checksum taken when it was saved. |
+
+The limit is 30 unless you give one, and with 0 every night is whole. A command exits with 1 if it
+refuses, 2 for a wrong command line, 3 if the archive is damaged, and 4 if a file can't be read or
+written.
+
+If a command is interrupted, every retained night can still be retrieved at once. Run the command
+again to finish it.
+
+### Official dates
+An official night is never thinned away, and its mark can't be taken back. If an official date
+passes without a table, the last night before it is *kept for* that date, once a later night is
+saved. That night is never thinned away either. `list` shows it as `kept for 2026-10-15`, and you
+retrieve it by its own date.
+
+### Thinning
+`thin` keeps every night of the last `--days`, and the last night of each of the last `--weeks` and
+`--months`. All three count back from the newest night, and weeks run from Monday to Sunday. With
+`--dry-run`, it only shows what would go.
+
+### Sharing an archive
 - Analysts only need permission to read. Files follow the umask, so restrict the folder to those who
   may see student records.
-- If `verify` finds damage, restore the file that it names, or `save` that revision's original
-  again. **Don't tidy the folder by hand.** After an interruption, current.csv or a leftover file in
-  nights/ may be a lost night's last sound copy, and the next save brings the night back from it.
-- catalog.json has a checksum. If damage or an edit changes what it says, every command exits with 3
-  and changes nothing.
-- If catalog.json is restored from before a finished correction, late night or `use`, it may have
-  the wrong table in use. Plain `get` then exits with 3, `list` and `revisions` warn, and
-  `get --revision` still works.
-- An earlier version's archive works as it is, and gets its checksum from its next change. Earlier
-  versions can't read it after that. The checksum vouches for whatever the catalog said then, so run
-  `verify` and look over `list` first. Its nights are each revision 1.
+- Commands take turns in the order that they came, and those that only read run side by side. So a
+  change waits for the readers that had already begun, and later readers wait for it.
+- No command gives up waiting, so **a suspended command can hold up the others** until it's resumed
+  or killed. After 10 s, a command says on standard error that it's waiting.
+- The lock is an flock on the folder. Other programs that take it are kept apart from changes too,
+  but they don't wait their turn.
 
-It exits with 1 if it refuses, 2 for a wrong command line, 3 if the archive is damaged, and 4 if a
-file can't be read or written.
-
-## Tables that are still being written
+### Tables that are still being written
 `save` and `correct` exit with 1, and change nothing, if another program has the table open for
 writing, or changes it while they read it. Run them again once the export has finished.
 
@@ -64,97 +104,62 @@ To be safe in all of them, have the export write under another name, and rename 
 succeeded.
 
 ## Corrections and late nights
-    yesterday enrollment correct 2026-10-15 reissued.csv --reason "Registrar added a student"
-    yesterday enrollment revisions 2026-10-15
-    yesterday enrollment get 2026-10-15 --revision 2
-    yesterday enrollment use 2026-10-15 2
-    yesterday enrollment save 2026-10-14 wednesday.csv --late
+If a night's table is reissued, `correct` adds it as another *revision* of that night. Revisions are
+numbered from 1, which is the table first saved. One of them is *in use*, which means that it's the
+one that `get` gives without `--revision`, and for the newest night, the one in current.csv.
 
-- A night's revisions are numbered from 1, the table first saved. One is *in use*, and that's the
-  one that plain `get` and current.csv give.
-- A correction goes into use, unless the night is official or kept for an official date. Then it
-  prints `revision 2, not in use`, and only `use` changes what plain `get` gives.
-- A table that's one of the night's retained revisions adds nothing, and doesn't go back into use.
-- `--late` accepts a date before the newest night that has no table. A night that has been kept for
-  an official date stays so for good, even once that date's own table or a nearer night arrives.
-- Thinning keeps or drops a night with all its revisions, unless it's given `--drop-unused`.
+A correction goes into use at once, unless the night is official or kept for an official date. Then
+a count may already have been made from it, so only `use` changes the revision in use. This goes on
+from the first example.
+
+    $ printf 'id,credits\n101,12\n102,15\n103,6\n104,3\n' > reissued.csv
+    $ yesterday enrollment correct 2026-10-15 reissued.csv --reason "Registrar added a student"
+    revision 2, not in use
+    $ yesterday enrollment use 2026-10-15 2
+    $ yesterday enrollment revisions 2026-10-15
+    1  1ae323f90033  not in use
+    2  ad727786171b  in use  Registrar added a student
+    $ yesterday enrollment get 2026-10-15 --revision 1 --out census.csv
+    $ yesterday enrollment save 2026-10-14 wednesday.csv --late
+
+- Giving a table that's already one of the night's retained revisions adds nothing, and doesn't put
+  it back into use.
+- `save --late` accepts a date before the newest night that has no table. A night that has been kept
+  for an official date stays so for good, even once that date's own table or a nearer night arrives.
 - **A date that was thinned away counts as never saved.** So `--late` takes any table for it, as
   revision 1, and nothing can tell whether that's the table that it had before.
-- Each revision is one more link in a chain of differences. If that chain is already at the limit,
-  a correction or a late night is kept whole, which splits the chain and makes room for more.
-- Earlier versions can't read an archive once it has a correction or a late night.
+- Each revision is one more link in a chain of differences, so it can lengthen the retrieval of
+  older nights. If that chain is already at the limit, a correction or a late night is kept whole,
+  which splits the chain and makes room for more.
 
-## Clearing out unused revisions
-    yesterday enrollment thin --days 30 --weeks 12 --months 24 --drop-unused
+### Clearing out unused revisions
+Thinning usually keeps or drops a night with all its revisions. With `--drop-unused`, a night that's
+outside the last `--days`, and that `--weeks` or `--months` keeps, is *cut down*: it keeps only its
+revision in use. Each other one gets a line, such as `dropped 2026-08-31 revision 1`.
 
-- A night that's outside the last `--days`, and that `--weeks` or `--months` keeps, is cut down to
-  its revision in use. Each other one gets a line, such as `dropped 2026-08-31 revision 1`.
 - **A night that's official or kept for an official date keeps every revision,** since a count may
   have been made from one that's no longer in use.
-- If a night that would be cut down has lost its revision in use, `thin` names it, exits with 3 and
-  drops nothing. Mend that revision first, or thin without the option.
 - `get --revision`, `use` and `save` refuse a dropped revision. `correct` takes its table again,
   under a new number. `list` still counts it, as in `revision 2 of 3`.
-- Earlier versions can't read an archive while it has a night that was cut down.
 
-## If catalog.json is damaged
-Copy the whole folder first. If you can see the slip, undo it: the right bytes cure it.
+## What's in the folder
+The *catalog* lists the retained revisions, and says which file holds each. An *amendment* is a
+correction, a late night or a `use`.
 
-**With a backup**
-1. Restore catalog.json, and run `verify`.
-2. If that says it's older than the files in nights/, or finds nights missing, the backup is from
-   before a save, a correction, a `use`, a thinning or a new limit. Restore the whole backup into an
-   empty folder, or, if you no longer have the later tables, go on as if there were no backup.
-3. **Mark again every date that was marked official since the backup.** Nothing notices that these
-   marks are gone. Do it before you thin, and before you save any later night. A late night that
-   wasn't marked ahead of time can only be marked once it's saved again.
-4. Repeat each `save`, `correct`, `use` and `thin --drop-unused` since the backup, in the order that
-   they were made, and set the limit if it had changed. Then check in `list` that the right
-   revisions are in use, under the same numbers, since a mark that's made earlier than before can
-   keep a correction out of use, or a revision from being dropped.
-
-**With no backup**
-1. Cut the file down to the object after `"catalog":`, or write that anew. It's then an earlier
-   version's catalog, which is believed, so until step 5 only run commands that read.
-
-       {"limit": 30, "official": ["2026-10-15"], "nights": [
-         {"date": "2026-10-14", "sha256": "…", "is_whole": false},
-         {"date": "2026-10-15", "sha256": "…", "is_whole": false, "number": 2, "reason": "…"},
-         {"date": "2026-10-15", "sha256": "…", "is_whole": false},
-         {"date": "2026-10-16", "sha256": "…", "is_whole": true}],
-        "kept": [{"night": "2026-10-14", "count": "2026-10-15"}], "amendments": 2,
-        "dropped": [{"date": "2026-10-14", "number": 2}]}
-
-2. Check the limit, every official date, the reasons, `kept` and `dropped` against your own records.
-   No file can confirm them. `kept` has each night that was kept for an official date before a late
-   night came between them. `dropped` has each revision that was dropped from a night that's still
-   retained, and **a correction may reuse a number that's left out of it.** `amendments` is the
-   highest number on an .amendments file in nights/. Leave out any of the three if there's none.
-3. `nights` needs one entry for each revision in nights/, oldest night first, with a `number` unless
-   it's revision 1. `is_whole` is true if it has a .csv. A difference goes just before the entry
-   that it's "from", and **a night's last entry is the one in use.** The next change would remove
-   the files of a revision that's left out.
-4. Run `verify`. Where a `sha256` is wrong, `get --revision` says which one its table has, so put
-   that in, working from the last entry back. This would also pass a damaged table, so if more
-   than a digit or two differed, look over it.
-5. Once `verify` passes and `list` is right, run `limit` with your limit. That protects it again.
-
-A save that was interrupted before there were .pending notes also makes the catalog seem older than
-the files. Move that night's file out of nights/, and save it again.
-
-## The folder
     catalog.json                             the limit, official dates, the revisions, a checksum
     current.csv                              a copy of the newest night, for other programs to read
     nights/2026-10-16.csv                    a whole night
     nights/2026-10-15.from-2026-10-16.diff   a difference
     nights/2026-10-14.revision-2.csv         a correction, which can also be a difference
-    nights/2.amendments                      a tally of corrections, late nights and uses
+    nights/2.amendments                      a tally of the amendments
     nights/2026-10-17.pending                a note that this night's save hasn't finished
 
 A change writes new files beside the old ones, replaces the catalog in one rename, and then removes
-what it no longer needs. current.csv comes last, so after an interruption it can be behind until
-the next change. `verify` says if it is.
+what it no longer needs. So an interruption can leave files that the catalog doesn't name, and the
+next change clears away those *leftovers*. current.csv comes last, so it too can be behind until the
+next change. `verify` says if it is.
 
+## Time and space
 Tables are held in memory. With 500,000 rows (54 MB), of which 1% change each night, a difference
 takes 0.6 MB, and a save about 1 s and 400 MB of memory. Going back 30 differences takes 4 s, or
 9 s if a date stamp changes in every row. Correcting the oldest night of such a chain takes about
@@ -176,8 +181,88 @@ aren't, and can make a difference larger than its table. It still comes back exa
 | A separator other than a comma | with a date stamp, or when a column is added |
 | Lines that end with just CR | whenever anything changes |
 
-Earlier versions can't read a difference that this one made from or to a table with a byte-order
-mark, and call it damaged.
+## If a night is damaged
+A revision is *lost* if its own file, or another in its chain, is damaged or missing. `get` then
+exits with 3, and `verify` names each lost revision and the file at fault.
+
+To mend it, restore the file that `verify` names, or `save` that revision's original table again.
+**Don't tidy the folder by hand.** After an interruption, current.csv or a leftover in nights/ may
+be a lost night's last sound copy, and the next save brings the night back from it.
+
+Until it's mended, saving goes on, but thinning may not:
+- `thin` is refused if it would have to rewrite a lost night, since the nights around it may be
+  needed to bring that back. So a lost official night can stop all thinning.
+- If a night that would be cut down has lost its revision in use, `thin` names it, exits with 3 and
+  drops nothing. Mend that revision first, or thin without `--drop-unused`.
+- A dry run reads the tables that the thinning would. If damage would stop the thinning, it also
+  exits with 3, and lists nothing.
+
+## If catalog.json is damaged
+catalog.json has a checksum. If damage or an edit changes what it says, every command exits with 3
+and changes nothing.
+
+Copy the whole folder before you try to recover it. If you can see the slip, undo it, since the
+right bytes are all that it needs. Otherwise follow one of these lists.
+
+### With a backup
+A catalog from before a finished amendment may have the wrong revision in use. With such a catalog,
+`get` exits with 3 unless it's given `--revision`, and `list` and `revisions` warn.
+
+1. Restore catalog.json, and run `verify`.
+2. If that says it's older than the files in nights/, or finds nights missing, the backup is from
+   before a save, a correction, a `use`, a thinning or a new limit. Restore the whole backup into an
+   empty folder, or, if you no longer have the later tables, go on as if there were no backup.
+3. **Mark again every date that was marked official since the backup.** Nothing notices that these
+   marks are gone. Do it before you thin, and before you save any later night. A late night that
+   wasn't marked ahead of time can only be marked once it's saved again.
+4. Repeat each `save`, `correct`, `use` and `thin --drop-unused` since the backup, in the order that
+   they were made, and set the limit if it had changed. Then check in `list` that the right
+   revisions are in use, under the same numbers, since a mark that's made earlier than before can
+   keep a correction out of use, or a revision from being dropped.
+
+### With no backup
+1. Remove all of the file but the object after `"catalog":`, or write that object anew. With no
+   checksum, it's taken for an earlier version's catalog and believed, so until step 5 only run
+   commands that read.
+
+       {"limit": 30, "official": ["2026-10-15"], "nights": [
+         {"date": "2026-10-14", "sha256": "…", "is_whole": false},
+         {"date": "2026-10-15", "sha256": "…", "is_whole": false, "number": 2, "reason": "…"},
+         {"date": "2026-10-15", "sha256": "…", "is_whole": false},
+         {"date": "2026-10-16", "sha256": "…", "is_whole": true}],
+        "kept": [{"night": "2026-10-14", "count": "2026-10-15"}], "amendments": 2,
+        "dropped": [{"date": "2026-10-14", "number": 2}]}
+
+2. Check the limit, every official date, the reasons, `kept` and `dropped` against your own records.
+   No file can confirm them. `kept` has each night that was kept for an official date before a late
+   night came between them. `dropped` has each revision that was dropped from a night that's still
+   retained, and **a correction may reuse a number that's left out of it.** `amendments` is the
+   highest number on an .amendments file in nights/. Leave out any of the three if there's none.
+3. `nights` needs one entry for each revision in nights/, oldest night first, with a `number` unless
+   it's revision 1. `is_whole` is true if it has a .csv. A difference goes just before the entry
+   that it's "from", and **a night's last entry is the one in use.** The next change would remove
+   the files of a revision that's left out.
+4. Run `verify`. Where a `sha256` is wrong, `get --revision` says which one its table has, so put
+   that in, working from the last entry back. This would also pass a damaged table, so if more
+   than a digit or two differed, look over it.
+5. Once `verify` passes and `list` is right, run `limit` with your limit. That gives the catalog a
+   checksum again.
+
+## Earlier versions
+An archive that an earlier version wrote works as it is. If it's from before corrections, each of
+its nights is revision 1. If its catalog has no checksum, the next change adds one. The checksum
+vouches for whatever the catalog said then, so run `verify` and look over `list` first.
+
+The earliest versions wrote no .pending notes, so a save of theirs that was interrupted makes the
+catalog seem older than the files in nights/. Move that night's file out of nights/, and save it
+again.
+
+Earlier versions take the same lock, but don't wait their turn. Those from before each of these
+features can't read an archive that uses it:
+- A catalog with a checksum.
+- A correction or a late night.
+- A night that was cut down.
+- A difference that was made from or to a table with a byte-order mark, which they call damaged.
 
 ## Known limits
 - If standard output is on a full disk, `get` exits with 4, but any other command that prints exits
@@ -192,10 +277,11 @@ mark, and call it damaged.
 - `get --out` to a shell's `>(...)` exits with 4. Use a plain pipe instead.
 - If there's a folder in place of the newest night's file, `save` and `verify` exit with 4, not 3.
 
-## What's proved
-Here a *counted* night is one that's official or kept for an official date.
+## What's proved and what's only tested
+`stet prove` proves the rules in the first two lists for every input, and `stet test --scripts` runs
+the tests. Here a *counted* night is one that's official or kept for an official date.
 
-**The history**
+### Proved of the history
 - Applying the difference between any two tables gives the older one, byte for byte.
 - A retrieval of any revision reads no more difference files than the limit in the catalog.
 - No change drops an official date, or any revision of the newest night or of a counted one. A night
@@ -216,7 +302,7 @@ Here a *counted* night is one that's official or kept for an official date.
 These rules are about what the catalog lists. A table that it lists may since have been damaged.
 That `--drop-unused` never drops a sound revision and keeps a lost one is only tested.
 
-**The files**
+### Proved of the files
 - Apart from `get`'s output, only `init` and one function, `Editor.commit`, change any file. Each
   takes the exclusive lock before it reads the catalog. `init` never replaces a catalog that has a
   night or an official date.
@@ -240,7 +326,7 @@ These proofs are about the calls that the program makes. They take it that a fil
 once, that a sync lasts, that nobody else edits the folder, and that no two texts have the same
 SHA-256. They don't say that a command succeeds.
 
-**Checked on every run:**
+### Checked on every run
 - Each new difference file is decoded and applied before it's written.
 - Each rebuilt table is compared with its checksum before it's used. It's proved that a retrieval
   can't skip that, or use another revision's checksum.
@@ -248,7 +334,8 @@ SHA-256. They don't say that a command succeeds.
   chain is too long, or it doesn't match its checksum. It's proved that the checksum is only skipped
   for a file that reads as an earlier version's.
 
-**Only tested:**
+### Only tested
+The tests cover these, and no proof does:
 - Surviving a kill, a power cut or a failing disk at each file operation, also in a correction, a
   late night, `use`, `--drop-unused`, and a save that's mending a night or first giving the catalog
   a checksum. Kills and power cuts are also tried in a change that follows a killed one.
@@ -257,7 +344,7 @@ SHA-256. They don't say that a command succeeds.
 - That revisions are numbered 1, 2, 3 and so on, and that a retained table that's repeated adds
   none.
 - Commands that run at the same time, the order of their turns, and that readers needn't write.
-- That no one changed byte lets a protected catalog pass for an earlier version's, that every
+- That no one changed byte lets a catalog with a checksum pass for an earlier version's, that every
   command reports a damaged one, and the ways to recover it.
 - That catalog.json reads back as it was written, and that an earlier version's archive rebuilds.
 - That no change destroys a retained revision's last sound table, and that one that's made brings it
