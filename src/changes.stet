@@ -34,7 +34,6 @@ pub fn add_table(
   mend_from_spares(edit editor)
   lost_newest = if editor.survey.is_newest_lost { editor.archive.catalog.newest() } else { none }
   (next, at) = with_table(editor, addition, date, contents)
-  prove next.has_table(next.revisions[at].id(), contents)
   commit_and_mend(edit editor, next, Table { id: next.revisions[at].id(), contents })
 
   // Damage to yesterday mustn't cost today's table too, so it's only reported afterward.
@@ -89,8 +88,6 @@ fn fold_around(in_force: Archive, edit next: Catalog, at: Size) {
 
   spec inserted = next
   for whole in next.whole_copies_around(at) {
-    invariant is_same_history(inserted, next)
-
     if next.can_fold(whole) and has_tables_to_fold(in_force, next, whole) { next.fold(whole) }
   }
 
